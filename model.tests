@@ -1,0 +1,22 @@
+// A slow, obvious version of the package, which marks fillable totals one by one.
+
+// Generated sizes are small enough that every gap of a set without a factor is below this.
+pub const horizon = 1000
+
+pub type SmallSize = Int where 0 <= it <= 30
+
+// A few sizes. The factor makes it common for them to share one.
+pub data Sample { units: List<SmallSize>, factor: SmallFactor }
+pub type SmallFactor = Int where 1 <= it <= 3
+
+pub fn Sample.sizes(self) -> List<Int> { @units.first_items(6).map(unit => unit * @factor) }
+
+// Says, for each total up to the limit, whether the sizes can fill it.
+pub fn fillable(sizes: [Int], limit: Int = horizon) -> List<Bool> {
+  var is_fillable: List<Bool> = [true]
+  for total in 1..=limit {
+    is_fillable.push(sizes.any(size => 0 < size <= total and is_fillable[total - size]))
+  }
+
+  is_fillable
+}

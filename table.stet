@@ -1,0 +1,90 @@
+// Stores an endless set of totals as the smallest total for each remainder of the smallest size.
+// Adding smallest packs to that total gives all the others that have its remainder.
+
+pub type Problem =
+  | negative_size(Int)
+  // The smallest total for some remainder doesn't fit in an Int.
+  | too_large
+  // The set needs more remainders than this limit allows.
+  | too_many_remainders(Int)
+
+Problem is Shown {
+  fn text(self) -> Text {
+    match self {
+      :negative_size(size) => "a pack can't have a size of {size}"
+      :too_large => "the smallest total for some remainder doesn't fit in an Int"
+      :too_many_remainders(limit) => "the set needs more remainders than max_remainders ({limit})"
+    }
+  }
+}
+
+// Marks a remainder that no Int has reached yet. It's above every Int, and adding a size to it
+// still fits in a u64.
+const unreached: u64 = 1 << 63
+
+type Entry = u64 where it <= unreached
+
+// Everything in `least` is counted in units of `factor`, the greatest factor that the sizes share.
+// So the smallest size is `least.size` units, and every remainder has a total. With no sizes, the
+// factor is 0.
+pub type Table { pub readonly factor: Int, least: List<Entry> } where factor >= 0 and least.size > 0
+
+// The sizes have to be positive, and in ascending order.
+pub fn Table.of(sizes: [Int], max_remainders: Int) -> Table fails Problem {
+  if sizes.is_empty() { return Table { factor: 0, least: [0] } }
+  factor = common_factor(sizes)
+  units = sizes.map(size => size / factor)
+  if units[0] > max_remainders { fail :too_many_remainders(max_remainders) }
+
+  least = least_totals(units)
+  if least.any(entry => entry > Int.max_value() / factor) { fail :too_large }
+  Table { factor, least }
+}
+
+pub fn Table.has(self, total: Int) -> Bool {
+  if total <= 0 or @factor == 0 { return total == 0 }
+  total % @factor == 0 and reaches(@least, total / @factor)
+}
+
+fn reaches(least: [Entry], total: Int) -> Bool { least[total % least.size] <= total }
+
+fn common_factor(sizes: [Int]) -> Int {
+  var factor = 0
+  for size in sizes { factor = factor.gcd(size) }
+  factor
+}
+
+// Returns the smallest total for each remainder of the first size.
+fn least_totals(sizes: [Int]) -> List<Entry> {
+  var least = List<Entry>.filled(sizes[0], unreached)
+  least[0] = 0
+  for size in sizes {
+    if not reaches(least, size) { add_size(edit least, size) }
+  }
+
+  least
+}
+
+// Lowers each total that packs of a new size can improve on.
+//
+// Adding a pack leads from one remainder to another, and so round a cycle. A walk round it gets
+// every total right once it has passed the cycle's lowest, so it stops within two laps. This is a
+// form of Böcker and Lipták's round-robin algorithm.
+fn add_size(edit least: [Entry], size: Int) {
+  step = size % least.size
+  var is_settled = List.filled(least.size, false)
+  for start in 0..least.size {
+    var at = start
+    while not is_settled[at] {
+      is_settled[at] = true
+      next = if at + step < least.size { at + step } else { at + step - least.size }
+      total = least[at] + u64(size)
+      if total < least[next] {
+        least[next] = total
+        is_settled[next] = false
+      }
+
+      at = next
+    }
+  }
+}

@@ -1,0 +1,61 @@
+import ./model { Sample, horizon }
+
+const largest = Int.max_value()
+
+fn boxes() -> Totals { Totals.of([6, 9, 20]) }
+
+fn members(set: Totals) -> List<Bool> { List.filled_by(horizon + 1, total => set.has(total)) }
+
+test "boxes of 6, 9 and 20 fill some orders and not others" {
+  expect boxes().has(each(0, 6, 15, 42, 44, largest))
+  expect not boxes().has(each(Int.min_value(), -6, 1, 7, 43))
+}
+
+test "a set has the totals that the model fills" (sample: Sample) {
+  expect members(Totals.of(sample.sizes())) == model.fillable(sample.sizes())
+}
+
+test "every three small sizes agree with the model" {
+  for a in 1..=12 {
+    for b in a..=16 {
+      for c in b..=20 {
+        set = Totals.of([c, a, b])
+        for total, is_fillable in model.fillable([a, b, c], 200) {
+          expect set.has(total) == is_fillable
+        }
+      }
+    }
+  }
+}
+
+test "with no packs, or only empty ones, just 0 can be filled" {
+  set = Totals.of(List.filled(each(0, 2), 0))
+  expect set.has(0) and not set.has(1)
+}
+
+test "a negative size is refused" { expect Totals.of([6, -9]) fails :negative_size(-9) }
+
+test "a shared factor costs no remainders" {
+  set = Totals.of([6_000_000_000_000, 9_000_000_000_000], max_remainders: 2)
+  expect set.has(15_000_000_000_000) and not set.has(3_000_000_000_000)
+}
+
+test "a set that needs too many remainders is refused" {
+  expect Totals.of([6, 9, 20], max_remainders: 6).has(44)
+  expect Totals.of([6, 9, 20], max_remainders: 5) fails :too_many_remainders(5)
+}
+
+test "sizes can reach the largest Int" {
+  set = Totals.of([2, largest])
+  expect set.has(largest) and not set.has(largest - 2)
+  expect Totals.of([largest]).has(largest)
+}
+
+test "a set is refused only if a smallest total doesn't fit" {
+  huge = (1 << 62) + 1
+  expect Totals.of([3, huge]) fails :too_large
+  expect Totals.of([6, (1 << 62) + 4]) fails :too_large
+
+  // Two of the first huge size would overflow, but the next one has that remainder.
+  expect Totals.of([3, huge, huge + 2]).has(huge + 2)
+}
