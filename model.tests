@@ -20,3 +20,21 @@ pub fn fillable(sizes: [Int], limit: Int = horizon) -> List<Bool> {
 
   is_fillable
 }
+
+// The positive totals that aren't the sum of two others.
+pub fn essential(is_fillable: [Bool]) -> List<Int> {
+  var sizes = List<Int>()
+  for total in 1..is_fillable.size {
+    if is_fillable[total] and not is_sum(is_fillable, total) { sizes.push(total) }
+  }
+
+  sizes
+}
+
+fn is_sum(is_fillable: [Bool], total: Int) -> Bool {
+  for part in 1..total {
+    if is_fillable[part] and is_fillable[total - part] { return true }
+  }
+
+  false
+}

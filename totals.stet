@@ -14,14 +14,61 @@ pub const no_limit: Int = Int.max_value()
 // Why a set couldn't be made.
 pub type Problem = table.Problem
 
-pub type Totals { table: Table }
+pub type Totals {
+  table: Table,
+  // The sizes that no smaller packs add up to, in ascending order. They fill every total, and none
+  // of them can be spared.
+  pub readonly essential_sizes: List<Int>,
+}
 
 // Returns the totals that any number of packs of these sizes can make. The sizes can be in any
 // order, and can repeat.
 pub fn Totals.of(sizes: [Int], max_remainders: Int = no_limit) -> Totals fails Problem {
   if sizes.first_where(size => size < 0) is some(size) { fail :negative_size(size) }
-  Totals { table: Table.of(sizes.filter(size => size > 0).sorted(), max_remainders) }
+  usable = distinct_positive(sizes)
+  Totals.from_table(Table.of(usable, max_remainders), usable)
+}
+
+// Returns the positive sizes, each once and in ascending order.
+fn distinct_positive(sizes: [Int]) -> List<Int> {
+  var usable = sizes.filter(size => size > 0)
+  usable.sort()
+  usable.dedup()
+  usable
+}
+
+// Picks out the essential sizes from some that fill just the table's totals. They have to be
+// positive, distinct and in ascending order.
+fn Totals.from_table(take table: Table, sizes: [Int]) -> Totals {
+  var essential_sizes = List<Int>()
+  for size in sizes {
+    if not can_split(table, essential_sizes, size) { essential_sizes.push(size) }
+  }
+
+  Totals { table, essential_sizes }
+}
+
+// Whether smaller packs add up to this size, given all the essential sizes below it.
+fn can_split(table: Table, smaller_sizes: [Int], size: Int) -> Bool {
+  for part in smaller_sizes {
+    // Of two or more packs, the smallest is at most half of the total.
+    if part > size / 2 { return false }
+    if table.has(size - part) { return true }
+  }
+
+  false
 }
 
 // Whether some packs add up to exactly this total. No packs at all make 0.
 pub fn Totals.has(self, total: Int) -> Bool { @table.has(total) }
+
+// Returns the sizes that can all be dropped without losing a total, in the order that they were
+// given. If a size is repeated, each copy after the first is among them.
+pub fn redundant_sizes(sizes: [Int], max_remainders: Int = no_limit) -> List<Int> fails Problem {
+  var needed = Set.of(Totals.of(sizes, max_remainders).essential_sizes), redundant = List<Int>()
+  for size in sizes {
+    if needed.has(size) { _ = needed.swap_remove(size) } else { redundant.push(size) }
+  }
+
+  redundant
+}

@@ -59,3 +59,27 @@ test "a set is refused only if a smallest total doesn't fit" {
   // Two of the first huge size would overflow, but the next one has that remainder.
   expect Totals.of([3, huge, huge + 2]).has(huge + 2)
 }
+
+test "sizes that smaller packs add up to are redundant" {
+  sizes = [20, 12, 6, 0, 9, 6, 29]
+  expect Totals.of(sizes).essential_sizes == [6, 9, 20]
+  expect redundant_sizes(sizes) == [12, 0, 6, 29]
+  expect redundant_sizes([6, 9, 20]).is_empty()
+  expect redundant_sizes([6, 9], max_remainders: 1) fails :too_many_remainders(1)
+}
+
+test "the essential sizes are the totals that can't be split" (sample: Sample) {
+  expected = model.essential(model.fillable(sample.sizes()))
+  expect Totals.of(sample.sizes()).essential_sizes == expected
+}
+
+test "each size that was given is either essential or redundant" (sample: Sample) {
+  sizes = sample.sizes()
+  expect (Totals.of(sizes).essential_sizes + redundant_sizes(sizes)).sorted() == sizes.sorted()
+}
+
+test "sizes that add no totals don't change the essential ones" (sample: Sample, extra: List<u8>) {
+  set = Totals.of(sample.sizes())
+  padded = extra.map(size => Int(size)).filter(size => set.has(size)) + sample.sizes().reversed()
+  expect Totals.of(padded).essential_sizes == set.essential_sizes
+}
