@@ -72,3 +72,25 @@ pub fn redundant_sizes(sizes: [Int], max_remainders: Int = no_limit) -> List<Int
 
   redundant
 }
+
+// Returns the largest fillable total that's no more than this one, or none if it's negative.
+pub fn Totals.at_most(self, total: Int) -> Int? {
+  if total < 0 { return none }
+  factor = @table.factor
+  if factor == 0 { return 0 }
+
+  var nearest = total - total % factor
+  while not @has(nearest) { nearest -= factor }
+  nearest
+}
+
+// Returns the smallest fillable total that's no less than this one, or none if no such Int exists.
+pub fn Totals.at_least(self, total: Int) -> Int? {
+  if total <= 0 { return 0 }
+  factor = @table.factor
+  if factor == 0 { return none }
+
+  var nearest = total - total % factor
+  while nearest < total or not @has(nearest) { nearest = try nearest.checked_add(factor) }
+  nearest
+}

@@ -83,3 +83,26 @@ test "sizes that add no totals don't change the essential ones" (sample: Sample,
   padded = extra.map(size => Int(size)).filter(size => set.has(size)) + sample.sizes().reversed()
   expect Totals.of(padded).essential_sizes == set.essential_sizes
 }
+
+test "an order that can't be filled has a nearest total on each side" {
+  expect boxes().at_most(43) == 42 and boxes().at_least(43) == 44
+  expect boxes().at_most(5) == 0 and boxes().at_least(1) == 6
+  expect boxes().at_most(20) == 20 and boxes().at_least(20) == 20
+}
+
+test "the nearest totals are the model's" (sample: Sample, total: u8) {
+  set = Totals.of(sample.sizes())
+  is_fillable = model.fillable(sample.sizes())
+  expect set.at_most(total) == is_fillable[..Int(total) + 1].find_last_where(it => it)
+  expect set.at_least(total) == is_fillable[total..].find(true).map(distance => distance + total)
+}
+
+test "there's no nearest total below 0, or beyond the largest Int" {
+  expect boxes().at_most(each(-1, Int.min_value())) is none
+  expect boxes().at_least(each(-1, Int.min_value())) == 0
+  expect boxes().at_least(largest) == largest
+
+  evens = Totals.of([2])
+  expect evens.at_most(largest) == largest - 1 and evens.at_least(largest) is none
+  expect Totals.of([]).at_most(largest) == 0 and Totals.of([]).at_least(1) is none
+}
