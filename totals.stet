@@ -94,3 +94,35 @@ pub fn Totals.at_least(self, total: Int) -> Int? {
   while nearest < total or not @has(nearest) { nearest = try nearest.checked_add(factor) }
   nearest
 }
+
+// Some packs of one size.
+pub data Packs { size: Int, count: Int }
+
+// Returns packs that add up to exactly this total, or none if it can't be filled. They have as many
+// of the largest essential size as is possible, then of the next largest, and so on.
+pub fn Totals.packing(self, total: Int) -> List<Packs>? {
+  if not @has(total) { return none }
+
+  var packing = List<Packs>(), left = total
+  for size in reverse @essential_sizes {
+    if @has(left - size) {
+      count = most_packs(left, size, rest => @has(rest))
+      packing.push(Packs { size, count })
+      left -= count * size
+    }
+  }
+
+  packing
+}
+
+// Returns how many packs of this size can be taken from a fillable total, so that the rest is still
+// fillable. If some number can be taken then so can any fewer, which allows a binary search.
+fn most_packs(total: Int, size: Int, is_fillable: fn(Int) -> Bool) -> Int {
+  var low = 0, high = total / size
+  while low < high {
+    count = high - (high - low) / 2
+    if is_fillable(total - count * size) { low = count } else { high = count - 1 }
+  }
+
+  low
+}

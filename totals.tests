@@ -106,3 +106,37 @@ test "there's no nearest total below 0, or beyond the largest Int" {
   expect evens.at_most(largest) == largest - 1 and evens.at_least(largest) is none
   expect Totals.of([]).at_most(largest) == 0 and Totals.of([]).at_least(1) is none
 }
+
+test "a packing takes the largest boxes that leave a fillable rest" {
+  expect boxes().packing(44)
+    == [Packs { size: 20, count: 1 }, Packs { size: 9, count: 2 }, Packs { size: 6, count: 1 }]
+  expect boxes().packing(60) == [Packs { size: 20, count: 3 }]
+  expect boxes().packing(0) == List<Packs>()
+  expect boxes().packing(each(43, -6)) is none
+}
+
+test "every fillable total gets a packing that adds up to it" (sample: Sample, total: Int) {
+  set = Totals.of(sample.sizes())
+  for order in [total, total.floor_mod(200), largest] {
+    packing = set.packing(order)
+    expect (packing is not none) == set.has(order)
+    if packing is some(packs) {
+      expect packs.sum(part => part.size * part.count) == order
+      expect packs.all(part => part.count > 0 and sample.sizes().has(part.size))
+    }
+  }
+}
+
+test "a packing leaves no room for one more of a larger size" (sample: Sample, total: u8) {
+  set = Totals.of(sample.sizes())
+  is_fillable = model.fillable(sample.sizes())
+  packing = set.packing(total) else return
+  for size in set.essential_sizes {
+    in_smaller_packs = packing.filter(part => part.size < size).sum(part => part.size * part.count)
+    expect in_smaller_packs < size or not is_fillable[in_smaller_packs - size]
+  }
+}
+
+test "the largest Int can be packed in ones" {
+  expect Totals.of([1]).packing(largest) == [Packs { size: 1, count: largest }]
+}
