@@ -38,3 +38,14 @@ fn is_sum(is_fillable: [Bool], total: Int) -> Bool {
 
   false
 }
+
+pub fn gaps(is_fillable: [Bool]) -> List<Int> {
+  List.filled_by(is_fillable.size, total => Int(total)).filter(total => not is_fillable[total])
+}
+
+// The greatest number that divides every size, found by trying each.
+pub fn shared_factor(sizes: [Int]) -> Int {
+  var factor = horizon
+  while not sizes.all(size => size % factor == 0) { factor -= 1 }
+  factor
+}

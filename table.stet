@@ -27,18 +27,27 @@ type Entry = u64 where it <= unreached
 // Everything in `least` is counted in units of `factor`, the greatest factor that the sizes share.
 // So the smallest size is `least.size` units, and every remainder has a total. With no sizes, the
 // factor is 0.
-pub type Table { pub readonly factor: Int, least: List<Entry> } where factor >= 0 and least.size > 0
+pub type Table {
+  pub readonly factor: Int,
+  least: List<Entry>,
+  // The largest of the smallest totals, and not in units.
+  pub readonly highest: Int,
+} where factor >= 0 and least.size > 0
 
 // The sizes have to be positive, and in ascending order.
 pub fn Table.of(sizes: [Int], max_remainders: Int) -> Table fails Problem {
-  if sizes.is_empty() { return Table { factor: 0, least: [0] } }
+  if sizes.is_empty() { return Table { factor: 0, least: [0], highest: 0 } }
   factor = common_factor(sizes)
   units = sizes.map(size => size / factor)
   if units[0] > max_remainders { fail :too_many_remainders(max_remainders) }
 
-  least = least_totals(units)
-  if least.any(entry => entry > Int.max_value() / factor) { fail :too_large }
-  Table { factor, least }
+  Table.from_least(factor, least_totals(units))
+}
+
+fn Table.from_least(factor: Int, take least: List<Entry>) -> Table fails Problem {
+  highest = least.max() else panic("a table has at least one remainder")
+  if highest > Int.max_value() / factor { fail :too_large }
+  Table { factor, least, highest: Int(highest) * factor }
 }
 
 pub fn Table.has(self, total: Int) -> Bool {
@@ -88,3 +97,9 @@ fn add_size(edit least: [Entry], size: Int) {
     }
   }
 }
+
+// Returns the largest multiple of the factor that's missing. It's negative if none is.
+pub fn Table.last_missing(self) -> Int { @highest - @least.size * @factor }
+
+// Counts the positive multiples of the factor that are missing.
+pub fn Table.missing_count(self) -> Int { @least.sum(entry => Int(entry) / @least.size) }

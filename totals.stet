@@ -126,3 +126,53 @@ fn most_packs(total: Int, size: Int, is_fillable: fn(Int) -> Bool) -> Int {
 
   low
 }
+
+// The positive totals that can't be filled are a set's gaps.
+pub type Gaps =
+  // There's a pack of 1, so everything can be filled.
+  | no_gaps
+  // Everything above the largest gap can be filled.
+  | finite(FiniteGaps)
+  // The gaps never end, because every size is a multiple of this factor. It's the greatest such.
+  | endless(Int)
+  // There are no packs, so every positive total is a gap.
+  | no_packs
+
+pub data FiniteGaps { largest: Int, count: Int }
+
+Gaps is Shown {
+  fn text(self) -> Text {
+    match self {
+      :no_gaps => "there are no gaps"
+      :finite(gaps) =>
+        "{gaps.count.with_noun("gap", "gaps")}, ending at {gaps.largest.with_commas()}"
+      :endless(factor) =>
+        "the gaps never end, since every size is a multiple of {factor.with_commas()}"
+      :no_packs => "the gaps never end, since there are no packs"
+    }
+  }
+}
+
+// Says whether the gaps end, and if so where.
+pub fn Totals.gaps(self) -> Gaps {
+  if @table.factor == 0 { return :no_packs }
+  if @table.factor > 1 { return :endless(@table.factor) }
+  largest = @table.last_missing()
+  if largest < 0 {
+    :no_gaps
+  } else {
+    :finite(FiniteGaps { largest, count: @table.missing_count() })
+  }
+}
+
+// Lists the gaps from `low` to `high`, including both, in ascending order.
+pub fn Totals.gaps_between(self, low: Int, high: Int) -> List<Int> {
+  // Where the gaps end, a caller can ask for them all without waiting for the rest of the range.
+  last = if @table.factor == 1 { min(high, @table.last_missing()) } else { high }
+  var gaps = List<Int>()
+  for total in max(low, 1)..=last {
+    if not @has(total) { gaps.push(total) }
+  }
+
+  gaps
+}

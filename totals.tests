@@ -140,3 +140,48 @@ test "a packing leaves no room for one more of a larger size" (sample: Sample, t
 test "the largest Int can be packed in ones" {
   expect Totals.of([1]).packing(largest) == [Packs { size: 1, count: largest }]
 }
+
+test "the largest order that the boxes can't fill is 43" {
+  expect boxes().gaps() == :finite(FiniteGaps { largest: 43, count: 22 })
+  expect "{boxes().gaps()}" == "22 gaps, ending at 43"
+  expect boxes().gaps_between(28, largest) == [28, 31, 34, 37, 43]
+  expect boxes().gaps_between(Int.min_value(), 3) == [1, 2, 3]
+  expect boxes().gaps_between(5, 4).is_empty()
+}
+
+test "sizes that share a factor have endless gaps, and it's named" {
+  set = Totals.of([12, 18, 30])
+  expect set.gaps() == :endless(6)
+  expect "{set.gaps()}" == "the gaps never end, since every size is a multiple of 6"
+  expect set.gaps_between(largest - 2, largest) == [largest - 2, largest]
+}
+
+test "a pack of 1 leaves no gaps, and no packs leave only gaps" {
+  expect Totals.of([1, 5]).gaps() == :no_gaps
+  expect Totals.of([1]).gaps_between(0, largest).is_empty()
+  expect Totals.of([]).gaps() == :no_packs
+  expect Totals.of([]).gaps_between(-1, 2) == [1, 2]
+}
+
+test "the gaps are the model's" (sample: Sample) {
+  sizes = sample.sizes()
+  gaps = model.gaps(model.fillable(sizes))
+  expected: Gaps = if sizes.all(size => size == 0) {
+    :no_packs
+  } else if model.shared_factor(sizes) > 1 {
+    :endless(model.shared_factor(sizes))
+  } else if gaps.last() is some(last) {
+    :finite(FiniteGaps { largest: last, count: gaps.size })
+  } else {
+    :no_gaps
+  }
+
+  expect Totals.of(sizes).gaps() == expected
+  expect Totals.of(sizes).gaps_between(0, horizon) == gaps
+}
+
+test "two sizes with no shared factor follow Sylvester's formulas" {
+  (a, b) = each((2, 3), (10_007, 10_009), (1009, 1_000_000_000_000_000))
+  expected = FiniteGaps { largest: a * b - a - b, count: (a - 1) * (b - 1) / 2 }
+  expect Totals.of([a, b]).gaps() == :finite(expected)
+}
