@@ -49,3 +49,7 @@ pub fn shared_factor(sizes: [Int]) -> Int {
   while not sizes.all(size => size % factor == 0) { factor -= 1 }
   factor
 }
+
+pub fn both(a: [Bool], b: [Bool]) -> List<Bool> {
+  List.filled_by(a.size, total => a[total] and b[total])
+}

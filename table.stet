@@ -8,7 +8,7 @@ pub type Problem =
   // The set needs more remainders than this limit allows.
   | too_many_remainders(Int)
 
-Problem is Shown {
+pub Problem is Shown {
   fn text(self) -> Text {
     match self {
       :negative_size(size) => "a pack can't have a size of {size}"
@@ -33,6 +33,8 @@ pub type Table {
   // The largest of the smallest totals, and not in units.
   pub readonly highest: Int,
 } where factor >= 0 and least.size > 0
+
+pub Table is Equal
 
 // The sizes have to be positive, and in ascending order.
 pub fn Table.of(sizes: [Int], max_remainders: Int) -> Table fails Problem {

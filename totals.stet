@@ -21,6 +21,13 @@ pub type Totals {
   pub readonly essential_sizes: List<Int>,
 }
 
+// A set has only one stored form, so sets are equal exactly when they have the same totals.
+pub Totals is Equal
+
+pub Totals is Shown {
+  fn text(self) -> Text { "totals of {@essential_sizes}" }
+}
+
 // Returns the totals that any number of packs of these sizes can make. The sizes can be in any
 // order, and can repeat.
 pub fn Totals.of(sizes: [Int], max_remainders: Int = no_limit) -> Totals fails Problem {
@@ -140,7 +147,7 @@ pub type Gaps =
 
 pub data FiniteGaps { largest: Int, count: Int }
 
-Gaps is Shown {
+pub Gaps is Shown {
   fn text(self) -> Text {
     match self {
       :no_gaps => "there are no gaps"
@@ -176,3 +183,6 @@ pub fn Totals.gaps_between(self, low: Int, high: Int) -> List<Int> {
 
   gaps
 }
+
+// Whether this set has every total that the other one has.
+pub fn Totals.has_all(self, other: Totals) -> Bool { other.essential_sizes.all(size => @has(size)) }

@@ -185,3 +185,18 @@ test "two sizes with no shared factor follow Sylvester's formulas" {
   expected = FiniteGaps { largest: a * b - a - b, count: (a - 1) * (b - 1) / 2 }
   expect Totals.of([a, b]).gaps() == :finite(expected)
 }
+
+test "sets are compared by their totals, and not by how they were made" {
+  expect Totals.of([20, 9, 6, 12, 6]) == boxes()
+  expect Totals.of([6, 9]) != boxes()
+  expect boxes().has_all(Totals.of([12, 29])) and not Totals.of([12, 29]).has_all(boxes())
+  expect "{Totals.of([20, 9, 6, 12])}" == "totals of [6, 9, 20]"
+}
+
+test "comparisons are the model's" (a: Sample, b: Sample) {
+  in_a = model.fillable(a.sizes())
+  in_b = model.fillable(b.sizes())
+  expect (Totals.of(a.sizes()) == Totals.of(b.sizes())) == (in_a == in_b)
+  expect Totals.of(a.sizes()).has_all(Totals.of(b.sizes())) == (model.both(in_a, in_b) == in_b)
+  expect Totals.of(a.sizes()) == Totals.of(model.essential(in_a))
+}
