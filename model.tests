@@ -53,3 +53,22 @@ pub fn shared_factor(sizes: [Int]) -> Int {
 pub fn both(a: [Bool], b: [Bool]) -> List<Bool> {
   List.filled_by(a.size, total => a[total] and b[total])
 }
+
+pub fn sums(a: [Bool], b: [Bool]) -> List<Bool> {
+  List.filled_by(a.size, total => {
+    for part in 0..=total {
+      if a[part] and b[total - part] { return true }
+    }
+
+    false
+  })
+}
+
+pub fn multiples(is_fillable: [Bool], scale: Int) -> List<Bool> {
+  var scaled = List.filled(is_fillable.size, false)
+  for total, is_member in is_fillable {
+    if is_member and total * scale < scaled.size { scaled[total * scale] = true }
+  }
+
+  scaled
+}

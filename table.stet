@@ -3,7 +3,8 @@
 
 pub type Problem =
   | negative_size(Int)
-  // The smallest total for some remainder doesn't fit in an Int.
+  | negative_scale(Int)
+  // An essential size, or the smallest total for some remainder, doesn't fit in an Int.
   | too_large
   // The set needs more remainders than this limit allows.
   | too_many_remainders(Int)
@@ -12,7 +13,8 @@ pub Problem is Shown {
   fn text(self) -> Text {
     match self {
       :negative_size(size) => "a pack can't have a size of {size}"
-      :too_large => "the smallest total for some remainder doesn't fit in an Int"
+      :negative_scale(scale) => "a set can't be scaled by {scale}"
+      :too_large => "the set needs totals that don't fit in an Int"
       :too_many_remainders(limit) => "the set needs more remainders than max_remainders ({limit})"
     }
   }
@@ -105,3 +107,9 @@ pub fn Table.last_missing(self) -> Int { @highest - @least.size * @factor }
 
 // Counts the positive multiples of the factor that are missing.
 pub fn Table.missing_count(self) -> Int { @least.sum(entry => Int(entry) / @least.size) }
+
+// Multiplies every total by a positive number, which changes only the unit.
+pub fn Table.scaled(self, scale: Int) -> Table fails Problem {
+  if max(@highest, @least.size * @factor) > Int.max_value() / scale { fail :too_large }
+  Table { factor: @factor * scale, least: @least, highest: @highest * scale }
+}

@@ -186,3 +186,18 @@ pub fn Totals.gaps_between(self, low: Int, high: Int) -> List<Int> {
 
 // Whether this set has every total that the other one has.
 pub fn Totals.has_all(self, other: Totals) -> Bool { other.essential_sizes.all(size => @has(size)) }
+
+// Returns every sum of a total from this set and one from the other, which is what their packs can
+// fill together.
+pub fn Totals.plus(self, other: Totals, max_remainders: Int = no_limit) -> Totals fails Problem {
+  Totals.of(@essential_sizes + other.essential_sizes, max_remainders)
+}
+
+// Returns this set with every total multiplied by a number, as if each pack held that many times
+// as much.
+pub fn Totals.scaled(self, scale: Int) -> Totals fails Problem {
+  if scale < 0 { fail :negative_scale(scale) }
+  if scale == 0 { return Totals.of([]) }
+  table = @table.scaled(scale)
+  Totals { table, essential_sizes: @essential_sizes.map(size => size * scale) }
+}

@@ -200,3 +200,36 @@ test "comparisons are the model's" (a: Sample, b: Sample) {
   expect Totals.of(a.sizes()).has_all(Totals.of(b.sizes())) == (model.both(in_a, in_b) == in_b)
   expect Totals.of(a.sizes()) == Totals.of(model.essential(in_a))
 }
+
+test "adding two sets pools their packs" {
+  expect Totals.of([6, 9]).plus(Totals.of([12, 20])) == boxes()
+  expect boxes().plus(Totals.of([])) == boxes()
+}
+
+test "a sum can need more remainders than either of its parts" {
+  expect Totals.of([100]).plus(Totals.of([101]), max_remainders: 99) fails :too_many_remainders(99)
+}
+
+test "a sum has the sums of the model's totals" (a: Sample, b: Sample) {
+  expected = model.sums(model.fillable(a.sizes()), model.fillable(b.sizes()))
+  expect members(Totals.of(a.sizes()).plus(Totals.of(b.sizes()))) == expected
+}
+
+test "a scaled set has the multiples of the model's totals" (
+  sample: Sample,
+  scale: model.SmallSize,
+) {
+  scaled = Totals.of(sample.sizes()).scaled(scale)
+  expect members(scaled) == model.multiples(model.fillable(sample.sizes()), scale)
+  expect scaled == Totals.of(sample.sizes().map(size => size * scale))
+}
+
+test "a scale that's negative or too large is refused" {
+  expect boxes().scaled(-1) fails :negative_scale(-1)
+
+  // The largest number that the boxes store is 49, the smallest total with a remainder of 1.
+  expect boxes().scaled(largest / 49).gaps() == :endless(largest / 49)
+  expect boxes().scaled(largest / 49 + 1) fails :too_large
+  expect Totals.of([2]).scaled(largest) fails :too_large
+  expect Totals.of([]).scaled(largest) == Totals.of([])
+}
