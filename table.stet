@@ -40,13 +40,15 @@ pub Table is Equal
 
 // The sizes have to be positive, and in ascending order.
 pub fn Table.of(sizes: [Int], max_remainders: Int) -> Table fails Problem {
-  if sizes.is_empty() { return Table { factor: 0, least: [0], highest: 0 } }
+  if sizes.is_empty() { return Table.only_zero() }
   factor = common_factor(sizes)
   units = sizes.map(size => size / factor)
   if units[0] > max_remainders { fail :too_many_remainders(max_remainders) }
 
   Table.from_least(factor, least_totals(units))
 }
+
+fn Table.only_zero() -> Table { Table { factor: 0, least: [0], highest: 0 } }
 
 fn Table.from_least(factor: Int, take least: List<Entry>) -> Table fails Problem {
   highest = least.max() else panic("a table has at least one remainder")
@@ -112,4 +114,54 @@ pub fn Table.missing_count(self) -> Int { @least.sum(entry => Int(entry) / @leas
 pub fn Table.scaled(self, scale: Int) -> Table fails Problem {
   if max(@highest, @least.size * @factor) > Int.max_value() / scale { fail :too_large }
   Table { factor: @factor * scale, least: @least, highest: @highest * scale }
+}
+
+// Returns sizes that fill just this table's totals: the smallest size, and each remainder's total.
+pub fn Table.sizes(self) -> List<Int> {
+  @least.map(entry => Int(entry) * @factor) + [@least.size * @factor]
+}
+
+pub fn Table.intersection(self, other: Table, max_remainders: Int) -> Table fails Problem {
+  if @factor == 0 or other.factor == 0 { return Table.only_zero() }
+  factor = (@factor / @factor.gcd(other.factor)).checked_mul(other.factor) else fail :too_large
+
+  var count = 1
+  while count <= max_remainders and not in_both(self, other, count * factor) {
+    if count == Int.max_value() / factor { fail :too_large }
+    count += 1
+  }
+
+  if count > max_remainders { fail :too_many_remainders(max_remainders) }
+
+  var least = List<Entry>.filled(count, 0)
+  for remainder in 1..count {
+    least[remainder] = u64(least_in_both(self, other, remainder * factor, count * factor) / factor)
+  }
+
+  Table.from_least(factor, least)
+}
+
+fn in_both(a: Table, b: Table, total: Int) -> Bool { a.has(total) and b.has(total) }
+
+// Returns the smallest total that both tables have, among those that leave this remainder of a size
+// that they both have.
+fn least_in_both(a: Table, b: Table, remainder: Int, size: Int) -> Int fails Problem {
+  // Neither table misses a multiple of its factor above its highest total, so start there, or as
+  // near to there as an Int goes.
+  packs = min(max(a.highest, b.highest).ceil_div(size), (Int.max_value() - remainder) / size)
+  start = remainder + packs * size
+  if not in_both(a, b, start) { fail :too_large }
+  start - most_packs(start, size, rest => in_both(a, b, rest)) * size
+}
+
+// Returns how many packs of this size can be taken from a fillable total, so that the rest is still
+// fillable. If some number can be taken then so can any fewer, which allows a binary search.
+pub fn most_packs(total: Int, size: Int, is_fillable: fn(Int) -> Bool) -> Int {
+  var low = 0, high = total / size
+  while low < high {
+    count = high - (high - low) / 2
+    if is_fillable(total - count * size) { low = count } else { high = count - 1 }
+  }
+
+  low
 }

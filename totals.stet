@@ -5,7 +5,7 @@
 
 pub module
 
-import ./table { Table }
+import ./table { Table, most_packs }
 
 // The default for `max_remainders`. A set takes eight bytes for each remainder of its smallest
 // size, so pass a limit if the sizes come from someone that you don't trust.
@@ -122,18 +122,6 @@ pub fn Totals.packing(self, total: Int) -> List<Packs>? {
   packing
 }
 
-// Returns how many packs of this size can be taken from a fillable total, so that the rest is still
-// fillable. If some number can be taken then so can any fewer, which allows a binary search.
-fn most_packs(total: Int, size: Int, is_fillable: fn(Int) -> Bool) -> Int {
-  var low = 0, high = total / size
-  while low < high {
-    count = high - (high - low) / 2
-    if is_fillable(total - count * size) { low = count } else { high = count - 1 }
-  }
-
-  low
-}
-
 // The positive totals that can't be filled are a set's gaps.
 pub type Gaps =
   // There's a pack of 1, so everything can be filled.
@@ -200,4 +188,13 @@ pub fn Totals.scaled(self, scale: Int) -> Totals fails Problem {
   if scale == 0 { return Totals.of([]) }
   table = @table.scaled(scale)
   Totals { table, essential_sizes: @essential_sizes.map(size => size * scale) }
+}
+
+// Returns the totals that both sets have. Its smallest size can be as large as the product of
+// theirs, and it can have far more essential sizes than either.
+pub fn Totals.intersection(self, other: Totals, max_remainders: Int = no_limit) -> Totals
+    fails Problem {
+  table = @table.intersection(other.table, max_remainders)
+  sizes = distinct_positive(table.sizes())
+  Totals.from_table(table, sizes)
 }

@@ -233,3 +233,33 @@ test "a scale that's negative or too large is refused" {
   expect Totals.of([2]).scaled(largest) fails :too_large
   expect Totals.of([]).scaled(largest) == Totals.of([])
 }
+
+test "an intersection has the orders that both suppliers can fill" {
+  expect Totals.of([3, 5]).intersection(Totals.of([2, 7])).essential_sizes == [6, 8, 9, 10, 11, 13]
+  expect Totals.of([4]).intersection(Totals.of([6])) == Totals.of([12])
+  expect boxes().intersection(Totals.of([1])) == boxes()
+  expect boxes().intersection(Totals.of([])) == Totals.of([])
+}
+
+test "an intersection has the totals that both models fill" (a: Sample, b: Sample) {
+  common = Totals.of(a.sizes()).intersection(Totals.of(b.sizes()))
+  expected = model.both(model.fillable(a.sizes()), model.fillable(b.sizes()))
+  expect members(common) == expected
+  expect common.essential_sizes.filter(size => size <= horizon) == model.essential(expected)
+  expect common == Totals.of(common.essential_sizes)
+}
+
+test "an intersection that needs too many remainders is refused" {
+  (a, b) = (Totals.of([3, 5]), Totals.of([2, 7]))
+  expect a.intersection(b, max_remainders: 6).has(6)
+  expect a.intersection(b, max_remainders: 5) fails :too_many_remainders(5)
+}
+
+test "an intersection is refused only if its totals don't fit" {
+  edge = Totals.of([2, largest])
+  expect edge.intersection(edge) == edge
+  expect edge.intersection(Totals.of([3, 4])) fails :too_large
+  expect Totals.of([largest]).intersection(Totals.of([2])) fails :too_large
+  expect Totals.of([largest]).intersection(Totals.of([3, 4])) == Totals.of([largest])
+  expect Totals.of([largest - 2]).intersection(edge) fails :too_large
+}
