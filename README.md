@@ -1,2 +1,53 @@
 # totals
-A Stet package for the totals that packs of given sizes can add up to. SPEC.md says what it's for.
+With boxes of 6, 9 and 20, some orders can be filled exactly and others never can. This Stet package treats all the fillable totals as one value, which you can query, add, intersect, scale and compare. (Mathematicians call it a numerical monoid, and its largest gap the Frobenius number.)
+
+Add it to a project with `stet add DIR local/totals`, where DIR is this folder.
+
+```stet
+import local/totals { FiniteGaps, Packs, Totals }
+
+test "boxes of 6, 9 and 20" {
+  boxes = Totals.of([6, 9, 12, 20])
+  expect boxes.has(44) and not boxes.has(43)
+  expect boxes.at_most(43) == 42 and boxes.at_least(43) == 44
+  expect boxes.packing(49) == [Packs { size: 20, count: 2 }, Packs { size: 9, count: 1 }]
+  expect boxes.essential_sizes == [6, 9, 20]
+  expect totals.redundant_sizes([6, 9, 12, 20]) == [12]
+  expect boxes.gaps() == :finite(FiniteGaps { largest: 43, count: 22 })
+
+  small = Totals.of([6, 9])
+  expect small.gaps() == :endless(3)
+  expect small.plus(Totals.of([20])) == boxes and boxes.has_all(small)
+  expect small == Totals.of([2, 3]).scaled(3)
+  expect small.intersection(Totals.of([4])) == Totals.of([12])
+}
+```
+
+demo/main.stet is a whole program that uses the package.
+
+## Calls
+A set is stored as the smallest total for each remainder of its smallest size. Below, m is the number of remainders, which is the smallest size divided by any factor that the sizes share, and k is the number of essential sizes.
+
+| Call | What it gives | Time |
+|-|-|-|
+| `Totals.of(sizes)` | The totals that these sizes can fill | m × k |
+| `has(total)` | Whether a total can be filled | constant |
+| `at_most(total)`, `at_least(total)` | The nearest fillable total on that side, or none if no Int is one | the distance, at most m |
+| `packing(total)` | How many packs of each size to use, largest size first, or none | k × log total |
+| `essential_sizes` | The sizes that can't be spared, in ascending order | a field |
+| `totals.redundant_sizes(sizes)` | The sizes that can be dropped, including repeats and 0 | m × k |
+| `gaps()` | `:finite` with the largest gap and their count, `:endless` with the shared factor, `:no_gaps` or `:no_packs` | m |
+| `gaps_between(low, high)` | The gaps in a range that includes both ends | the range, up to the largest gap |
+| `a.plus(b)` | Every sum of a total from each | m × k |
+| `a.intersection(b)` | The totals that both have | m × (k + log total), for the result's m and k |
+| `a.scaled(n)` | Every total multiplied by n | m |
+| `a == b`, `a.has_all(b)` | Whether they have the same totals, or a has all of b's | m, and k |
+
+A packing uses only essential sizes, and takes as many of the largest as it can. That isn't always the fewest packs.
+
+## Limits
+A call that makes a set can fail with a `Problem`: a negative size or scale, or `:too_large` if an essential size or the smallest total for some remainder doesn't fit in an Int.
+
+A set takes 8 bytes for each remainder. Five sizes of a million or more take about 50 ms, and three of a hundred million take 7 s and 900 MB. An intersection can be far larger than its parts: that of [1000, 1001] and [1002, 1003] has 335,000 remainders and 167,833 essential sizes, and takes 9 s to make, and minutes to add to another set.
+
+There's no limit by default. If the sizes come from someone you don't trust, pass `max_remainders` to `of`, `plus`, `intersection` and `redundant_sizes`, which then fail with `:too_many_remainders` before they do the work. Since k is at most m, that limits the time too.
