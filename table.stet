@@ -1,6 +1,13 @@
 // Stores an endless set of totals as the smallest total for each remainder of the smallest size.
 // Adding smallest packs to that total gives all the others that have its remainder.
 
+part proofs/table
+
+import ./fillable {
+  can_fill, divides_in_turn, is_scaled, multiples_are_fillable, one_more_size, scaling,
+  shares_factor, size_is_fillable, sums_are_fillable,
+}
+
 pub type Problem =
   | negative_size(Int)
   | negative_scale(Int)
@@ -35,22 +42,44 @@ pub type Table {
   // The largest of the smallest totals, and not in units.
   pub readonly highest: Int,
 } where factor >= 0 and least.size > 0
+  claim is_well_formed(@least)
+  claim @factor > 0 or @least.size == 1
+  claim every entry in @least { entry < unreached and entry * @factor <= @highest }
+  claim any entry in @least { entry * @factor == @highest }
+  claim @least.size * @factor <= Int.max_value()
+
+// The table has just the totals that these sizes can fill.
+pub spec fn Table.is_for(self, sizes: [Int]) -> Bool {
+  every total: Int { @has(total) == can_fill(sizes, total) }
+}
 
 pub Table is Equal
 
-// The sizes have to be positive, and in ascending order.
+// The smallest size has to come first.
 pub fn Table.of(sizes: [Int], max_remainders: Int) -> Table fails Problem {
+  proved require every size in sizes { size > 0 }
+  claim if succeeds { result.is_for(sizes) }
+
   if sizes.is_empty() { return Table.only_zero() }
   factor = common_factor(sizes)
   units = sizes.map(size => size / factor)
   if units[0] > max_remainders { fail :too_many_remainders(max_remainders) }
 
-  Table.from_least(factor, least_totals(units))
+  prove is_scaled(sizes, units, factor)
+  table = Table.from_least(factor, least_totals(units))
+  prove every total: Int { table.has(total) == can_fill(sizes, total) } by {
+    exact_in_units(table, sizes, units, total)
+  }
+
+  table
 }
 
 fn Table.only_zero() -> Table { Table { factor: 0, least: [0], highest: 0 } }
 
 fn Table.from_least(factor: Int, take least: List<Entry>) -> Table fails Problem {
+  proved require factor > 0, is_well_formed(least), least.size * factor <= Int.max_value()
+  claim if succeeds { result.factor == factor and result.least == old least }
+
   highest = least.max() else panic("a table has at least one remainder")
   if highest > Int.max_value() / factor { fail :too_large }
   Table { factor, least, highest: Int(highest) * factor }
@@ -64,17 +93,51 @@ pub fn Table.has(self, total: Int) -> Bool {
 fn reaches(least: [Entry], total: Int) -> Bool { least[total % least.size] <= total }
 
 fn common_factor(sizes: [Int]) -> Int {
+  proved require sizes.size > 0, every size in sizes { size > 0 }
+  claim result > 0 and every size in sizes { size % result == 0 }
+
   var factor = 0
-  for size in sizes { factor = factor.gcd(size) }
+  for at, size in sizes {
+    invariant if at == 0 { factor == 0 } else { factor > 0 }
+    invariant every earlier in sizes[..at] { earlier % factor == 0 }
+
+    spec before = factor
+    factor = factor.gcd(size)
+    prove every earlier in sizes[..at] { earlier % factor == 0 } by {
+      divides_in_turn(factor, before, earlier)
+    }
+  }
+
   factor
 }
 
 // Returns the smallest total for each remainder of the first size.
 fn least_totals(sizes: [Int]) -> List<Entry> {
+  proved require sizes.size > 0, every size in sizes { size > 0 }
+  claim result.size == sizes[0] and is_well_formed(result) and is_exact(result, sizes)
+
   var least = List<Entry>.filled(sizes[0], unreached)
   least[0] = 0
-  for size in sizes {
-    if not reaches(least, size) { add_size(edit least, size) }
+  prove sizes[..1] == [sizes[0]]
+  prove every total: Int { is_reached(least, total) == can_fill(sizes[..1], total) } by {
+    one_size_is_exact(least, sizes[0], total)
+  }
+
+  for at in 1..sizes.size {
+    invariant least.size == sizes[0] and is_well_formed(least) and is_exact(least, sizes[..at])
+
+    prove sizes[..at + 1] == sizes[..at] + [sizes[at]]
+    if reaches(least, sizes[at]) {
+      prove every total: Int {
+        can_fill(sizes[..at + 1], total) == can_fill(sizes[..at], total)
+      } by {
+        one_more_size(sizes[..at], sizes[at], total)
+      }
+
+      continue
+    }
+
+    add_size(edit least, sizes[at], proof_only(sizes[..at]))
   }
 
   least
@@ -85,16 +148,36 @@ fn least_totals(sizes: [Int]) -> List<Entry> {
 // Adding a pack leads from one remainder to another, and so round a cycle. A walk round it gets
 // every total right once it has passed the cycle's lowest, so it stops within two laps. This is a
 // form of Böcker and Lipták's round-robin algorithm.
-fn add_size(edit least: [Entry], size: Int) {
+fn add_size(edit least: [Entry], size: Int, earlier: ProofOnly<List<Int>>) {
+  proved require size > 0, is_well_formed(least), is_exact(least, earlier)
+  claim is_well_formed(least) and is_exact(least, earlier + [size])
+
+  spec sizes = earlier + [size]
+  proof sound_at_first(least, earlier, size)
+
   step = size % least.size
   var is_settled = List.filled(least.size, false)
   for start in 0..least.size {
+    invariant is_lowered(least, old least, sizes)
+    invariant every r in 0..least.size {
+      if is_settled[r] { is_settled_at(least, size, r) } else { r >= start }
+    }
+
     var at = start
     while not is_settled[at] {
+      invariant is_lowered(least, old least, sizes)
+      invariant every r in 0..least.size {
+        if is_settled[r] { is_settled_at(least, size, r) } else { r > start or r == at }
+      }
+
       is_settled[at] = true
       next = if at + step < least.size { at + step } else { at + step - least.size }
       total = least[at] + u64(size)
+      proof remainder_of_sum(size, at, least.size)
+      prove next == (at + size) % least.size
       if total < least[next] {
+        proof sums_are_fillable(sizes, least[at], size)
+        proof remainder_of_sum(least[at], size, least.size)
         least[next] = total
         is_settled[next] = false
       }
@@ -102,6 +185,8 @@ fn add_size(edit least: [Entry], size: Int) {
       at = next
     }
   }
+
+  proof exact_at_last(least, old least, earlier, size)
 }
 
 // Returns the largest multiple of the factor that's missing. It's negative if none is.
@@ -135,7 +220,12 @@ pub fn Table.intersection(self, other: Table, max_remainders: Int) -> Table fail
 
   var least = List<Entry>.filled(count, 0)
   for remainder in 1..count {
-    least[remainder] = u64(least_in_both(self, other, remainder * factor, count * factor) / factor)
+    invariant least.size == count and least[0] == 0
+    invariant every done in 0..remainder { least[done] % count == done }
+
+    total = least_in_both(self, other, remainder * factor, count * factor)
+    proof remainder_in_units(total, remainder, count, factor)
+    least[remainder] = u64(total / factor)
   }
 
   Table.from_least(factor, least)
@@ -146,6 +236,10 @@ fn in_both(a: Table, b: Table, total: Int) -> Bool { a.has(total) and b.has(tota
 // Returns the smallest total that both tables have, among those that leave this remainder of a size
 // that they both have.
 fn least_in_both(a: Table, b: Table, remainder: Int, size: Int) -> Int fails Problem {
+  proved require 0 <= remainder < size
+  claim if succeeds { result >= 0 and result % size == remainder }
+  claim if succeeds { in_both(a, b, result) and not in_both(a, b, result - size) }
+
   // Neither table misses a multiple of its factor above its highest total, so start there, or as
   // near to there as an Int goes.
   packs = min(max(a.highest, b.highest).ceil_div(size), (Int.max_value() - remainder) / size)
@@ -157,8 +251,17 @@ fn least_in_both(a: Table, b: Table, remainder: Int, size: Int) -> Int fails Pro
 // Returns how many packs of this size can be taken from a fillable total, so that the rest is still
 // fillable. If some number can be taken then so can any fewer, which allows a binary search.
 pub fn most_packs(total: Int, size: Int, is_fillable: fn(Int) -> Bool) -> Int {
+  proved require total >= 0, size > 0
+  claim 0 <= result <= total / size
+  claim result == 0 or is_fillable(total - result * size)
+  claim result == total / size or not is_fillable(total - (result + 1) * size)
+
   var low = 0, high = total / size
   while low < high {
+    invariant 0 <= low <= high <= total / size
+    invariant low == 0 or is_fillable(total - low * size)
+    invariant high == total / size or not is_fillable(total - (high + 1) * size)
+
     count = high - (high - low) / 2
     if is_fillable(total - count * size) { low = count } else { high = count - 1 }
   }

@@ -20,6 +20,7 @@ pub type Totals {
   // of them can be spared.
   pub readonly essential_sizes: List<Int>,
 }
+  claim every size in @essential_sizes { size > 0 }
 
 // A set has only one stored form, so sets are equal exactly when they have the same totals.
 pub Totals is Equal
@@ -47,6 +48,8 @@ fn distinct_positive(sizes: [Int]) -> List<Int> {
 // Picks out the essential sizes from some that fill just the table's totals. They have to be
 // positive, distinct and in ascending order.
 fn Totals.from_table(take table: Table, sizes: [Int]) -> Totals {
+  proved require every size in sizes { size > 0 }
+
   var essential_sizes = List<Int>()
   for size in sizes {
     if not can_split(table, essential_sizes, size) { essential_sizes.push(size) }

@@ -1,0 +1,126 @@
+// What it means for sizes to fill a total, and the facts about it that the proofs use. Nothing here
+// is compiled.
+
+// A total can be filled with none of the last size, or with one of them and a fillable rest.
+pub spec fn can_fill(sizes: [Int], total: Int) -> Bool {
+  decreases sizes.size + max(total, 0)
+  claim if result { total >= 0 }
+  claim if total == 0 { result }
+
+  size = sizes.last() else return total == 0
+  can_fill(sizes[..sizes.size - 1], total) or (0 < size <= total and can_fill(sizes, total - size))
+}
+
+pub proof fn sums_are_fillable(sizes: [Int], a: Int, b: Int) {
+  require can_fill(sizes, a), can_fill(sizes, b)
+  decreases sizes.size + a + b
+  claim can_fill(sizes, a + b)
+
+  if sizes.last() is some(size) {
+    if 0 < size <= a and can_fill(sizes, a - size) {
+      sums_are_fillable(sizes, a - size, b)
+    } else if 0 < size <= b and can_fill(sizes, b - size) {
+      sums_are_fillable(sizes, a, b - size)
+    } else {
+      sums_are_fillable(sizes[..sizes.size - 1], a, b)
+    }
+  }
+}
+
+pub proof fn size_is_fillable(sizes: [Int], size: Int) {
+  require size >= 0, sizes.has(size)
+  decreases sizes.size
+  claim can_fill(sizes, size)
+
+  if sizes[sizes.size - 1] != size { size_is_fillable(sizes[..sizes.size - 1], size) }
+}
+
+// Returns the size of one of the packs that fill a total.
+pub spec fn some_pack(sizes: [Int], total: Int) -> Int {
+  require total > 0, can_fill(sizes, total)
+  decreases sizes.size
+  claim sizes.has(result) and 0 < result <= total and can_fill(sizes, total - result)
+
+  size = sizes[sizes.size - 1]
+  if 0 < size <= total and can_fill(sizes, total - size) {
+    size
+  } else {
+    some_pack(sizes[..sizes.size - 1], total)
+  }
+}
+
+pub proof fn multiples_are_fillable(sizes: [Int], size: Int, count: Int) {
+  require can_fill(sizes, size), count >= 0
+  decreases count
+  claim can_fill(sizes, count * size)
+
+  if count > 0 {
+    multiples_are_fillable(sizes, size, count - 1)
+    sums_are_fillable(sizes, (count - 1) * size, size)
+  }
+}
+
+// If some sizes can stand in for each of the others, they fill all that the others do.
+pub proof fn covers(sizes: [Int], others: [Int], total: Int) {
+  require every size in others { size <= 0 or can_fill(sizes, size) }
+  require can_fill(others, total)
+  decreases total
+  claim can_fill(sizes, total)
+
+  if total > 0 {
+    size = some_pack(others, total)
+    covers(sizes, others, total - size)
+    sums_are_fillable(sizes, total - size, size)
+  }
+}
+
+pub proof fn shares_factor(sizes: [Int], factor: Int, total: Int) {
+  require factor > 0, every size in sizes { size % factor == 0 }
+  require can_fill(sizes, total)
+  decreases total
+  claim total % factor == 0
+
+  if total > 0 {
+    shares_factor(sizes, factor, total - some_pack(sizes, total))
+  }
+}
+
+pub proof fn divides_in_turn(a: Int, b: Int, c: Int) {
+  require a > 0, b > 0, c >= 0, b % a == 0, c % b == 0
+  claim c % a == 0
+
+  prove c == c / b * (b / a) * a
+}
+
+pub spec fn is_scaled(large: [Int], small: [Int], scale: Int) -> Bool {
+  scale > 0
+    and large.size == small.size
+    and every i in 0..small.size { large[i] == small[i] * scale }
+}
+
+pub proof fn scaling(large: [Int], small: [Int], scale: Int, total: Int) {
+  require is_scaled(large, small, scale)
+  decreases small.size + max(total, 0)
+  claim can_fill(large, total * scale) == can_fill(small, total)
+
+  if small.last() is some(size) {
+    scaling(large[..large.size - 1], small[..small.size - 1], scale, total)
+    if 0 < size <= total { scaling(large, small, scale, total - size) }
+  }
+}
+
+// One more size loses no totals, and adds none if the others could already fill it.
+pub proof fn one_more_size(sizes: [Int], size: Int, total: Int) {
+  claim if can_fill(sizes, total) { can_fill(sizes + [size], total) }
+  claim if can_fill(sizes, size) and can_fill(sizes + [size], total) { can_fill(sizes, total) }
+
+  prove (sizes + [size])[..sizes.size] == sizes
+
+  if can_fill(sizes, size) and can_fill(sizes + [size], total) {
+    prove every other in sizes { other <= 0 or can_fill(sizes, other) } by {
+      if other > 0 { size_is_fillable(sizes, other) }
+    }
+
+    covers(sizes, sizes + [size], total)
+  }
+}
