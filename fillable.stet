@@ -92,6 +92,44 @@ pub proof fn divides_in_turn(a: Int, b: Int, c: Int) {
   prove c == c / b * (b / a) * a
 }
 
+pub proof fn divides_by_both(total: Int, a: Int, b: Int) {
+  require total >= 0, a > 0, b > 0
+  claim (total % (b * a) == 0) == (total % a == 0 and total / a % b == 0)
+  claim total / (b * a) == total / a / b
+}
+
+// Euclid's algorithm, which carries along the fact that `whole` divides each number times `total`.
+spec fn euclid(a: Int, b: Int, total: Int, whole: Int) -> Int {
+  require a > 0, b >= 0, total >= 0, whole > 0, a * total % whole == 0, b * total % whole == 0
+  decreases b
+  claim result > 0 and a % result == 0 and b % result == 0 and result * total % whole == 0
+
+  if b == 0 { return a }
+  prove a % b * total == (a * total / whole - a / b * (b * total / whole)) * whole
+  divisor = euclid(b, a % b, total, whole)
+  prove a == (a / b * (b / divisor) + a % b / divisor) * divisor
+  divisor
+}
+
+// A common multiple of two numbers is a multiple of their least one.
+pub proof fn lcm_divides(a: Int, b: Int, gcd: Int, total: Int) {
+  require 0 < a <= Int.max_value(), b > 0, gcd > 0, a % gcd == 0
+  require every divisor: Int {
+    if divisor > 0 and a % divisor == 0 and b % divisor == 0 { gcd % divisor == 0 }
+  }
+
+  require total >= 0, total % a == 0, total % b == 0
+  claim total % (a / gcd * b) == 0
+
+  prove a * total == total / b * (a * b) and b * total == total / a * (a * b)
+
+  divisor = euclid(a, b, total, a * b)
+  prove gcd % divisor == 0
+  times = gcd / divisor * (divisor * total / (a * b))
+  prove gcd * total == times * (a * b)
+  prove total == times * (a / gcd * b)
+}
+
 pub spec fn is_scaled(large: [Int], small: [Int], scale: Int) -> Bool {
   scale > 0
     and large.size == small.size

@@ -4,8 +4,9 @@
 part proofs/table
 
 import ./fillable {
-  can_fill, divides_in_turn, is_scaled, multiples_are_fillable, one_more_size, scaling,
-  shares_factor, size_is_fillable, sums_are_fillable,
+  can_fill, divides_by_both, divides_in_turn, lcm_divides, some_pack, is_scaled,
+  multiples_are_fillable, one_more_size, scaling, shares_factor, size_is_fillable,
+  sums_are_fillable,
 }
 
 pub type Problem =
@@ -51,6 +52,15 @@ pub type Table {
 // The table has just the totals that these sizes can fill.
 pub spec fn Table.is_for(self, sizes: [Int]) -> Bool {
   every total: Int { @has(total) == can_fill(sizes, total) }
+}
+
+// The sum of two totals is a total.
+pub spec fn Table.is_closed(self) -> Bool {
+  every a: Int {
+    every b: Int {
+      if @has(a) and @has(b) and a + b <= Int.max_value() { @has(a + b) }
+    }
+  }
 }
 
 pub Table is Equal
@@ -197,21 +207,56 @@ pub fn Table.missing_count(self) -> Int { @least.sum(entry => Int(entry) / @leas
 
 // Multiplies every total by a positive number, which changes only the unit.
 pub fn Table.scaled(self, scale: Int) -> Table fails Problem {
+  proved require scale > 0
+  claim if succeeds {
+    every total: Int {
+      result.has(total) == (total % scale == 0 and @has(total / scale))
+    }
+  }
+
   if max(@highest, @least.size * @factor) > Int.max_value() / scale { fail :too_large }
-  Table { factor: @factor * scale, least: @least, highest: @highest * scale }
+  scaled = Table { factor: @factor * scale, least: @least, highest: @highest * scale }
+  prove every total: Int {
+    scaled.has(total) == (total % scale == 0 and @has(total / scale))
+  } by {
+    if total > 0 and @factor > 0 { divides_by_both(total, scale, @factor) }
+  }
+
+  scaled
 }
 
 // Returns sizes that fill just this table's totals: the smallest size, and each remainder's total.
 pub fn Table.sizes(self) -> List<Int> {
-  @least.map(entry => Int(entry) * @factor) + [@least.size * @factor]
+  claim every size in result { size >= 0 }
+  claim every size in result { @has(size) }
+  claim every total: Int {
+    if @has(total) { can_fill(result, total) }
+  }
+
+  sizes = @least.map(entry => Int(entry) * @factor) + [@least.size * @factor]
+  prove every remainder, entry in @least { @has(sizes[remainder]) } by { has_in_units(self, entry) }
+  proof has_in_units(self, @least.size)
+  prove every total: Int {
+    if @has(total) { can_fill(sizes, total) }
+  } by {
+    filled_by_entries(self, sizes, total)
+  }
+
+  sizes
 }
 
 pub fn Table.intersection(self, other: Table, max_remainders: Int) -> Table fails Problem {
+  claim if succeeds and @is_closed() and other.is_closed() {
+    every total: Int { result.has(total) == (@has(total) and other.has(total)) }
+  }
+
   if @factor == 0 or other.factor == 0 { return Table.only_zero() }
   factor = (@factor / @factor.gcd(other.factor)).checked_mul(other.factor) else fail :too_large
 
   var count = 1
   while count <= max_remainders and not in_both(self, other, count * factor) {
+    invariant count >= 1 and count * factor <= Int.max_value()
+
     if count == Int.max_value() / factor { fail :too_large }
     count += 1
   }
@@ -222,13 +267,27 @@ pub fn Table.intersection(self, other: Table, max_remainders: Int) -> Table fail
   for remainder in 1..count {
     invariant least.size == count and least[0] == 0
     invariant every done in 0..remainder { least[done] % count == done }
+    invariant every done in 0..remainder {
+      is_least_in_both(self, other, least[done] * factor, count * factor)
+    }
 
     total = least_in_both(self, other, remainder * factor, count * factor)
     proof remainder_in_units(total, remainder, count, factor)
     least[remainder] = u64(total / factor)
   }
 
-  Table.from_least(factor, least)
+  common = Table.from_least(factor, least)
+  prove every total: Int {
+    if @is_closed() and other.is_closed() { common.has(total) == in_both(self, other, total) }
+  } by {
+    if in_both(self, other, total) {
+      lcm_divides(@factor, other.factor, @factor.gcd(other.factor), total)
+    }
+
+    intersection_is_exact(self, other, common, total)
+  }
+
+  common
 }
 
 fn in_both(a: Table, b: Table, total: Int) -> Bool { a.has(total) and b.has(total) }
@@ -238,7 +297,7 @@ fn in_both(a: Table, b: Table, total: Int) -> Bool { a.has(total) and b.has(tota
 fn least_in_both(a: Table, b: Table, remainder: Int, size: Int) -> Int fails Problem {
   proved require 0 <= remainder < size
   claim if succeeds { result >= 0 and result % size == remainder }
-  claim if succeeds { in_both(a, b, result) and not in_both(a, b, result - size) }
+  claim if succeeds { is_least_in_both(a, b, result, size) }
 
   // Neither table misses a multiple of its factor above its highest total, so start there, or as
   // near to there as an Int goes.

@@ -130,3 +130,77 @@ proof fn remainder_in_units(total: Int, remainder: Int, count: Int, factor: Int)
   prove total == units * factor
   prove total / factor == units
 }
+
+proof fn has_in_units(table: Table, units: Int) {
+  require units >= 0, units * table.factor <= Int.max_value()
+  claim table.has(units * table.factor) == (table.factor == 0 or is_reached(table.least, units))
+}
+
+proof fn filled_by_entries(table: Table, sizes: [Int], total: Int) {
+  require sizes.size == table.least.size + 1
+  require every remainder, entry in table.least { sizes[remainder] == entry * table.factor }
+  require sizes[table.least.size] == table.least.size * table.factor
+  require 0 <= total <= Int.max_value(), table.has(total)
+  claim can_fill(sizes, total)
+
+  if total > 0 {
+    count = table.least.size
+    units = total / table.factor
+    packs = units / count - table.least[units % count] / count
+    prove units == table.least[units % count] + packs * count and packs >= 0
+    prove total == sizes[units % count] + packs * sizes[count]
+    size_is_fillable(sizes, sizes[units % count])
+    size_is_fillable(sizes, sizes[count])
+    multiples_are_fillable(sizes, sizes[count], packs)
+    sums_are_fillable(sizes, sizes[units % count], packs * sizes[count])
+  }
+}
+
+spec fn is_least_in_both(a: Table, b: Table, total: Int, size: Int) -> Bool {
+  0 <= total <= Int.max_value()
+    and 0 < size <= Int.max_value()
+    and in_both(a, b, total)
+    and not in_both(a, b, total - size)
+}
+
+proof fn has_more_packs(table: Table, total: Int, size: Int, count: Int) {
+  require total >= 0,
+    0 < size <= Int.max_value(),
+    count >= 0,
+    total + count * size <= Int.max_value()
+  require table.is_closed(), table.has(total), table.has(size)
+  decreases count
+  claim table.has(total + count * size)
+
+  if count > 0 { has_more_packs(table, total + size, size, count - 1) }
+}
+
+proof fn intersection_is_exact(a: Table, b: Table, common: Table, total: Int) {
+  require Int.min_value() <= total <= Int.max_value(), a.is_closed(), b.is_closed()
+  require common.factor > 0, in_both(a, b, common.least.size * common.factor)
+  require every entry in common.least {
+    is_least_in_both(a, b, entry * common.factor, common.least.size * common.factor)
+  }
+
+  require if in_both(a, b, total) { total % common.factor == 0 }
+  claim common.has(total) == in_both(a, b, total)
+
+  if total > 0 and total % common.factor == 0 {
+    count = common.least.size
+    size = count * common.factor
+    units = total / common.factor
+    entry = common.least[units % count]
+    packs = units / count - entry / count
+    prove units == entry + packs * count
+    prove total == entry * common.factor + packs * size
+    prove is_least_in_both(a, b, entry * common.factor, size)
+    prove common.has(total) == (packs >= 0)
+    if packs >= 0 {
+      has_more_packs(a, entry * common.factor, size, packs)
+      has_more_packs(b, entry * common.factor, size, packs)
+    } else if in_both(a, b, total) {
+      has_more_packs(a, total, size, -packs - 1)
+      has_more_packs(b, total, size, -packs - 1)
+    }
+  }
+}
