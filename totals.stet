@@ -5,6 +5,15 @@
 
 pub module
 
+part proofs/totals
+
+import ./essential {
+  essential_pack, fill_alike, is_ascending, is_essential, keeping_essential, scaled_is_essential,
+  splits,
+}
+import ./fillable {
+  can_fill, covers, is_scaled, scaling, shares_factor, size_is_fillable, sums_are_fillable,
+}
 import ./table { Table, most_packs }
 
 // The default for `max_remainders`. A set takes eight bytes for each remainder of its smallest
@@ -20,7 +29,9 @@ pub type Totals {
   // of them can be spared.
   pub readonly essential_sizes: List<Int>,
 }
-  claim every size in @essential_sizes { size > 0 }
+  claim @table.is_for(@essential_sizes)
+  claim every size in @essential_sizes { is_essential(@essential_sizes, size) }
+  claim is_ascending(@essential_sizes)
 
 // A set has only one stored form, so sets are equal exactly when they have the same totals.
 pub Totals is Equal
@@ -32,6 +43,16 @@ pub Totals is Shown {
 // Returns the totals that any number of packs of these sizes can make. The sizes can be in any
 // order, and can repeat.
 pub fn Totals.of(sizes: [Int], max_remainders: Int = no_limit) -> Totals fails Problem {
+  // A total is called fillable exactly when some packs add up to it.
+  claim if succeeds {
+    every total: Int { result.has(total) == can_fill(sizes, total) }
+  }
+
+  // It invents no sizes.
+  claim if succeeds {
+    every size in result.essential_sizes { sizes.has(size) }
+  }
+
   if sizes.first_where(size => size < 0) is some(size) { fail :negative_size(size) }
   usable = distinct_positive(sizes)
   Totals.from_table(Table.of(usable, max_remainders), usable)
@@ -39,27 +60,43 @@ pub fn Totals.of(sizes: [Int], max_remainders: Int = no_limit) -> Totals fails P
 
 // Returns the positive sizes, each once and in ascending order.
 fn distinct_positive(sizes: [Int]) -> List<Int> {
+  claim is_ascending(result) and fill_alike(result, sizes)
+  claim every size in result { size > 0 and sizes.has(size) }
+
   var usable = sizes.filter(size => size > 0)
   usable.sort()
   usable.dedup()
+  proof same_positive_sizes(usable, sizes)
   usable
 }
 
-// Picks out the essential sizes from some that fill just the table's totals. They have to be
-// positive, distinct and in ascending order.
+// Picks out the essential sizes from some that fill just the table's totals.
 fn Totals.from_table(take table: Table, sizes: [Int]) -> Totals {
-  proved require every size in sizes { size > 0 }
+  proved require table.is_for(sizes), is_ascending(sizes), every size in sizes { size > 0 }
+  claim result.table == old table
+  claim every size in result.essential_sizes { sizes.has(size) }
 
   var essential_sizes = List<Int>()
-  for size in sizes {
+  for at, size in sizes {
+    invariant is_ascending(essential_sizes)
+    invariant every kept in essential_sizes { is_essential(sizes, kept) and sizes[..at].has(kept) }
+    invariant every seen in sizes[..at] {
+      if is_essential(sizes, seen) { essential_sizes.has(seen) }
+    }
+
+    proof splitting_finds_essential(table, sizes, essential_sizes, size)
     if not can_split(table, essential_sizes, size) { essential_sizes.push(size) }
   }
 
+  proof keeping_essential(essential_sizes, sizes)
   Totals { table, essential_sizes }
 }
 
 // Whether smaller packs add up to this size, given all the essential sizes below it.
 fn can_split(table: Table, smaller_sizes: [Int], size: Int) -> Bool {
+  proved require is_ascending(smaller_sizes), size > 0, every part in smaller_sizes { part > 0 }
+  claim result == any part in smaller_sizes { part <= size / 2 and table.has(size - part) }
+
   for part in smaller_sizes {
     // Of two or more packs, the smallest is at most half of the total.
     if part > size / 2 { return false }
@@ -187,17 +224,41 @@ pub fn Totals.plus(self, other: Totals, max_remainders: Int = no_limit) -> Total
 // Returns this set with every total multiplied by a number, as if each pack held that many times
 // as much.
 pub fn Totals.scaled(self, scale: Int) -> Totals fails Problem {
+  claim if succeeds and scale == 0 {
+    every total: Int { result.has(total) == (total == 0) }
+  }
+
+  claim if succeeds and scale != 0 {
+    every total: Int {
+      result.has(total) == (total % scale == 0 and @has(total / scale))
+    }
+  }
+
   if scale < 0 { fail :negative_scale(scale) }
   if scale == 0 { return Totals.of([]) }
   table = @table.scaled(scale)
-  Totals { table, essential_sizes: @essential_sizes.map(size => size * scale) }
+  essential_sizes = @essential_sizes.map(size => size * scale)
+  proof scaled_table_is_for(table, @table, essential_sizes, @essential_sizes, scale)
+  prove every at, size in essential_sizes { is_essential(essential_sizes, size) } by {
+    scaled_is_essential(essential_sizes, @essential_sizes, scale, @essential_sizes[at])
+  }
+
+  Totals { table, essential_sizes }
 }
 
 // Returns the totals that both sets have. Its smallest size can be as large as the product of
 // theirs, and it can have far more essential sizes than either.
 pub fn Totals.intersection(self, other: Totals, max_remainders: Int = no_limit) -> Totals
     fails Problem {
+  claim if succeeds {
+    every total: Int { result.has(total) == (@has(total) and other.has(total)) }
+  }
+
+  proof is_closed(@table, @essential_sizes)
+  proof is_closed(other.table, other.essential_sizes)
   table = @table.intersection(other.table, max_remainders)
   sizes = distinct_positive(table.sizes())
+  proof has_what_they_fill(@table, @essential_sizes, sizes)
+  proof has_what_they_fill(other.table, other.essential_sizes, sizes)
   Totals.from_table(table, sizes)
 }

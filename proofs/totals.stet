@@ -1,0 +1,88 @@
+// The lemmas that the proofs in totals.stet use.
+part of totals
+
+proof fn is_closed(table: Table, sizes: [Int]) {
+  require table.is_for(sizes)
+  claim table.is_closed()
+
+  prove every a: Int {
+    every b: Int {
+      if table.has(a) and table.has(b) and a + b <= Int.max_value() { table.has(a + b) }
+    }
+  } by {
+    sums_are_fillable(sizes, a, b)
+  }
+}
+
+// A table has all that its own totals can fill.
+proof fn has_what_they_fill(table: Table, own_sizes: [Int], sizes: [Int]) {
+  require table.is_for(own_sizes)
+  require every size in sizes { 0 <= size <= Int.max_value() and table.has(size) }
+  claim every total: Int {
+    if can_fill(sizes, total) { table.has(total) }
+  }
+
+  prove every total: Int {
+    if can_fill(sizes, total) { table.has(total) }
+  } by {
+    covers(own_sizes, sizes, total)
+  }
+}
+
+proof fn same_positive_sizes(a: [Int], b: [Int]) {
+  require every size in a { size <= 0 or b.has(size) }
+  require every size in b { size <= 0 or a.has(size) }
+  claim fill_alike(a, b)
+
+  prove every size in a {
+    if size > 0 { can_fill(b, size) }
+  } by {
+    size_is_fillable(b, size)
+  }
+
+  prove every size in b {
+    if size > 0 { can_fill(a, size) }
+  } by {
+    size_is_fillable(a, size)
+  }
+
+  prove every total: Int { can_fill(a, total) == can_fill(b, total) } by {
+    if can_fill(a, total) { covers(b, a, total) }
+    if can_fill(b, total) { covers(a, b, total) }
+  }
+}
+
+proof fn splitting_finds_essential(table: Table, sizes: [Int], smaller_sizes: [Int], size: Int) {
+  require table.is_for(sizes), 0 < size <= Int.max_value(), sizes.has(size)
+  require every part in smaller_sizes { is_essential(sizes, part) and part < size }
+  require every part in sizes {
+    if part < size and is_essential(sizes, part) { smaller_sizes.has(part) }
+  }
+
+  claim is_essential(sizes, size)
+    != any part in smaller_sizes { part <= size / 2 and table.has(size - part) }
+
+  size_is_fillable(sizes, size)
+  pack = essential_pack(sizes, size)
+  if pack == size {
+    prove every part in smaller_sizes {
+      not splits(sizes, size, part) and not table.has(size - part)
+    }
+  } else {
+    prove splits(sizes, size, pack) and smaller_sizes.has(pack) and table.has(size - pack)
+  }
+}
+
+proof fn scaled_table_is_for(scaled: Table, table: Table, large: [Int], small: [Int], scale: Int) {
+  require table.is_for(small), is_scaled(large, small, scale)
+  require every total: Int {
+    scaled.has(total) == (total % scale == 0 and table.has(total / scale))
+  }
+
+  claim scaled.is_for(large)
+
+  prove every total: Int { scaled.has(total) == can_fill(large, total) } by {
+    if can_fill(large, total) { shares_factor(large, scale, total) }
+    scaling(large, small, scale, total / scale)
+  }
+}
