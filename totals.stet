@@ -12,7 +12,8 @@ import ./essential {
   splits,
 }
 import ./fillable {
-  can_fill, covers, is_scaled, scaling, shares_factor, size_is_fillable, sums_are_fillable,
+  can_fill, covers, is_scaled, multiples_are_fillable, some_pack, scaling, shares_factor,
+  size_is_fillable, sums_are_fillable,
 }
 import ./table { Table, most_packs }
 
@@ -107,7 +108,11 @@ fn can_split(table: Table, smaller_sizes: [Int], size: Int) -> Bool {
 }
 
 // Whether some packs add up to exactly this total. No packs at all make 0.
-pub fn Totals.has(self, total: Int) -> Bool { @table.has(total) }
+pub fn Totals.has(self, total: Int) -> Bool {
+  claim result == can_fill(@essential_sizes, total)
+
+  @table.has(total)
+}
 
 // Returns the sizes that can all be dropped without losing a total, in the order that they were
 // given. If a size is repeated, each copy after the first is among them.
@@ -122,23 +127,50 @@ pub fn redundant_sizes(sizes: [Int], max_remainders: Int = no_limit) -> List<Int
 
 // Returns the largest fillable total that's no more than this one, or none if it's negative.
 pub fn Totals.at_most(self, total: Int) -> Int? {
+  claim (result is none) == (total < 0)
+  claim if result is some(found) { found <= total and @has(found) }
+  claim every nearer: Int {
+    if nearer <= total and @has(nearer) { result is some(found) and nearer <= found }
+  }
+
   if total < 0 { return none }
   factor = @table.factor
   if factor == 0 { return 0 }
 
   var nearest = total - total % factor
-  while not @has(nearest) { nearest -= factor }
+  while not @has(nearest) {
+    invariant 0 <= nearest <= total and nearest % factor == 0
+    invariant every nearer: Int {
+      if nearer <= total and @has(nearer) { nearer <= nearest }
+    }
+
+    nearest -= factor
+  }
+
   nearest
 }
 
 // Returns the smallest fillable total that's no less than this one, or none if no such Int exists.
 pub fn Totals.at_least(self, total: Int) -> Int? {
+  claim if result is some(found) { found >= total and @has(found) }
+  claim every nearer: Int {
+    if nearer >= total and @has(nearer) { result is some(found) and nearer >= found }
+  }
+
   if total <= 0 { return 0 }
   factor = @table.factor
   if factor == 0 { return none }
 
   var nearest = total - total % factor
-  while nearest < total or not @has(nearest) { nearest = try nearest.checked_add(factor) }
+  while nearest < total or not @has(nearest) {
+    invariant nearest >= 0 and nearest % factor == 0
+    invariant every nearer: Int {
+      if nearer >= total and @has(nearer) { nearer >= nearest }
+    }
+
+    nearest = try nearest.checked_add(factor)
+  }
+
   nearest
 }
 
@@ -148,14 +180,34 @@ pub data Packs { size: Int, count: Int }
 // Returns packs that add up to exactly this total, or none if it can't be filled. They have as many
 // of the largest essential size as is possible, then of the next largest, and so on.
 pub fn Totals.packing(self, total: Int) -> List<Packs>? {
+  claim (result is not none) == @has(total)
+  claim if result is some(found) { found.sum(packs => packs.size * packs.count) == total }
+
+  // It never asks for a size that doesn't exist, or for packs to be handed back.
+  claim if result is some(found) {
+    every packs in found { packs.count > 0 and @essential_sizes.has(packs.size) }
+  }
+
   if not @has(total) { return none }
 
   var packing = List<Packs>(), left = total
-  for size in reverse @essential_sizes {
+  for at, size in reverse @essential_sizes {
+    invariant @has(left) and packing.sum(packs => packs.size * packs.count) + left == total
+    invariant every packs in packing { packs.count > 0 and @essential_sizes.has(packs.size) }
+    invariant every done in @essential_sizes[at..] { not can_fill(@essential_sizes, left - done) }
+
     if @has(left - size) {
       count = most_packs(left, size, rest => @has(rest))
       packing.push(Packs { size, count })
+      proof nothing_more_comes_out(@essential_sizes, left, size, count)
       left -= count * size
+    }
+  }
+
+  // Anything that was left would have a pack in it, and every size has been taken out.
+  prove left == 0 by {
+    if left > 0 {
+      prove can_fill(@essential_sizes, left - some_pack(@essential_sizes, left))
     }
   }
 

@@ -86,3 +86,19 @@ proof fn scaled_table_is_for(scaled: Table, table: Table, large: [Int], small: [
     scaling(large, small, scale, total / scale)
   }
 }
+
+// A size that can't be taken from a total can't be taken after other packs have been, either.
+proof fn nothing_more_comes_out(sizes: [Int], total: Int, size: Int, count: Int) {
+  require size > 0, sizes.has(size), count >= 0
+  claim every other in sizes {
+    if can_fill(sizes, total - count * size - other) { can_fill(sizes, total - other) }
+  }
+
+  size_is_fillable(sizes, size)
+  multiples_are_fillable(sizes, size, count)
+  prove every other in sizes {
+    if can_fill(sizes, total - count * size - other) { can_fill(sizes, total - other) }
+  } by {
+    sums_are_fillable(sizes, total - count * size - other, count * size)
+  }
+}
