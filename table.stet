@@ -200,7 +200,23 @@ fn add_size(edit least: [Entry], size: Int, earlier: ProofOnly<List<Int>>) {
 }
 
 // Returns the largest multiple of the factor that's missing. It's negative if none is.
-pub fn Table.last_missing(self) -> Int { @highest - @least.size * @factor }
+pub fn Table.last_missing(self) -> Int {
+  claim not @has(result) or @factor == 0
+  claim if @factor == 1 {
+    every total: Int {
+      if total > result { @has(total) }
+    }
+  }
+
+  prove @factor == 0 or not @has(@highest - @least.size * @factor) by {
+    if @least.first_where(entry => entry * @factor == @highest) is some(entry)
+        and entry >= @least.size {
+      has_in_units(self, entry - @least.size)
+    }
+  }
+
+  @highest - @least.size * @factor
+}
 
 // Counts the positive multiples of the factor that are missing.
 pub fn Table.missing_count(self) -> Int { @least.sum(entry => Int(entry) / @least.size) }

@@ -242,6 +242,33 @@ pub Gaps is Shown {
 
 // Says whether the gaps end, and if so where.
 pub fn Totals.gaps(self) -> Gaps {
+  claim (result is :no_packs) == @essential_sizes.is_empty()
+  claim if result is :no_gaps {
+    every total: Int { @has(total) == (total >= 0) }
+  }
+
+  claim if result is :finite(gaps) {
+    gaps.largest > 0 and not @has(gaps.largest) and every total: Int {
+      if total > gaps.largest { @has(total) }
+    }
+  }
+
+  claim if result is :endless(factor) {
+    factor > 1 and every total: Int {
+      if @has(total) { total % factor == 0 }
+    }
+  }
+
+  // No shared factor goes unreported.
+  claim every shared: Int {
+    if shared > 1
+        and not @essential_sizes.is_empty()
+        and every size in @essential_sizes { size % shared == 0 } {
+      result is :endless(factor) and factor % shared == 0
+    }
+  }
+
+  proof table.factor_is_greatest(@table, @essential_sizes)
   if @table.factor == 0 { return :no_packs }
   if @table.factor > 1 { return :endless(@table.factor) }
   largest = @table.last_missing()
@@ -254,6 +281,11 @@ pub fn Totals.gaps(self) -> Gaps {
 
 // Lists the gaps from `low` to `high`, including both, in ascending order.
 pub fn Totals.gaps_between(self, low: Int, high: Int) -> List<Int> {
+  claim is_ascending(result)
+  claim every total: Int {
+    result.has(total) == (max(low, 1) <= total <= high and not @has(total))
+  }
+
   // Where the gaps end, a caller can ask for them all without waiting for the rest of the range.
   last = if @table.factor == 1 { min(high, @table.last_missing()) } else { high }
   var gaps = List<Int>()

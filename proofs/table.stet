@@ -204,3 +204,24 @@ proof fn intersection_is_exact(a: Table, b: Table, common: Table, total: Int) {
     }
   }
 }
+
+// Whatever divides every size divides the factor, since two of the totals are just that far apart.
+pub proof fn factor_is_greatest(table: Table, sizes: [Int]) {
+  require table.is_for(sizes), every size in sizes { 0 < size <= Int.max_value() }
+  claim (table.factor == 0) == sizes.is_empty()
+  claim every shared: Int {
+    if shared > 0 and every size in sizes { size % shared == 0 } { table.factor % shared == 0 }
+  }
+
+  if sizes.first() is some(size) { size_is_fillable(sizes, size) }
+  above = if table.least.size == 1 { 1 } else { table.least[1] }
+  has_in_units(table, above)
+  has_in_units(table, above - 1)
+  prove can_fill(sizes, above * table.factor) and can_fill(sizes, (above - 1) * table.factor)
+  prove every shared: Int {
+    if shared > 0 and every size in sizes { size % shared == 0 } { table.factor % shared == 0 }
+  } by {
+    shares_factor(sizes, shared, above * table.factor)
+    shares_factor(sizes, shared, (above - 1) * table.factor)
+  }
+}
