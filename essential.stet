@@ -76,6 +76,20 @@ pub proof fn essential_in_both(a: [Int], b: [Int], size: Int) {
   prove every part in 1..size { splits(b, size, part) == splits(a, size, part) }
 }
 
+// A list of essential sizes has all that are essential for the same totals.
+pub proof fn lists_every_essential(essential: [Int], sizes: [Int]) {
+  require fill_alike(essential, sizes), every size in essential { is_essential(essential, size) }
+  claim every size: Int { essential.has(size) == is_essential(sizes, size) }
+
+  prove every size: Int { essential.has(size) == is_essential(sizes, size) } by {
+    if essential.has(size) { essential_in_both(essential, sizes, size) }
+    if is_essential(sizes, size) {
+      essential_in_both(sizes, essential, size)
+      essential_is_given(essential, size)
+    }
+  }
+}
+
 // Keeping just the essential sizes changes neither the totals nor which sizes are essential.
 pub proof fn keeping_essential(essential: [Int], sizes: [Int]) {
   require every size in sizes {

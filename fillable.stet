@@ -74,6 +74,56 @@ pub proof fn covers(sizes: [Int], others: [Int], total: Int) {
   }
 }
 
+// One list of sizes fills part of the total, and the other fills the rest.
+pub spec fn is_sum(a: [Int], b: [Int], total: Int) -> Bool {
+  any part in 0..total + 1 { can_fill(a, part) and can_fill(b, total - part) }
+}
+
+pub proof fn pooling(a: [Int], b: [Int], total: Int) {
+  claim can_fill(a + b, total) == is_sum(a, b, total)
+
+  if can_fill(a + b, total) { prove can_fill(a, first_part(a, b, total)) }
+  prove every size in a {
+    if size > 0 { can_fill(a + b, size) }
+  } by {
+    size_is_fillable(a + b, size)
+  }
+
+  prove every size in b {
+    if size > 0 { can_fill(a + b, size) }
+  } by {
+    size_is_fillable(a + b, size)
+  }
+
+  prove every part in 0..total + 1 {
+    if can_fill(a, part) and can_fill(b, total - part) { can_fill(a + b, total) }
+  } by {
+    covers(a + b, a, part)
+    covers(a + b, b, total - part)
+    sums_are_fillable(a + b, part, total - part)
+  }
+}
+
+// Returns how much of a total is in packs from the first list, for one way to fill it.
+spec fn first_part(a: [Int], b: [Int], total: Int) -> Int {
+  require can_fill(a + b, total)
+  decreases total
+  claim can_fill(a, result) and can_fill(b, total - result)
+
+  if total == 0 { return 0 }
+  size = some_pack(a + b, total)
+  part = first_part(a, b, total - size)
+  if a.has(size) {
+    proof size_is_fillable(a, size)
+    proof sums_are_fillable(a, part, size)
+    part + size
+  } else {
+    proof size_is_fillable(b, size)
+    proof sums_are_fillable(b, total - size - part, size)
+    part
+  }
+}
+
 pub proof fn shares_factor(sizes: [Int], factor: Int, total: Int) {
   require factor > 0, every size in sizes { size % factor == 0 }
   require can_fill(sizes, total)

@@ -8,12 +8,12 @@ pub module
 part proofs/totals
 
 import ./essential {
-  essential_pack, fill_alike, is_ascending, is_essential, keeping_essential, scaled_is_essential,
-  splits,
+  essential_pack, fill_alike, is_ascending, is_essential, keeping_essential, lists_every_essential,
+  scaled_is_essential, splits,
 }
 import ./fillable {
-  can_fill, covers, is_scaled, multiples_are_fillable, some_pack, scaling, shares_factor,
-  size_is_fillable, sums_are_fillable,
+  can_fill, covers, is_scaled, is_sum, pooling, multiples_are_fillable, some_pack, scaling,
+  shares_factor, size_is_fillable, sums_are_fillable,
 }
 import ./table { Table, most_packs }
 
@@ -54,9 +54,17 @@ pub fn Totals.of(sizes: [Int], max_remainders: Int = no_limit) -> Totals fails P
     every size in result.essential_sizes { sizes.has(size) }
   }
 
+  claim if succeeds {
+    every size: Int {
+      result.essential_sizes.has(size) == is_essential(sizes, size)
+    }
+  }
+
   if sizes.first_where(size => size < 0) is some(size) { fail :negative_size(size) }
   usable = distinct_positive(sizes)
-  Totals.from_table(Table.of(usable, max_remainders), usable)
+  set = Totals.from_table(Table.of(usable, max_remainders), usable)
+  proof lists_every_essential(set.essential_sizes, sizes)
+  set
 }
 
 // Returns the positive sizes, each once and in ascending order.
@@ -117,8 +125,24 @@ pub fn Totals.has(self, total: Int) -> Bool {
 // Returns the sizes that can all be dropped without losing a total, in the order that they were
 // given. If a size is repeated, each copy after the first is among them.
 pub fn redundant_sizes(sizes: [Int], max_remainders: Int = no_limit) -> List<Int> fails Problem {
+  // Dropping them leaves one copy of each essential size, and nothing else.
+  claim if succeeds {
+    every size: Int {
+      sizes.count_of(size) - result.count_of(size) == if is_essential(sizes, size) { 1 } else { 0 }
+    }
+  }
+
   var needed = Set.of(Totals.of(sizes, max_remainders).essential_sizes), redundant = List<Int>()
-  for size in sizes {
+  for at, size in sizes {
+    invariant every other: Int {
+      needed.has(other) == (is_essential(sizes, other) and not sizes[..at].has(other))
+    }
+
+    invariant every other: Int {
+      sizes[..at].count_of(other) - redundant.count_of(other)
+        == if is_essential(sizes, other) and not needed.has(other) { 1 } else { 0 }
+    }
+
     if needed.has(size) { _ = needed.swap_remove(size) } else { redundant.push(size) }
   }
 
@@ -297,11 +321,39 @@ pub fn Totals.gaps_between(self, low: Int, high: Int) -> List<Int> {
 }
 
 // Whether this set has every total that the other one has.
-pub fn Totals.has_all(self, other: Totals) -> Bool { other.essential_sizes.all(size => @has(size)) }
+pub fn Totals.has_all(self, other: Totals) -> Bool {
+  claim result == every total: Int {
+    if other.has(total) { @has(total) }
+  }
+
+  prove if every size in other.essential_sizes { @has(size) } {
+    every total: Int {
+      if other.has(total) { @has(total) }
+    }
+  } by {
+    has_what_they_fill(@table, @essential_sizes, other.essential_sizes)
+  }
+
+  prove every size in other.essential_sizes { other.has(size) }
+  other.essential_sizes.all(size => @has(size))
+}
 
 // Returns every sum of a total from this set and one from the other, which is what their packs can
 // fill together.
 pub fn Totals.plus(self, other: Totals, max_remainders: Int = no_limit) -> Totals fails Problem {
+  claim if succeeds {
+    every total: Int {
+      result.has(total) == is_sum(@essential_sizes, other.essential_sizes, total)
+    }
+  }
+
+  prove every total: Int {
+    can_fill(@essential_sizes + other.essential_sizes, total)
+      == is_sum(@essential_sizes, other.essential_sizes, total)
+  } by {
+    pooling(@essential_sizes, other.essential_sizes, total)
+  }
+
   Totals.of(@essential_sizes + other.essential_sizes, max_remainders)
 }
 
