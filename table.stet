@@ -3,6 +3,7 @@
 
 part proofs/table
 
+import ./essential { is_essential, splits }
 import ./fillable {
   can_fill, divides_by_both, divides_in_turn, lcm_divides, some_pack, is_scaled,
   multiples_are_fillable, one_more_size, scaling, shares_factor, size_is_fillable,
@@ -100,7 +101,11 @@ pub fn Table.has(self, total: Int) -> Bool {
   total % @factor == 0 and reaches(@least, total / @factor)
 }
 
-fn reaches(least: [Entry], total: Int) -> Bool { least[total % least.size] <= total }
+fn reaches(least: [Entry], total: Int) -> Bool {
+  proved require least.size > 0, total >= 0
+
+  least[total % least.size] <= total
+}
 
 fn common_factor(sizes: [Int]) -> Int {
   proved require sizes.size > 0, every size in sizes { size > 0 }
@@ -219,18 +224,31 @@ pub fn Table.last_missing(self) -> Int {
 }
 
 // Counts the positive multiples of the factor that are missing.
-pub fn Table.missing_count(self) -> Int { @least.sum(entry => Int(entry) / @least.size) }
+pub fn Table.missing_count(self) -> Int {
+  var count = 0
+  for remainder, entry in @least {
+    invariant 0 <= count <= remainder * (Int.max_value() / @least.size)
+
+    count += Int(entry) / @least.size
+  }
+
+  count
+}
+
+// No essential size is larger than this.
+pub fn Table.largest_stored(self) -> Int { max(@highest, @least.size * @factor) }
 
 // Multiplies every total by a positive number, which changes only the unit.
 pub fn Table.scaled(self, scale: Int) -> Table fails Problem {
   proved require scale > 0
+  claim if succeeds { @largest_stored() * scale <= Int.max_value() }
   claim if succeeds {
     every total: Int {
       result.has(total) == (total % scale == 0 and @has(total / scale))
     }
   }
 
-  if max(@highest, @least.size * @factor) > Int.max_value() / scale { fail :too_large }
+  if @largest_stored() > Int.max_value() / scale { fail :too_large }
   scaled = Table { factor: @factor * scale, least: @least, highest: @highest * scale }
   prove every total: Int {
     scaled.has(total) == (total % scale == 0 and @has(total / scale))

@@ -5,6 +5,9 @@
 
 pub module
 
+// No size or total that a caller passes should overflow or index out of range.
+must only panic explicitly
+
 part proofs/totals
 
 import ./essential {
@@ -15,7 +18,7 @@ import ./fillable {
   can_fill, covers, is_scaled, is_sum, pooling, multiples_are_fillable, some_pack, scaling,
   shares_factor, size_is_fillable, sums_are_fillable,
 }
-import ./table { Table, most_packs }
+import ./table { Table, essential_sizes_are_stored, factor_is_greatest, most_packs }
 
 // The default for `max_remainders`. A set takes eight bytes for each remainder of its smallest
 // size, so pass a limit if the sizes come from someone that you don't trust.
@@ -292,7 +295,7 @@ pub fn Totals.gaps(self) -> Gaps {
     }
   }
 
-  proof table.factor_is_greatest(@table, @essential_sizes)
+  proof factor_is_greatest(@table, @essential_sizes)
   if @table.factor == 0 { return :no_packs }
   if @table.factor > 1 { return :endless(@table.factor) }
   largest = @table.last_missing()
@@ -372,6 +375,7 @@ pub fn Totals.scaled(self, scale: Int) -> Totals fails Problem {
 
   if scale < 0 { fail :negative_scale(scale) }
   if scale == 0 { return Totals.of([]) }
+  proof essential_sizes_are_stored(@table, @essential_sizes)
   table = @table.scaled(scale)
   essential_sizes = @essential_sizes.map(size => size * scale)
   proof scaled_table_is_for(table, @table, essential_sizes, @essential_sizes, scale)

@@ -225,3 +225,21 @@ pub proof fn factor_is_greatest(table: Table, sizes: [Int]) {
     shares_factor(sizes, shared, (above - 1) * table.factor)
   }
 }
+
+// Any larger total has room for a smallest pack.
+pub proof fn essential_sizes_are_stored(table: Table, sizes: [Int]) {
+  require table.is_for(sizes),
+    every size in sizes { size <= Int.max_value() and is_essential(sizes, size) }
+  claim every size in sizes { size <= table.largest_stored() }
+
+  has_in_units(table, table.least.size)
+  prove every size in sizes { size <= table.largest_stored() } by {
+    if size > table.largest_stored() {
+      units = size / table.factor
+      prove size == units * table.factor and units > table.least.size
+      prove table.least[units % table.least.size] < units
+      has_in_units(table, units - table.least.size)
+      prove splits(sizes, size, table.least.size * table.factor)
+    }
+  }
+}
