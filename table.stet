@@ -46,6 +46,7 @@ pub type Table {
 } where factor >= 0 and least.size > 0
   claim is_well_formed(@least)
   claim @factor > 0 or @least.size == 1
+  claim is_smallest_first(@least)
   claim every entry in @least { entry < unreached and entry * @factor <= @highest }
   claim any entry in @least { entry * @factor == @highest }
   claim @least.size * @factor <= Int.max_value()
@@ -66,9 +67,8 @@ pub spec fn Table.is_closed(self) -> Bool {
 
 pub Table is Equal
 
-// The smallest size has to come first.
 pub fn Table.of(sizes: [Int], max_remainders: Int) -> Table fails Problem {
-  proved require every size in sizes { size > 0 }
+  proved require every size in sizes { 0 < sizes[0] <= size }
   claim if succeeds { result.is_for(sizes) }
 
   if sizes.is_empty() { return Table.only_zero() }
@@ -77,7 +77,9 @@ pub fn Table.of(sizes: [Int], max_remainders: Int) -> Table fails Problem {
   if units[0] > max_remainders { fail :too_many_remainders(max_remainders) }
 
   prove is_scaled(sizes, units, factor)
-  table = Table.from_least(factor, least_totals(units))
+  least = least_totals(units)
+  proof smallest_comes_first(least, units)
+  table = Table.from_least(factor, least)
   prove every total: Int { table.has(total) == can_fill(sizes, total) } by {
     exact_in_units(table, sizes, units, total)
   }
@@ -88,7 +90,8 @@ pub fn Table.of(sizes: [Int], max_remainders: Int) -> Table fails Problem {
 fn Table.only_zero() -> Table { Table { factor: 0, least: [0], highest: 0 } }
 
 fn Table.from_least(factor: Int, take least: List<Entry>) -> Table fails Problem {
-  proved require factor > 0, is_well_formed(least), least.size * factor <= Int.max_value()
+  proved require is_well_formed(least), is_smallest_first(least)
+  proved require factor > 0, least.size * factor <= Int.max_value()
   claim if succeeds { result.factor == factor and result.least == old least }
 
   highest = least.max() else panic("a table has at least one remainder")
@@ -290,6 +293,7 @@ pub fn Table.intersection(self, other: Table, max_remainders: Int) -> Table fail
   var count = 1
   while count <= max_remainders and not in_both(self, other, count * factor) {
     invariant count >= 1 and count * factor <= Int.max_value()
+    invariant every fewer in 1..count { not in_both(self, other, fewer * factor) }
 
     if count == Int.max_value() / factor { fail :too_large }
     count += 1

@@ -8,6 +8,11 @@ spec fn is_well_formed(least: [Entry]) -> Bool {
     and every remainder, entry in least { entry == unreached or entry % least.size == remainder }
 }
 
+// No positive total is smaller than the size that the remainders are of.
+spec fn is_smallest_first(least: [Entry]) -> Bool {
+  every remainder in 1..least.size { least[remainder] > least.size }
+}
+
 spec fn is_reached(least: [Entry], total: Int) -> Bool {
   least.size > 0 and total >= 0 and least[total % least.size] <= total
 }
@@ -205,6 +210,17 @@ proof fn intersection_is_exact(a: Table, b: Table, common: Table, total: Int) {
   }
 }
 
+// Returns a total, in units, that's one unit above another.
+spec fn just_above_another(table: Table) -> Int {
+  claim result > 0 and result * table.factor <= Int.max_value()
+  claim table.has(result * table.factor) and table.has((result - 1) * table.factor)
+
+  above = if table.least.size == 1 { 1 } else { table.least[1] }
+  proof has_in_units(table, above)
+  proof has_in_units(table, above - 1)
+  above
+}
+
 // Whatever divides every size divides the factor, since two of the totals are just that far apart.
 pub proof fn factor_is_greatest(table: Table, sizes: [Int]) {
   require table.is_for(sizes), every size in sizes { 0 < size <= Int.max_value() }
@@ -214,9 +230,7 @@ pub proof fn factor_is_greatest(table: Table, sizes: [Int]) {
   }
 
   if sizes.first() is some(size) { size_is_fillable(sizes, size) }
-  above = if table.least.size == 1 { 1 } else { table.least[1] }
-  has_in_units(table, above)
-  has_in_units(table, above - 1)
+  above = just_above_another(table)
   prove can_fill(sizes, above * table.factor) and can_fill(sizes, (above - 1) * table.factor)
   prove every shared: Int {
     if shared > 0 and every size in sizes { size % shared == 0 } { table.factor % shared == 0 }
@@ -242,4 +256,50 @@ pub proof fn essential_sizes_are_stored(table: Table, sizes: [Int]) {
       prove splits(sizes, size, table.least.size * table.factor)
     }
   }
+}
+
+proof fn smallest_comes_first(least: [Entry], sizes: [Int]) {
+  require is_well_formed(least), is_exact(least, sizes), least.size < unreached
+  require every size in sizes { size >= least.size }
+  claim is_smallest_first(least)
+
+  prove every remainder in 1..least.size { least[remainder] > least.size } by {
+    if least[remainder] != unreached {
+      prove is_reached(least, least[remainder])
+      prove some_pack(sizes, least[remainder]) >= least.size
+    }
+  }
+}
+
+// A table with more totals has a finer factor. With the same factor, its numbers are no larger.
+proof fn more_totals_are_lower(more: Table, fewer: Table) {
+  require every total: Int {
+    if fewer.has(total) { more.has(total) }
+  }
+
+  claim fewer.factor == 0 or 0 < more.factor <= fewer.factor
+  claim if more.factor == fewer.factor { more.least.size <= fewer.least.size }
+  claim if more.factor == fewer.factor and more.least.size == fewer.least.size {
+    every remainder, entry in fewer.least { more.least[remainder] <= entry }
+  }
+
+  above = just_above_another(fewer)
+  prove more.has(above * fewer.factor) and more.has((above - 1) * fewer.factor)
+  if more.factor == fewer.factor {
+    has_in_units(fewer, fewer.least.size)
+    has_in_units(more, fewer.least.size)
+    prove every entry in fewer.least { is_reached(more.least, entry) } by {
+      has_in_units(fewer, entry)
+      has_in_units(more, entry)
+    }
+  }
+}
+
+pub proof fn has_one_form(a: Table, b: Table) {
+  require every total: Int { a.has(total) == b.has(total) }
+  claim a == b
+
+  more_totals_are_lower(a, b)
+  more_totals_are_lower(b, a)
+  prove a.least == b.least
 }

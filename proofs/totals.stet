@@ -1,6 +1,22 @@
 // The lemmas that the proofs in totals.stet use.
 part of totals
 
+// `==` goes by the totals alone.
+pub proof fn equal_when_totals_are(a: Totals, b: Totals) {
+  claim (a == b) == every total: Int { a.has(total) == b.has(total) }
+
+  if every total: Int { a.has(total) == b.has(total) } {
+    prove every total: Int {
+      a.table.has(total) == a.has(total) and b.table.has(total) == b.has(total)
+    }
+
+    table.has_one_form(a.table, b.table)
+    lists_every_essential(a.essential_sizes, b.essential_sizes)
+    lists_every_essential(b.essential_sizes, b.essential_sizes)
+    same_members_sorted(a.essential_sizes, b.essential_sizes, (x, y) => x < y)
+  }
+}
+
 proof fn is_closed(table: Table, sizes: [Int]) {
   require table.is_for(sizes)
   claim table.is_closed()
