@@ -72,3 +72,22 @@ pub fn multiples(is_fillable: [Bool], scale: Int) -> List<Bool> {
 
   scaled
 }
+
+// The smallest total for each remainder of a size, in numbers that are too wide to overflow. It
+// tries every pack on every remainder until nothing can improve.
+pub fn least_totals(smallest: Int, sizes: [Int]) -> List<i128?> {
+  var least = List<i128?>.filled(smallest, none)
+  least[0] = 0
+  for _ in 0..smallest {
+    for remainder in 0..smallest {
+      known = least[remainder] else continue
+      for size in sizes {
+        total = known + size
+        at = Int(total % smallest)
+        least[at] = min(least[at] else total, total)
+      }
+    }
+  }
+
+  least
+}

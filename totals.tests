@@ -263,3 +263,45 @@ test "an intersection is refused only if its totals don't fit" {
   expect Totals.of([largest]).intersection(Totals.of([3, 4])) == Totals.of([largest])
   expect Totals.of([largest - 2]).intersection(edge) fails :too_large
 }
+
+// A size near a whole fraction of the largest Int, so that a few packs of it just fit, or just
+// don't.
+data HugeSize { fraction: model.SmallSize, below: model.SmallSize }
+
+test "huge sizes are refused exactly when a total doesn't fit" (
+  small: model.SmallSize,
+  huge: List<HugeSize>,
+) {
+  smallest = small % 12 + 1
+  sizes =
+    [smallest] + huge.first_items(4).map(size => largest / (size.fraction % 6 + 1) - size.below)
+  least = model.least_totals(smallest, sizes).filter_map(total => total)
+  if least.any(total => total > largest) {
+    expect Totals.of(sizes) fails :too_large
+    return
+  }
+
+  set = Totals.of(sizes)
+  expect least.all(total => set.has(Int(total)) and not set.has(Int(total) - smallest))
+
+  // A result that's known to fit is never refused.
+  expect set.intersection(set) == set and set.intersection(Totals.of([1])) == set
+  expect set.plus(set) == set and set.scaled(1) == set
+}
+
+test "a smallest size of a million is handled" {
+  // Roberts's formula gives the largest gap of sizes that rise in equal steps.
+  (first, step, steps) = (1_000_003, 7919, 4)
+  set = Totals.of(List.filled_by(steps + 1, i => first + i * step))
+  gap = ((first - 2) / steps + 1) * first + (step - 1) * (first - 1) - 1
+  expect set.gaps() is :finite(gaps) and gaps.largest == gap
+  expect set.packing(gap) is none and set.packing(gap + 1) is not none
+}
+
+test "problems say what was wrong" {
+  expect "{Problem.negative_size(-9)}" == "a pack can't have a size of -9"
+  expect "{Problem.negative_scale(-1)}" == "a set can't be scaled by -1"
+  expect "{Problem.too_large}" == "the set needs totals that don't fit in an Int"
+  expect "{Problem.too_many_remainders(5)}"
+    == "the set needs more remainders than max_remainders (5)"
+}
