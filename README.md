@@ -50,4 +50,4 @@ A call that makes a set can fail with a `Problem`: a negative size or scale, or 
 
 A set takes 8 bytes for each remainder. Five sizes of a million or more take about 50 ms, and three of a hundred million take 7 s and 900 MB. An intersection can be far larger than its parts: that of [1000, 1001] and [1002, 1003] has 335,000 remainders and 167,833 essential sizes, and takes 9 s to make, and minutes to add to another set.
 
-There's no limit by default. If the sizes come from someone you don't trust, pass `max_remainders` to `of`, `plus`, `intersection` and `redundant_sizes`, which then fail with `:too_many_remainders` before they do the work. Since k is at most m, that limits the time too.
+There's no limit by default, and a set that doesn't fit in memory stops the program. If the sizes come from someone you don't trust, pass `max_remainders` to `of`, `plus`, `intersection` and `redundant_sizes`, which then fail with `:too_many_remainders` before they do the work. Since k is at most m, that limits the time too.

@@ -75,6 +75,7 @@ pub fn Table.of(sizes: [Int], max_remainders: Int) -> Table fails Problem {
   factor = common_factor(sizes)
   units = sizes.map(size => size / factor)
   if units[0] > max_remainders { fail :too_many_remainders(max_remainders) }
+  if has_too_few_mixes(sizes[1..], units[0]) { fail :too_large }
 
   prove is_scaled(sizes, units, factor)
   least = least_totals(units)
@@ -127,6 +128,22 @@ fn common_factor(sizes: [Int]) -> Int {
   }
 
   factor
+}
+
+// Each remainder's total is a different mix of the larger packs. If fewer mixes than that fit in an
+// Int, the set can be refused before its table is made, which might take all the memory there is.
+fn has_too_few_mixes(larger_sizes: [Int], remainders: Int) -> Bool {
+  proved require every size in larger_sizes { size > 0 }
+
+  var mixes: i128 = 1
+  for size in larger_sizes {
+    invariant mixes >= 1
+
+    if mixes >= remainders { return false }
+    mixes *= i128(Int.max_value() / size) + 1
+  }
+
+  mixes < remainders
 }
 
 // Returns the smallest total for each remainder of the first size.

@@ -51,6 +51,11 @@ test "sizes can reach the largest Int" {
   expect Totals.of([largest]).has(largest)
 }
 
+test "sizes that plainly can't fit are refused before any memory is taken" {
+  size = each(4_000_000_000, 1_000_000_000_000_000)
+  expect Totals.of([size, size + 1]) fails :too_large
+}
+
 test "a set is refused only if a smallest total doesn't fit" {
   huge = (1 << 62) + 1
   expect Totals.of([3, huge]) fails :too_large
