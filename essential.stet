@@ -27,6 +27,7 @@ pub proof fn essential_is_given(sizes: [Int], size: Int) {
   require is_essential(sizes, size)
   claim sizes.has(size)
 
+  // Any pack in it that was smaller than the whole would split it.
   pack = some_pack(sizes, size)
   size_is_fillable(sizes, pack)
   prove splits(sizes, size, pack)
@@ -69,24 +70,13 @@ pub proof fn essential_sizes_fill(essential: [Int], sizes: [Int], total: Int) {
   }
 }
 
-pub proof fn essential_in_both(a: [Int], b: [Int], size: Int) {
-  require fill_alike(a, b), size <= Int.max_value(), is_essential(a, size)
-  claim is_essential(b, size)
-
-  prove every part in 1..size { splits(b, size, part) == splits(a, size, part) }
-}
-
 // A list of essential sizes has all that are essential for the same totals.
 pub proof fn lists_every_essential(essential: [Int], sizes: [Int]) {
   require fill_alike(essential, sizes), every size in essential { is_essential(essential, size) }
   claim every size: Int { essential.has(size) == is_essential(sizes, size) }
 
   prove every size: Int { essential.has(size) == is_essential(sizes, size) } by {
-    if essential.has(size) { essential_in_both(essential, sizes, size) }
-    if is_essential(sizes, size) {
-      essential_in_both(sizes, essential, size)
-      essential_is_given(essential, size)
-    }
+    if is_essential(sizes, size) { essential_is_given(essential, size) }
   }
 }
 
@@ -104,23 +94,16 @@ pub proof fn keeping_essential(essential: [Int], sizes: [Int]) {
     if can_fill(sizes, total) { essential_sizes_fill(essential, sizes, total) }
     if can_fill(essential, total) { covers(sizes, essential, total) }
   }
-
-  prove every size in essential { is_essential(essential, size) } by {
-    essential_in_both(sizes, essential, size)
-  }
 }
 
 pub proof fn scaled_is_essential(large: [Int], small: [Int], scale: Int, size: Int) {
   require fillable.is_scaled(large, small, scale), is_essential(small, size)
   claim is_essential(large, size * scale)
 
-  fillable.scaling(large, small, scale, size)
   prove every part in 1..size * scale { not splits(large, size * scale, part) } by {
     if can_fill(large, part) {
       fillable.shares_factor(large, scale, part)
       fillable.scaling(large, small, scale, part / scale)
-      fillable.scaling(large, small, scale, size - part / scale)
-      prove not splits(small, size, part / scale)
     }
   }
 }

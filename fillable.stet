@@ -91,15 +91,12 @@ pub proof fn pooling(a: [Int], b: [Int], total: Int) {
 
   prove every size in b {
     if size > 0 { can_fill(a + b, size) }
-  } by {
-    size_is_fillable(a + b, size)
   }
 
   prove every part in 0..total + 1 {
     if can_fill(a, part) and can_fill(b, total - part) { can_fill(a + b, total) }
   } by {
     covers(a + b, a, part)
-    covers(a + b, b, total - part)
     sums_are_fillable(a + b, part, total - part)
   }
 }
@@ -135,19 +132,6 @@ pub proof fn shares_factor(sizes: [Int], factor: Int, total: Int) {
   }
 }
 
-pub proof fn divides_in_turn(a: Int, b: Int, c: Int) {
-  require a > 0, b > 0, c >= 0, b % a == 0, c % b == 0
-  claim c % a == 0
-
-  prove c == c / b * (b / a) * a
-}
-
-pub proof fn divides_by_both(total: Int, a: Int, b: Int) {
-  require total >= 0, a > 0, b > 0
-  claim (total % (b * a) == 0) == (total % a == 0 and total / a % b == 0)
-  claim total / (b * a) == total / a / b
-}
-
 // Euclid's algorithm, which carries along the fact that `whole` divides each number times `total`.
 spec fn euclid(a: Int, b: Int, total: Int, whole: Int) -> Int {
   require a > 0, b >= 0, total >= 0, whole > 0, a * total % whole == 0, b * total % whole == 0
@@ -171,12 +155,13 @@ pub proof fn lcm_divides(a: Int, b: Int, gcd: Int, total: Int) {
   require total >= 0, total % a == 0, total % b == 0
   claim total % (a / gcd * b) == 0
 
+  // a * b divides both a * total and b * total, and so it divides gcd * total.
   prove a * total == total / b * (a * b) and b * total == total / a * (a * b)
 
   divisor = euclid(a, b, total, a * b)
   prove gcd % divisor == 0
   times = gcd / divisor * (divisor * total / (a * b))
-  prove gcd * total == times * (a * b)
+  prove gcd * total == times * (a * b)  // Dividing both sides by gcd gives the claim.
   prove total == times * (a / gcd * b)
 }
 
@@ -201,14 +186,4 @@ pub proof fn scaling(large: [Int], small: [Int], scale: Int, total: Int) {
 pub proof fn one_more_size(sizes: [Int], size: Int, total: Int) {
   claim if can_fill(sizes, total) { can_fill(sizes + [size], total) }
   claim if can_fill(sizes, size) and can_fill(sizes + [size], total) { can_fill(sizes, total) }
-
-  prove (sizes + [size])[..sizes.size] == sizes
-
-  if can_fill(sizes, size) and can_fill(sizes + [size], total) {
-    prove every other in sizes { other <= 0 or can_fill(sizes, other) } by {
-      if other > 0 { size_is_fillable(sizes, other) }
-    }
-
-    covers(sizes, sizes + [size], total)
-  }
 }

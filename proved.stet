@@ -11,7 +11,6 @@ pub proof fn same_totals_same_essential_sizes(a: Totals, b: Totals) {
 
   lists_every_essential(a.essential_sizes, b.essential_sizes)
   lists_every_essential(b.essential_sizes, b.essential_sizes)
-  same_members_sorted(a.essential_sizes, b.essential_sizes, (x, y) => x < y)
 }
 
 // If the sizes that were given share a factor, the gaps are reported as endless. The factor that's

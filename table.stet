@@ -5,9 +5,8 @@ part proofs/table
 
 import ./essential { is_essential, splits }
 import ./fillable {
-  can_fill, divides_by_both, divides_in_turn, lcm_divides, some_pack, is_scaled,
-  multiples_are_fillable, one_more_size, scaling, shares_factor, size_is_fillable,
-  sums_are_fillable,
+  can_fill, lcm_divides, some_pack, is_scaled, multiples_are_fillable, one_more_size, scaling,
+  shares_factor, size_is_fillable, sums_are_fillable,
 }
 
 pub type Problem =
@@ -116,17 +115,7 @@ fn common_factor(sizes: [Int]) -> Int {
   claim result > 0 and every size in sizes { size % result == 0 }
 
   var factor = 0
-  for at, size in sizes {
-    invariant if at == 0 { factor == 0 } else { factor > 0 }
-    invariant every earlier in sizes[..at] { earlier % factor == 0 }
-
-    spec before = factor
-    factor = factor.gcd(size)
-    prove every earlier in sizes[..at] { earlier % factor == 0 } by {
-      divides_in_turn(factor, before, earlier)
-    }
-  }
-
+  for size in sizes { factor = factor.gcd(size) }
   factor
 }
 
@@ -137,8 +126,6 @@ fn has_too_few_mixes(larger_sizes: [Int], remainders: Int) -> Bool {
 
   var mixes: i128 = 1
   for size in larger_sizes {
-    invariant mixes >= 1
-
     if mixes >= remainders { return false }
     mixes *= i128(Int.max_value() / size) + 1
   }
@@ -153,7 +140,6 @@ fn least_totals(sizes: [Int]) -> List<Entry> {
 
   var least = List<Entry>.filled(sizes[0], unreached)
   least[0] = 0
-  prove sizes[..1] == [sizes[0]]
   prove every total: Int { is_reached(least, total) == can_fill(sizes[..1], total) } by {
     one_size_is_exact(least, sizes[0], total)
   }
@@ -161,7 +147,6 @@ fn least_totals(sizes: [Int]) -> List<Entry> {
   for at in 1..sizes.size {
     invariant least.size == sizes[0] and is_well_formed(least) and is_exact(least, sizes[..at])
 
-    prove sizes[..at + 1] == sizes[..at] + [sizes[at]]
     if reaches(least, sizes[at]) {
       prove every total: Int {
         can_fill(sizes[..at + 1], total) == can_fill(sizes[..at], total)
@@ -188,12 +173,13 @@ fn add_size(edit least: [Entry], size: Int, earlier: ProofOnly<List<Int>>) {
   claim is_well_formed(least) and is_exact(least, earlier + [size])
 
   spec sizes = earlier + [size]
-  proof sound_at_first(least, earlier, size)
 
   step = size % least.size
   var is_settled = List.filled(least.size, false)
   for start in 0..least.size {
     invariant is_lowered(least, old least, sizes)
+
+    // Only the remainders that no walk has started from can still be unsettled.
     invariant every r in 0..least.size {
       if is_settled[r] { is_settled_at(least, size, r) } else { r >= start }
     }
@@ -208,11 +194,8 @@ fn add_size(edit least: [Entry], size: Int, earlier: ProofOnly<List<Int>>) {
       is_settled[at] = true
       next = if at + step < least.size { at + step } else { at + step - least.size }
       total = least[at] + u64(size)
-      proof remainder_of_sum(size, at, least.size)
       prove next == (at + size) % least.size
       if total < least[next] {
-        proof sums_are_fillable(sizes, least[at], size)
-        proof remainder_of_sum(least[at], size, least.size)
         least[next] = total
         is_settled[next] = false
       }
@@ -233,12 +216,7 @@ pub fn Table.last_missing(self) -> Int {
     }
   }
 
-  prove @factor == 0 or not @has(@highest - @least.size * @factor) by {
-    if @least.first_where(entry => entry * @factor == @highest) is some(entry)
-        and entry >= @least.size {
-      has_in_units(self, entry - @least.size)
-    }
-  }
+  prove @factor == 0 or not @has(@highest - @least.size * @factor)
 
   @highest - @least.size * @factor
 }
@@ -269,14 +247,7 @@ pub fn Table.scaled(self, scale: Int) -> Table fails Problem {
   }
 
   if @largest_stored() > Int.max_value() / scale { fail :too_large }
-  scaled = Table { factor: @factor * scale, least: @least, highest: @highest * scale }
-  prove every total: Int {
-    scaled.has(total) == (total % scale == 0 and @has(total / scale))
-  } by {
-    if total > 0 and @factor > 0 { divides_by_both(total, scale, @factor) }
-  }
-
-  scaled
+  Table { factor: @factor * scale, least: @least, highest: @highest * scale }
 }
 
 // Returns sizes that fill just this table's totals: the smallest size, and each remainder's total.
@@ -288,7 +259,6 @@ pub fn Table.sizes(self) -> List<Int> {
   }
 
   sizes = @least.map(entry => Int(entry) * @factor) + [@least.size * @factor]
-  prove every remainder, entry in @least { @has(sizes[remainder]) } by { has_in_units(self, entry) }
   proof has_in_units(self, @least.size)
   prove every total: Int {
     if @has(total) { can_fill(sizes, total) }

@@ -90,8 +90,9 @@ fn Totals.from_table(take table: Table, sizes: [Int]) -> Totals {
 
   var essential_sizes = List<Int>()
   for at, size in sizes {
-    invariant is_ascending(essential_sizes)
     invariant every kept in essential_sizes { is_essential(sizes, kept) and sizes[..at].has(kept) }
+
+    // No smaller essential size has been missed, which is what `can_split` relies on.
     invariant every seen in sizes[..at] {
       if is_essential(sizes, seen) { essential_sizes.has(seen) }
     }
@@ -167,9 +168,6 @@ pub fn Totals.at_most(self, total: Int) -> Int? {
   var nearest = total - total % factor
   while not @has(nearest) {
     invariant 0 <= nearest <= total and nearest % factor == 0
-    invariant every nearer: Int {
-      if nearer <= total and @has(nearer) { nearer <= nearest }
-    }
 
     nearest -= factor
   }
@@ -191,9 +189,6 @@ pub fn Totals.at_least(self, total: Int) -> Int? {
   var nearest = total - total % factor
   while nearest < total or not @has(nearest) {
     invariant nearest >= 0 and nearest % factor == 0
-    invariant every nearer: Int {
-      if nearer >= total and @has(nearer) { nearer >= nearest }
-    }
 
     nearest = try nearest.checked_add(factor)
   }
@@ -220,7 +215,6 @@ pub fn Totals.packing(self, total: Int) -> List<Packs>? {
   var packing = List<Packs>(), left = total
   for at, size in reverse @essential_sizes {
     invariant @has(left) and packing.sum(packs => packs.size * packs.count) + left == total
-    invariant every packs in packing { packs.count > 0 and @essential_sizes.has(packs.size) }
     invariant every done in @essential_sizes[at..] { not can_fill(@essential_sizes, left - done) }
 
     if @has(left - size) {
@@ -337,7 +331,6 @@ pub fn Totals.has_all(self, other: Totals) -> Bool {
     has_what_they_fill(@table, @essential_sizes, other.essential_sizes)
   }
 
-  prove every size in other.essential_sizes { other.has(size) }
   other.essential_sizes.all(size => @has(size))
 }
 

@@ -42,8 +42,6 @@ proof fn one_size_is_exact(least: [Entry], size: Int, total: Int) {
   require least[0] == 0, every remainder in 1..size { least[remainder] == unreached }
   claim is_reached(least, total) == can_fill([size], total)
 
-  if can_fill([size], total) { shares_factor([size], size, total) }
-  size_is_fillable([size], size)
   if total >= 0 { multiples_are_fillable([size], size, total / size) }
 }
 
@@ -55,7 +53,6 @@ proof fn reached_is_fillable(least: [Entry], sizes: [Int], total: Int) {
 
   entry = least[total % least.size]
   count = total / least.size - entry / least.size
-  prove total == entry + count * least.size and count >= 0
   multiples_are_fillable(sizes, least.size, count)
   sums_are_fillable(sizes, entry, count * least.size)
 }
@@ -70,12 +67,9 @@ proof fn fillable_is_reached(least: [Entry], sizes: [Int], size: Int, total: Int
   decreases total
   claim is_reached(least, total)
 
-  prove (sizes + [size])[..sizes.size] == sizes
-
   if not can_fill(sizes, total) {
     fillable_is_reached(least, sizes, size, total - size)
     remainder_of_sum(total - size, size, least.size)
-    prove is_settled_at(least, size, (total - size) % least.size)
   }
 }
 
@@ -85,17 +79,6 @@ spec fn is_lowered(least: [Entry], before: [Entry], sizes: [Int]) -> Bool {
     and is_well_formed(least)
     and is_sound(least, sizes)
     and every remainder, entry in least { entry <= before[remainder] }
-}
-
-proof fn sound_at_first(least: [Entry], sizes: [Int], size: Int) {
-  require size > 0, is_well_formed(least), is_exact(least, sizes)
-  claim is_sound(least, sizes + [size]) and can_fill(sizes + [size], size)
-
-  size_is_fillable(sizes + [size], size)
-  prove every entry in least { entry == unreached or can_fill(sizes + [size], entry) } by {
-    prove entry == unreached or is_reached(least, entry)
-    one_more_size(sizes, size, entry)
-  }
 }
 
 proof fn exact_at_last(least: [Entry], before: [Entry], sizes: [Int], size: Int) {
@@ -133,7 +116,6 @@ proof fn remainder_in_units(total: Int, remainder: Int, count: Int, factor: Int)
 
   units = total / (count * factor) * count + remainder
   prove total == units * factor
-  prove total / factor == units
 }
 
 proof fn has_in_units(table: Table, units: Int) {
@@ -152,10 +134,7 @@ proof fn filled_by_entries(table: Table, sizes: [Int], total: Int) {
     count = table.least.size
     units = total / table.factor
     packs = units / count - table.least[units % count] / count
-    prove units == table.least[units % count] + packs * count and packs >= 0
-    prove total == sizes[units % count] + packs * sizes[count]
     size_is_fillable(sizes, sizes[units % count])
-    size_is_fillable(sizes, sizes[count])
     multiples_are_fillable(sizes, sizes[count], packs)
     sums_are_fillable(sizes, sizes[units % count], packs * sizes[count])
   }
@@ -197,9 +176,6 @@ proof fn intersection_is_exact(a: Table, b: Table, common: Table, total: Int) {
     entry = common.least[units % count]
     packs = units / count - entry / count
     prove units == entry + packs * count
-    prove total == entry * common.factor + packs * size
-    prove is_least_in_both(a, b, entry * common.factor, size)
-    prove common.has(total) == (packs >= 0)
     if packs >= 0 {
       has_more_packs(a, entry * common.factor, size, packs)
       has_more_packs(b, entry * common.factor, size, packs)
@@ -229,9 +205,7 @@ pub proof fn factor_is_greatest(table: Table, sizes: [Int]) {
     if shared > 0 and every size in sizes { size % shared == 0 } { table.factor % shared == 0 }
   }
 
-  if sizes.first() is some(size) { size_is_fillable(sizes, size) }
   above = just_above_another(table)
-  prove can_fill(sizes, above * table.factor) and can_fill(sizes, (above - 1) * table.factor)
   prove every shared: Int {
     if shared > 0 and every size in sizes { size % shared == 0 } { table.factor % shared == 0 }
   } by {
@@ -251,7 +225,6 @@ pub proof fn essential_sizes_are_stored(table: Table, sizes: [Int]) {
     if size > table.largest_stored() {
       units = size / table.factor
       prove size == units * table.factor and units > table.least.size
-      prove table.least[units % table.least.size] < units
       has_in_units(table, units - table.least.size)
       prove splits(sizes, size, table.least.size * table.factor)
     }
@@ -264,10 +237,7 @@ proof fn smallest_comes_first(least: [Entry], sizes: [Int]) {
   claim is_smallest_first(least)
 
   prove every remainder in 1..least.size { least[remainder] > least.size } by {
-    if least[remainder] != unreached {
-      prove is_reached(least, least[remainder])
-      prove some_pack(sizes, least[remainder]) >= least.size
-    }
+    if least[remainder] != unreached { prove some_pack(sizes, least[remainder]) >= least.size }
   }
 }
 
@@ -301,5 +271,4 @@ pub proof fn has_one_form(a: Table, b: Table) {
 
   more_totals_are_lower(a, b)
   more_totals_are_lower(b, a)
-  prove a.least == b.least
 }

@@ -6,10 +6,6 @@ pub proof fn equal_when_totals_are(a: Totals, b: Totals) {
   claim (a == b) == every total: Int { a.has(total) == b.has(total) }
 
   if every total: Int { a.has(total) == b.has(total) } {
-    prove every total: Int {
-      a.table.has(total) == a.has(total) and b.table.has(total) == b.has(total)
-    }
-
     table.has_one_form(a.table, b.table)
     lists_every_essential(a.essential_sizes, b.essential_sizes)
     lists_every_essential(b.essential_sizes, b.essential_sizes)
@@ -56,15 +52,8 @@ proof fn same_positive_sizes(a: [Int], b: [Int]) {
     size_is_fillable(b, size)
   }
 
-  prove every size in b {
-    if size > 0 { can_fill(a, size) }
-  } by {
-    size_is_fillable(a, size)
-  }
-
   prove every total: Int { can_fill(a, total) == can_fill(b, total) } by {
     if can_fill(a, total) { covers(b, a, total) }
-    if can_fill(b, total) { covers(a, b, total) }
   }
 }
 
