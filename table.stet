@@ -186,6 +186,8 @@ fn add_size(edit least: [Entry], size: Int, earlier: ProofOnly<List<Int>>) {
 
     var at = start
     while not is_settled[at] {
+      // A remainder is only unsettled again when its total is lowered.
+      decreases (least.sum(), is_settled.count(it => not it))
       invariant is_lowered(least, old least, sizes)
       invariant every r in 0..least.size {
         if is_settled[r] { is_settled_at(least, size, r) } else { r > start or r == at }

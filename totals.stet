@@ -47,6 +47,8 @@ pub Totals is Shown {
 // Returns the totals that any number of packs of these sizes can make. The sizes can be in any
 // order, and can repeat.
 pub fn Totals.of(sizes: [Int], max_remainders: Int = no_limit) -> Totals fails Problem {
+  claim terminates
+
   // A total is called fillable exactly when some packs add up to it.
   claim if succeeds {
     every total: Int { result.has(total) == can_fill(sizes, total) }
@@ -121,6 +123,7 @@ fn can_split(table: Table, smaller_sizes: [Int], size: Int) -> Bool {
 
 // Whether some packs add up to exactly this total. No packs at all make 0.
 pub fn Totals.has(self, total: Int) -> Bool {
+  claim terminates
   claim result == can_fill(@essential_sizes, total)
 
   @table.has(total)
@@ -129,6 +132,8 @@ pub fn Totals.has(self, total: Int) -> Bool {
 // Returns the sizes that can all be dropped without losing a total, in the order that they were
 // given. If a size is repeated, each copy after the first is among them.
 pub fn redundant_sizes(sizes: [Int], max_remainders: Int = no_limit) -> List<Int> fails Problem {
+  claim terminates
+
   // Dropping them leaves one copy of each essential size, and nothing else.
   claim if succeeds {
     every size: Int {
@@ -155,6 +160,7 @@ pub fn redundant_sizes(sizes: [Int], max_remainders: Int = no_limit) -> List<Int
 
 // Returns the largest fillable total that's no more than this one, or none if it's negative.
 pub fn Totals.at_most(self, total: Int) -> Int? {
+  claim terminates
   claim (result is none) == (total < 0)
   claim if result is some(found) { found <= total and @has(found) }
   claim every nearer: Int {
@@ -177,6 +183,7 @@ pub fn Totals.at_most(self, total: Int) -> Int? {
 
 // Returns the smallest fillable total that's no less than this one, or none if no such Int exists.
 pub fn Totals.at_least(self, total: Int) -> Int? {
+  claim terminates
   claim if result is some(found) { found >= total and @has(found) }
   claim every nearer: Int {
     if nearer >= total and @has(nearer) { result is some(found) and nearer >= found }
@@ -189,6 +196,7 @@ pub fn Totals.at_least(self, total: Int) -> Int? {
   var nearest = total - total % factor
   while nearest < total or not @has(nearest) {
     invariant nearest >= 0 and nearest % factor == 0
+    decreases Int.max_value() - nearest
 
     nearest = try nearest.checked_add(factor)
   }
@@ -202,6 +210,7 @@ pub data Packs { size: Int, count: Int }
 // Returns packs that add up to exactly this total, or none if it can't be filled. They have as many
 // of the largest essential size as is possible, then of the next largest, and so on.
 pub fn Totals.packing(self, total: Int) -> List<Packs>? {
+  claim terminates
   claim (result is not none) == @has(total)
   claim if result is some(found) { found.sum(packs => packs.size * packs.count) == total }
 
@@ -263,6 +272,7 @@ pub Gaps is Shown {
 
 // Says whether the gaps end, and if so where.
 pub fn Totals.gaps(self) -> Gaps {
+  claim terminates
   claim (result is :no_packs) == @essential_sizes.is_empty()
   claim if result is :no_gaps {
     every total: Int { @has(total) == (total >= 0) }
@@ -302,6 +312,7 @@ pub fn Totals.gaps(self) -> Gaps {
 
 // Lists the gaps from `low` to `high`, including both, in ascending order.
 pub fn Totals.gaps_between(self, low: Int, high: Int) -> List<Int> {
+  claim terminates
   claim is_ascending(result)
   claim every total: Int {
     result.has(total) == (max(low, 1) <= total <= high and not @has(total))
@@ -319,6 +330,7 @@ pub fn Totals.gaps_between(self, low: Int, high: Int) -> List<Int> {
 
 // Whether this set has every total that the other one has.
 pub fn Totals.has_all(self, other: Totals) -> Bool {
+  claim terminates
   claim result == every total: Int {
     if other.has(total) { @has(total) }
   }
@@ -337,6 +349,7 @@ pub fn Totals.has_all(self, other: Totals) -> Bool {
 // Returns every sum of a total from this set and one from the other, which is what their packs can
 // fill together.
 pub fn Totals.plus(self, other: Totals, max_remainders: Int = no_limit) -> Totals fails Problem {
+  claim terminates
   claim if succeeds {
     every total: Int {
       result.has(total) == is_sum(@essential_sizes, other.essential_sizes, total)
@@ -356,6 +369,7 @@ pub fn Totals.plus(self, other: Totals, max_remainders: Int = no_limit) -> Total
 // Returns this set with every total multiplied by a number, as if each pack held that many times
 // as much.
 pub fn Totals.scaled(self, scale: Int) -> Totals fails Problem {
+  claim terminates
   claim if succeeds and scale == 0 {
     every total: Int { result.has(total) == (total == 0) }
   }
@@ -383,6 +397,7 @@ pub fn Totals.scaled(self, scale: Int) -> Totals fails Problem {
 // theirs, and it can have far more essential sizes than either.
 pub fn Totals.intersection(self, other: Totals, max_remainders: Int = no_limit) -> Totals
     fails Problem {
+  claim terminates
   claim if succeeds {
     every total: Int { result.has(total) == (@has(total) and other.has(total)) }
   }
