@@ -12,3 +12,6 @@
 5. The nearest totals can be filled, and nothing nearer can.
 6. A sum, an intersection or a scaled set has just the totals that it should, and a comparison goes by the totals alone.
 7. Numbers that are too large get a refusal, and never a wrong answer.
+
+## Other rules
+- The set with no packs needs no work, so `max_remainders` never refuses to make it, add it or intersect with it.

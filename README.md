@@ -38,7 +38,7 @@ A set is stored as the smallest total for each remainder of its smallest size. B
 | `totals.redundant_sizes(sizes)` | The sizes that can be dropped, including repeats and 0 | m × k |
 | `gaps()` | `:finite` with the largest gap and their count, `:endless` with the shared factor, `:no_gaps` or `:no_packs` | m |
 | `gaps_between(low, high)` | The gaps in a range that includes both ends | the range, up to the largest gap |
-| `a.plus(b)` | Every sum of a total from each | m × k |
+| `a.plus(b)` | Every sum of a total from each | at most m × k |
 | `a.intersection(b)` | The totals that both have | m × (k + log total), for the result's m and k |
 | `a.scaled(n)` | Every total multiplied by n | m |
 | `a == b`, `a.has_all(b)` | Whether they have the same totals, or a has all of b's | m, and k |
@@ -48,6 +48,6 @@ A packing uses only essential sizes, and takes as many of the largest as it can.
 ## Limits
 A call that makes a set can fail with a `Problem`: a negative size or scale, or `:too_large` if an essential size or the smallest total for some remainder doesn't fit in an Int.
 
-A set takes 8 bytes for each remainder. Five sizes of a million or more take about 50 ms, and three of a hundred million take 7 s and 900 MB. An intersection can be far larger than its parts: that of [1000, 1001] and [1002, 1003] has 335,000 remainders and 167,833 essential sizes, and takes 9 s to make, and minutes to add to another set.
+A set takes 8 bytes for each remainder. Five sizes of a million or more take about 10 ms, and three of a hundred million take 3 s and 900 MB. An intersection can be far larger than its parts: that of [1000, 1001] and [1002, 1003] has 335,000 remainders and 167,833 essential sizes, and takes 7 s to make. A sum builds on the set with the smallest size, so adding a larger size to that intersection takes 2 s, but adding one just below its smallest takes 70 s.
 
 There's no limit by default, and a set that doesn't fit in memory stops the program. If the sizes come from someone you don't trust, pass `max_remainders` to `of`, `plus`, `intersection` and `redundant_sizes`, which then fail with `:too_many_remainders` before they do the work. Since k is at most m, that limits the time too.

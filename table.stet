@@ -71,17 +71,41 @@ pub fn Table.of(sizes: [Int], max_remainders: Int) -> Table fails Problem {
   claim if succeeds { result.is_for(sizes) }
 
   if sizes.is_empty() { return Table.only_zero() }
-  factor = common_factor(sizes)
-  units = sizes.map(size => size / factor)
-  if units[0] > max_remainders { fail :too_many_remainders(max_remainders) }
-  if has_too_few_mixes(sizes[1..], units[0]) { fail :too_large }
+  first = Table { factor: sizes[0], least: [0], highest: 0 }
+  proof one_size_is_exact(first, sizes[0])
+  first.with_sizes(sizes[1..], max_remainders, proof_only([sizes[0]]))
+}
 
+// Returns the table for this one's sizes and some more, none of which is below its smallest.
+pub fn Table.with_sizes(
+  self,
+  sizes: [Int],
+  max_remainders: Int,
+  own_sizes: ProofOnly<List<Int>>,
+) -> Table fails Problem {
+  proved require @factor > 0,
+    @is_for(own_sizes),
+    every size in own_sizes { 0 < size <= Int.max_value() }
+  proved require every size in sizes { size >= @smallest_size() }
+  claim if succeeds { result.is_for(own_sizes + sizes) }
+
+  factor = common_factor([@factor] + sizes)
+  scale = @factor / factor
+  prove @factor == scale * factor
+  if @least.size * scale > max_remainders { fail :too_many_remainders(max_remainders) }
+  if has_too_few_mixes(sizes, scale) { fail :too_large }
+
+  spec own_units = own_sizes.map(size => size / factor)
+  units = sizes.map(size => size / factor)
   prove is_scaled(sizes, units, factor)
-  least = least_totals(units)
-  proof smallest_comes_first(least, units)
+  var least = in_finer_units(@least, scale)
+  proof finer_is_exact(self, own_sizes, least, own_units, factor, scale)
+  add_sizes(edit least, units, proof_only(own_units))
+  proof smallest_comes_first(least, own_units + units)
+
   table = Table.from_least(factor, least)
-  prove every total: Int { table.has(total) == can_fill(sizes, total) } by {
-    exact_in_units(table, sizes, units, total)
+  prove every total: Int { table.has(total) == can_fill(own_sizes + sizes, total) } by {
+    exact_in_units(table, own_sizes + sizes, own_units + units, total)
   }
 
   table
@@ -133,34 +157,38 @@ fn has_too_few_mixes(larger_sizes: [Int], remainders: Int) -> Bool {
   mixes < remainders
 }
 
-// Returns the smallest total for each remainder of the first size.
-fn least_totals(sizes: [Int]) -> List<Entry> {
-  proved require sizes.size > 0, every size in sizes { size > 0 }
-  claim result.size == sizes[0] and is_well_formed(result) and is_exact(result, sizes)
+// Counts the same totals in a unit that's `scale` times smaller. No total has the remainders that
+// this adds.
+fn in_finer_units(least: [Entry], scale: Int) -> List<Entry> {
+  proved require scale > 0, least.size * scale <= Int.max_value()
+  proved require every entry in least { entry * scale < unreached }
+  claim is_finer(result, least, scale)
 
-  var least = List<Entry>.filled(sizes[0], unreached)
-  least[0] = 0
-  prove every total: Int { is_reached(least, total) == can_fill(sizes[..1], total) } by {
-    one_size_is_exact(least, sizes[0], total)
-  }
+  List.filled_by(least.size * scale, remainder => {
+    if remainder % scale == 0 { least[remainder / scale] * u64(scale) } else { unreached }
+  })
+}
 
-  for at in 1..sizes.size {
-    invariant least.size == sizes[0] and is_well_formed(least) and is_exact(least, sizes[..at])
+// Adds each size that the earlier ones can't already fill.
+fn add_sizes(edit least: [Entry], sizes: [Int], earlier: ProofOnly<List<Int>>) {
+  proved require is_well_formed(least), is_exact(least, earlier), every size in sizes { size > 0 }
+  claim is_well_formed(least) and is_exact(least, earlier + sizes)
 
-    if reaches(least, sizes[at]) {
-      prove every total: Int {
-        can_fill(sizes[..at + 1], total) == can_fill(sizes[..at], total)
-      } by {
-        one_more_size(sizes[..at], sizes[at], total)
+  for at, size in sizes {
+    invariant is_well_formed(least) and is_exact(least, earlier + sizes[..at])
+
+    spec added = earlier + sizes[..at]
+    prove earlier + sizes[..at + 1] == added + [size]
+    if reaches(least, size) {
+      prove every total: Int { can_fill(added + [size], total) == can_fill(added, total) } by {
+        one_more_size(added, size, total)
       }
 
       continue
     }
 
-    add_size(edit least, sizes[at], proof_only(sizes[..at]))
+    add_size(edit least, size, proof_only(added))
   }
-
-  least
 }
 
 // Lowers each total that packs of a new size can improve on.
@@ -218,9 +246,9 @@ pub fn Table.last_missing(self) -> Int {
     }
   }
 
-  prove @factor == 0 or not @has(@highest - @least.size * @factor)
+  prove @factor == 0 or not @has(@highest - @smallest_size())
 
-  @highest - @least.size * @factor
+  @highest - @smallest_size()
 }
 
 // Counts the positive multiples of the factor that are missing.
@@ -235,8 +263,11 @@ pub fn Table.missing_count(self) -> Int {
   count
 }
 
+// It's 0 if there are no sizes.
+pub fn Table.smallest_size(self) -> Int { @least.size * @factor }
+
 // No essential size is larger than this.
-pub fn Table.largest_stored(self) -> Int { max(@highest, @least.size * @factor) }
+pub fn Table.largest_stored(self) -> Int { max(@highest, @smallest_size()) }
 
 // Multiplies every total by a positive number, which changes only the unit.
 pub fn Table.scaled(self, scale: Int) -> Table fails Problem {
@@ -260,7 +291,7 @@ pub fn Table.sizes(self) -> List<Int> {
     if @has(total) { can_fill(result, total) }
   }
 
-  sizes = @least.map(entry => Int(entry) * @factor) + [@least.size * @factor]
+  sizes = @least.map(entry => Int(entry) * @factor) + [@smallest_size()]
   proof has_in_units(self, @least.size)
   prove every total: Int {
     if @has(total) { can_fill(sizes, total) }

@@ -18,7 +18,9 @@ import ./fillable {
   can_fill, covers, is_scaled, is_sum, pooling, multiples_are_fillable, some_pack, scaling,
   shares_factor, size_is_fillable, sums_are_fillable,
 }
-import ./table { Table, essential_sizes_are_stored, factor_is_greatest, most_packs }
+import ./table {
+  Table, essential_sizes_are_stored, factor_is_greatest, most_packs, sizes_are_in_units,
+}
 
 // The default for `max_remainders`. A set takes eight bytes for each remainder of its smallest
 // size, so pass a limit if the sizes come from someone that you don't trust.
@@ -363,7 +365,30 @@ pub fn Totals.plus(self, other: Totals, max_remainders: Int = no_limit) -> Total
     pooling(@essential_sizes, other.essential_sizes, total)
   }
 
-  Totals.of(@essential_sizes + other.essential_sizes, max_remainders)
+  if @table.factor == 0 { return other }
+  if other.table.factor == 0 { return self }
+
+  // The sum's remainders are those of the smallest size, so the set that has it is built on.
+  if @table.smallest_size() <= other.table.smallest_size() {
+    @with_packs_of(other, max_remainders)
+  } else {
+    proof same_positive_sizes(
+      @essential_sizes + other.essential_sizes,
+      other.essential_sizes + @essential_sizes,
+    )
+    other.with_packs_of(self, max_remainders)
+  }
+}
+
+fn Totals.with_packs_of(self, other: Totals, max_remainders: Int) -> Totals fails Problem {
+  proved require 0 < @table.smallest_size() <= other.table.smallest_size()
+  claim if succeeds {
+    result.table.is_for(@essential_sizes + other.essential_sizes)
+  }
+
+  proof sizes_are_in_units(other.table, other.essential_sizes)
+  table = @table.with_sizes(other.essential_sizes, max_remainders, proof_only(@essential_sizes))
+  Totals.from_table(table, distinct_positive(@essential_sizes + other.essential_sizes))
 }
 
 // Returns this set with every total multiplied by a number, as if each pack held that many times

@@ -215,9 +215,33 @@ test "a sum can need more remainders than either of its parts" {
   expect Totals.of([100]).plus(Totals.of([101]), max_remainders: 99) fails :too_many_remainders(99)
 }
 
+test "adding the set with no packs is never refused" {
+  expect boxes().plus(Totals.of([]), max_remainders: 1) == boxes()
+  expect Totals.of([]).plus(boxes(), max_remainders: 1) == boxes()
+}
+
 test "a sum has the sums of the model's totals" (a: Sample, b: Sample) {
   expected = model.sums(model.fillable(a.sizes()), model.fillable(b.sizes()))
   expect members(Totals.of(a.sizes()).plus(Totals.of(b.sizes()))) == expected
+}
+
+test "a sum is the set of the pooled sizes, in either order" (a: Sample, b: Sample) {
+  pooled = Totals.of(a.sizes() + b.sizes())
+  expect Totals.of(a.sizes()).plus(Totals.of(b.sizes())) == pooled
+  expect Totals.of(b.sizes()).plus(Totals.of(a.sizes())) == pooled
+}
+
+test "a sum that plainly can't fit is refused before any memory is taken" {
+  size = each(4_000_000_000, 1_000_000_000_000_000)
+  expect Totals.of([size + 1]).plus(Totals.of([size])) fails :too_large
+}
+
+test "a size can be added to a set that has thousands" {
+  // Every remainder has its own size, until 2007 makes 4007 and 4014 redundant.
+  sizes = [2000] + List.filled_by(1999, i => 4001 + i)
+  sum = Totals.of(sizes).plus(Totals.of([2007]))
+  expect sum.essential_sizes
+    == [2000, 2007] + sizes[1..].filter(size => size != 4007 and size != 4014)
 }
 
 test "a scaled set has the multiples of the model's totals" (
@@ -273,13 +297,14 @@ test "an intersection is refused only if its totals don't fit" {
 // don't.
 data HugeSize { fraction: model.SmallSize, below: model.SmallSize }
 
+fn HugeSize.size(self) -> Int { largest / (@fraction % 6 + 1) - @below }
+
 test "huge sizes are refused exactly when a total doesn't fit" (
   small: model.SmallSize,
   huge: List<HugeSize>,
 ) {
   smallest = small % 12 + 1
-  sizes =
-    [smallest] + huge.first_items(4).map(size => largest / (size.fraction % 6 + 1) - size.below)
+  sizes = [smallest] + huge.first_items(4).map(it => it.size())
   least = model.least_totals(smallest, sizes).filter_map(total => total)
   if least.any(total => total > largest) {
     expect Totals.of(sizes) fails :too_large
@@ -292,6 +317,18 @@ test "huge sizes are refused exactly when a total doesn't fit" (
   // A result that's known to fit is never refused.
   expect set.intersection(set) == set and set.intersection(Totals.of([1])) == set
   expect set.plus(set) == set and set.scaled(1) == set
+}
+
+test "a huge sum is refused exactly when a total doesn't fit" (sample: Sample, huge: HugeSize) {
+  small = Totals.of(sample.sizes())
+  smallest = small.essential_sizes.first() else return
+  sizes = sample.sizes() + [huge.size()]
+  least = model.least_totals(smallest, sizes).filter_map(total => total)
+  if least.any(total => total > largest) {
+    expect small.plus(Totals.of([huge.size()])) fails :too_large
+  } else {
+    expect small.plus(Totals.of([huge.size()])) == Totals.of(sizes)
+  }
 }
 
 test "a smallest size of a million is handled" {

@@ -37,12 +37,14 @@ proof fn remainder_of_sum(a: Int, b: Int, modulus: Int) {
   claim (a % modulus + b) % modulus == (a + b) % modulus
 }
 
-proof fn one_size_is_exact(least: [Entry], size: Int, total: Int) {
-  require least.size == size, size > 0, total < unreached
-  require least[0] == 0, every remainder in 1..size { least[remainder] == unreached }
-  claim is_reached(least, total) == can_fill([size], total)
+proof fn one_size_is_exact(table: Table, size: Int) {
+  require table.factor == size, size > 0, table.least.size == 1
+  claim table.is_for([size])
 
-  if total >= 0 { multiples_are_fillable([size], size, total / size) }
+  prove every total: Int { table.has(total) == can_fill([size], total) } by {
+    if can_fill([size], total) { shares_factor([size], size, total) }
+    if total >= 0 { multiples_are_fillable([size], size, total / size) }
+  }
 }
 
 // A total that's reached is its remainder's total, plus some of the smallest packs.
@@ -107,6 +109,90 @@ proof fn exact_in_units(table: Table, sizes: [Int], units: [Int], total: Int) {
 
   if can_fill(sizes, total) { shares_factor(sizes, table.factor, total) }
   scaling(sizes, units, table.factor, total / table.factor)
+}
+
+// Each of a table's sizes is a whole number of its units, and is no less than its smallest.
+pub proof fn sizes_are_in_units(table: Table, sizes: [Int]) {
+  require table.is_for(sizes), every size in sizes { 0 < size <= Int.max_value() }
+  claim every size in sizes {
+    table.factor > 0 and size % table.factor == 0 and size >= table.smallest_size()
+  }
+
+  prove every size in sizes {
+    table.factor > 0 and size % table.factor == 0 and size >= table.smallest_size()
+  } by {
+    size_is_fillable(sizes, size)
+    prove table.has(size)
+    prove size / table.factor >= table.least.size
+  }
+}
+
+// The entries are right for any number of units, even one whose total is too large for an Int.
+proof fn entries_are_exact(table: Table, sizes: [Int], units: [Int], total: Int) {
+  require table.is_for(sizes), is_scaled(sizes, units, table.factor), 0 <= total < unreached
+  claim is_reached(table.least, total) == can_fill(units, total)
+
+  if is_reached(table.least, total) {
+    prove every entry in table.least { can_fill(units, entry) } by {
+      has_in_units(table, entry)
+      scaling(sizes, units, table.factor, entry)
+    }
+
+    has_in_units(table, table.least.size)
+    scaling(sizes, units, table.factor, table.least.size)
+    reached_is_fillable(table.least, units, total)
+  } else {
+    has_in_units(table, total)
+    scaling(sizes, units, table.factor, total)
+  }
+}
+
+spec fn is_finer(finer: [Entry], least: [Entry], scale: Int) -> Bool {
+  scale > 0 and finer.size == least.size * scale and every remainder, entry in finer {
+    entry == if remainder % scale == 0 { least[remainder / scale] * scale } else { Int(unreached) }
+  }
+}
+
+proof fn remainder_of_product(total: Int, count: Int, scale: Int) {
+  require total >= 0, count > 0, scale > 0
+  claim total % (count * scale) % scale == total % scale
+  claim total % (count * scale) / scale == total / scale % count
+}
+
+proof fn finer_is_exact(
+  table: Table,
+  sizes: [Int],
+  finer: [Entry],
+  units: [Int],
+  factor: Int,
+  scale: Int,
+) {
+  require table.is_for(sizes), every size in sizes { 0 < size <= Int.max_value() }
+  require is_finer(finer, table.least, scale), factor > 0, table.factor == scale * factor
+  require units == sizes.map(size => size / factor)
+  claim is_well_formed(finer) and is_exact(finer, units)
+  claim is_scaled(sizes, units, factor) and every size in units { size >= finer.size }
+
+  sizes_are_in_units(table, sizes)
+  coarse = sizes.map(size => size / table.factor)
+  prove is_scaled(sizes, coarse, table.factor)
+  prove is_scaled(units, coarse, scale)
+  prove every remainder, entry in finer {
+    entry == unreached or entry % finer.size == remainder
+  } by {
+    remainder_of_product(entry, table.least.size, scale)
+  }
+
+  prove every total: Int { is_reached(finer, total) == can_fill(units, total) } by {
+    if total >= 0 {
+      remainder_of_product(total, table.least.size, scale)
+      prove is_reached(finer, total)
+        == (total % scale == 0 and is_reached(table.least, total / scale))
+      entries_are_exact(table, sizes, coarse, total / scale)
+      scaling(units, coarse, scale, total / scale)
+      if can_fill(units, total) { shares_factor(units, scale, total) }
+    }
+  }
 }
 
 proof fn remainder_in_units(total: Int, remainder: Int, count: Int, factor: Int) {
