@@ -27,10 +27,9 @@ pub proof fn essential_is_given(sizes: [Int], size: Int) {
   require is_essential(sizes, size)
   claim sizes.has(size)
 
-  // Any pack in it that was smaller than the whole would split it.
   pack = some_pack(sizes, size)
   size_is_fillable(sizes, pack)
-  prove splits(sizes, size, pack)
+  prove splits(sizes, size, pack)  // So this pack can only be the whole of it.
 }
 
 // Returns an essential size that can be taken from a total. It's at most half of it, unless it's

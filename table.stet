@@ -91,13 +91,11 @@ pub fn Table.with_sizes(
 
   factor = common_factor([@factor] + sizes)
   scale = @factor / factor
-  prove @factor == scale * factor
   if @least.size * scale > max_remainders { fail :too_many_remainders(max_remainders) }
   if has_too_few_mixes(sizes, scale) { fail :too_large }
 
   spec own_units = own_sizes.map(size => size / factor)
   units = sizes.map(size => size / factor)
-  prove is_scaled(sizes, units, factor)
   var least = in_finer_units(@least, scale)
   proof finer_is_exact(self, own_sizes, least, own_units, factor, scale)
   add_sizes(edit least, units, proof_only(own_units))
@@ -178,7 +176,6 @@ fn add_sizes(edit least: [Entry], sizes: [Int], earlier: ProofOnly<List<Int>>) {
     invariant is_well_formed(least) and is_exact(least, earlier + sizes[..at])
 
     spec added = earlier + sizes[..at]
-    prove earlier + sizes[..at + 1] == added + [size]
     if reaches(least, size) {
       prove every total: Int { can_fill(added + [size], total) == can_fill(added, total) } by {
         one_more_size(added, size, total)
@@ -205,6 +202,7 @@ fn add_size(edit least: [Entry], size: Int, earlier: ProofOnly<List<Int>>) {
   step = size % least.size
   var is_settled = List.filled(least.size, false)
   for start in 0..least.size {
+    // Every total stays fillable, so once they're all settled they're exact.
     invariant is_lowered(least, old least, sizes)
 
     // Only the remainders that no walk has started from can still be unsettled.
@@ -216,7 +214,6 @@ fn add_size(edit least: [Entry], size: Int, earlier: ProofOnly<List<Int>>) {
     while not is_settled[at] {
       // A remainder is only unsettled again when its total is lowered.
       decreases (least.sum(), is_settled.count(it => not it))
-      invariant is_lowered(least, old least, sizes)
       invariant every r in 0..least.size {
         if is_settled[r] { is_settled_at(least, size, r) } else { r > start or r == at }
       }
@@ -292,7 +289,6 @@ pub fn Table.sizes(self) -> List<Int> {
   }
 
   sizes = @least.map(entry => Int(entry) * @factor) + [@smallest_size()]
-  proof has_in_units(self, @least.size)
   prove every total: Int {
     if @has(total) { can_fill(sizes, total) }
   } by {

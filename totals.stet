@@ -18,9 +18,7 @@ import ./fillable {
   can_fill, covers, is_scaled, is_sum, pooling, multiples_are_fillable, some_pack, scaling,
   shares_factor, size_is_fillable, sums_are_fillable,
 }
-import ./table {
-  Table, essential_sizes_are_stored, factor_is_greatest, most_packs, sizes_are_in_units,
-}
+import ./table { Table, essential_sizes_are_stored, factor_is_greatest, most_packs }
 
 // The default for `max_remainders`. A set takes eight bytes for each remainder of its smallest
 // size, so pass a limit if the sizes come from someone that you don't trust.
@@ -386,7 +384,6 @@ fn Totals.with_packs_of(self, other: Totals, max_remainders: Int) -> Totals fail
     result.table.is_for(@essential_sizes + other.essential_sizes)
   }
 
-  proof sizes_are_in_units(other.table, other.essential_sizes)
   table = @table.with_sizes(other.essential_sizes, max_remainders, proof_only(@essential_sizes))
   Totals.from_table(table, distinct_positive(@essential_sizes + other.essential_sizes))
 }

@@ -122,8 +122,6 @@ pub proof fn sizes_are_in_units(table: Table, sizes: [Int]) {
     table.factor > 0 and size % table.factor == 0 and size >= table.smallest_size()
   } by {
     size_is_fillable(sizes, size)
-    prove table.has(size)
-    prove size / table.factor >= table.least.size
   }
 }
 
@@ -134,16 +132,12 @@ proof fn entries_are_exact(table: Table, sizes: [Int], units: [Int], total: Int)
 
   if is_reached(table.least, total) {
     prove every entry in table.least { can_fill(units, entry) } by {
-      has_in_units(table, entry)
       scaling(sizes, units, table.factor, entry)
     }
 
-    has_in_units(table, table.least.size)
-    scaling(sizes, units, table.factor, table.least.size)
     reached_is_fillable(table.least, units, total)
   } else {
     has_in_units(table, total)
-    scaling(sizes, units, table.factor, total)
   }
 }
 
@@ -186,6 +180,9 @@ proof fn finer_is_exact(
   prove every total: Int { is_reached(finer, total) == can_fill(units, total) } by {
     if total >= 0 {
       remainder_of_product(total, table.least.size, scale)
+
+      // The finer table has just the coarse one's totals, and the same goes for what the sizes
+      // fill.
       prove is_reached(finer, total)
         == (total % scale == 0 and is_reached(table.least, total / scale))
       entries_are_exact(table, sizes, coarse, total / scale)
@@ -306,13 +303,11 @@ pub proof fn essential_sizes_are_stored(table: Table, sizes: [Int]) {
     every size in sizes { size <= Int.max_value() and is_essential(sizes, size) }
   claim every size in sizes { size <= table.largest_stored() }
 
-  has_in_units(table, table.least.size)
   prove every size in sizes { size <= table.largest_stored() } by {
     if size > table.largest_stored() {
       units = size / table.factor
       prove size == units * table.factor and units > table.least.size
       has_in_units(table, units - table.least.size)
-      prove splits(sizes, size, table.least.size * table.factor)
     }
   }
 }
