@@ -5,8 +5,8 @@
 
 pub module
 
-// No size or total that a caller passes should overflow or index out of range.
-must only panic explicitly
+// No size or total that a caller passes should overflow, index out of range or otherwise panic.
+must not panic
 
 part proofs/totals
 
