@@ -51,3 +51,19 @@ A call that makes a set can fail with a `Problem`: a negative size or scale, or 
 A set takes 8 bytes for each remainder. Five sizes of a million or more take about 10 ms, and three of a hundred million take 3 s and 900 MB. An intersection can be far larger than its parts: that of [1000, 1001] and [1002, 1003] has 335,000 remainders and 167,833 essential sizes, and takes 7 s to make. A sum builds on the set with the smallest size, so adding a larger size to that intersection takes 2 s, but adding one just below its smallest takes 70 s.
 
 There's no limit by default, and a set that doesn't fit in memory stops the program. If the sizes come from someone you don't trust, pass `max_remainders` to `of`, `plus`, `intersection` and `redundant_sizes`, which then fail with `:too_many_remainders` before they do the work. Since k is at most m, that limits the time too.
+
+## What's proved
+These hold for every set that a call returns, and every total that fits in an Int. fillable.stet defines what it means for sizes to fill a total.
+- A total is called fillable exactly when some packs add up to it.
+- Every fillable total gets a packing, and no other does. It has a positive count of each size that it uses, uses only essential sizes, and adds up to exactly that total.
+- The nearest totals can be filled, and nothing nearer can.
+- Sets with the same totals report the same essential sizes, however they were made. Those sizes fill every total in the set, and dropping the redundant sizes leaves just one of each.
+- If the sizes share a factor, the gaps are reported as endless, with the greatest such factor. If a largest gap is reported, it can't be filled and everything above it can. `gaps_between` lists just the gaps in its range.
+- A sum, an intersection or a scaled set has just the totals that it should, and `==` and `has_all` go by the totals alone.
+- Every call ends, and none overflows or panics. That leaves out running out of memory.
+
+## What's only tested
+- When a set is refused, and with which `Problem`. The proofs don't show that any set gets made.
+- The count of gaps, which packing is chosen, the order of the redundant sizes, and the wording of messages.
+
+The tests compare the package with a slow model in model.tests, and with known formulas for large sets. Time and memory were measured by hand.
