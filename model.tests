@@ -54,6 +54,13 @@ pub fn both(a: [Bool], b: [Bool]) -> List<Bool> {
   List.filled_by(a.size, total => a[total] and b[total])
 }
 
+// The smallest positive total that both lists of sizes fill. Each needs a positive size.
+pub fn first_in_both(a: [Int], b: [Int]) -> Int {
+  limit = (a.max() else 0) * (b.max() else 0)
+  is_in_both = both(fillable(a, limit), fillable(b, limit))
+  1 + (is_in_both[1..].find(true) else panic("both fill the product of their largest sizes"))
+}
+
 pub fn sums(a: [Bool], b: [Bool]) -> List<Bool> {
   List.filled_by(a.size, total => {
     for part in 0..=total {

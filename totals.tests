@@ -212,12 +212,21 @@ test "adding two sets pools their packs" {
 }
 
 test "a sum can need more remainders than either of its parts" {
-  expect Totals.of([100]).plus(Totals.of([101]), max_remainders: 99) fails :too_many_remainders(99)
+  (a, b) = each((100, 101), (101, 100))
+  expect Totals.of([a]).plus(Totals.of([b]), max_remainders: 100) == Totals.of([100, 101])
+  expect Totals.of([a]).plus(Totals.of([b]), max_remainders: 99) fails :too_many_remainders(99)
 }
 
-test "adding the set with no packs is never refused" {
-  expect boxes().plus(Totals.of([]), max_remainders: 1) == boxes()
-  expect Totals.of([]).plus(boxes(), max_remainders: 1) == boxes()
+test "no limit refuses to make the set with no packs, add it or intersect with it" {
+  limit = each(Int.min_value(), -1, 0, 1)
+  no_packs = Totals.of([])
+  expect Totals.of([], limit) == no_packs and Totals.of([0, 0], limit) == no_packs
+  expect redundant_sizes([0, 0], limit) == [0, 0]
+  for set in [boxes(), no_packs] {
+    expect set.plus(no_packs, limit) == set and no_packs.plus(set, limit) == set
+    expect set.intersection(no_packs, limit) == no_packs
+    expect no_packs.intersection(set, limit) == no_packs
+  }
 }
 
 test "a sum has the sums of the model's totals" (a: Sample, b: Sample) {
@@ -282,6 +291,51 @@ test "an intersection that needs too many remainders is refused" {
   (a, b) = (Totals.of([3, 5]), Totals.of([2, 7]))
   expect a.intersection(b, max_remainders: 6).has(6)
   expect a.intersection(b, max_remainders: 5) fails :too_many_remainders(5)
+}
+
+// Expects a limit of just what's needed to change nothing, and any lower one to be refused.
+fn expect_to_need<T: Equal>(needed: Int, make: fn(Int) -> T fails Problem) {
+  expect make(needed) == make(no_limit)
+  for limit in [needed - 1, 0, Int.min_value()] {
+    expect make(limit) fails :too_many_remainders(named) and named == limit
+  }
+}
+
+test "every call allows just the remainders that the model needs" (a: Sample, b: Sample) {
+  smallest_a = a.sizes().filter(size => size > 0).min() else return
+  smallest_b = b.sizes().filter(size => size > 0).min() else return
+  (factor_a, factor_b) = (model.shared_factor(a.sizes()), model.shared_factor(b.sizes()))
+  expect_to_need(smallest_a / factor_a, limit => Totals.of(a.sizes(), limit))
+  expect_to_need(smallest_a / factor_a, limit => redundant_sizes(a.sizes(), limit))
+
+  (set_a, set_b) = (Totals.of(a.sizes()), Totals.of(b.sizes()))
+  for_sum = min(smallest_a, smallest_b) / model.shared_factor(a.sizes() + b.sizes())
+  expect_to_need(for_sum, limit => set_a.plus(set_b, limit))
+  expect_to_need(for_sum, limit => set_b.plus(set_a, limit))
+
+  for_both = model.first_in_both(a.sizes(), b.sizes()) / model.first_in_both([factor_a], [factor_b])
+  expect_to_need(for_both, limit => set_a.intersection(set_b, limit))
+  expect_to_need(for_both, limit => set_b.intersection(set_a, limit))
+}
+
+test "the limit refuses a set before any memory is taken for it" {
+  // These sizes have every remainder within 40 packs, so the set fits, but it would take 8 TB.
+  smallest = 1 << 40
+  larger = List.filled_by(40, bit => smallest + (1 << bit))
+  expect Totals.of([smallest] + larger, max_remainders: 1000) fails :too_many_remainders(1000)
+  expect redundant_sizes([smallest] + larger, max_remainders: 1000) fails :too_many_remainders(1000)
+
+  // This sum fits too, and would take 24 GB.
+  (a, b) = (Totals.of([3_000_000_000]), Totals.of([3_000_000_001]))
+  expect a.plus(b, max_remainders: 1000) fails :too_many_remainders(1000)
+  expect b.plus(a, max_remainders: 1000) fails :too_many_remainders(1000)
+}
+
+test "the limit stops the search for an intersection's smallest size" {
+  // The first total that they share is 300,000 x 300,001, which is too far for a test to reach.
+  a = Totals.of([300_000, 300_000_000_001])
+  b = Totals.of([300_001, 300_001_000_001])
+  expect a.intersection(b, max_remainders: 1000) fails :too_many_remainders(1000)
 }
 
 test "an intersection is refused only if its totals don't fit" {
