@@ -394,6 +394,15 @@ test "a smallest size of a million is handled" {
   expect set.packing(gap) is none and set.packing(gap + 1) is not none
 }
 
+test "each kind of gaps has its own words" {
+  expect "{Totals.of([1]).gaps()}" == "there are no gaps"
+  expect "{Totals.of([]).gaps()}" == "the gaps never end, since there are no packs"
+  expect "{Totals.of([2, 3]).gaps()}" == "1 gap, ending at 1"
+  expect "{Totals.of([100, 101]).gaps()}" == "4,950 gaps, ending at 9,899"
+  expect "{Totals.of([2000, 3000]).gaps()}"
+    == "the gaps never end, since every size is a multiple of 1,000"
+}
+
 test "problems say what was wrong" {
   expect "{Problem.negative_size(-9)}" == "a pack can't have a size of -9"
   expect "{Problem.negative_scale(-1)}" == "a set can't be scaled by -1"
