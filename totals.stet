@@ -207,6 +207,11 @@ pub fn Totals.at_least(self, total: Int) -> Int? {
 // Some packs of one size.
 pub data Packs { size: Int, count: Int }
 
+// How much of a packing's total is in packs that are smaller than this size.
+spec fn held_below(packing: [Packs], size: Int) -> Int {
+  packing.sum(packs => if packs.size < size { packs.size * packs.count } else { 0 })
+}
+
 // Returns packs that add up to exactly this total, or none if it can't be filled. They have as many
 // of the largest essential size as is possible, then of the next largest, and so on.
 pub fn Totals.packing(self, total: Int) -> List<Packs>? {
@@ -219,12 +224,34 @@ pub fn Totals.packing(self, total: Int) -> List<Packs>? {
     every packs in found { packs.count > 0 and @essential_sizes.has(packs.size) }
   }
 
+  // Each size is listed once, and the largest comes first.
+  claim if result is some(found) {
+    every j in 0..found.size {
+      every i in 0..j { found[i].size > found[j].size }
+    }
+  }
+
+  // The smaller packs can't be traded for a packing that has one more of a larger size.
+  claim if result is some(found) {
+    every size in @essential_sizes {
+      not can_fill(@essential_sizes, held_below(found, size) - size)
+    }
+  }
+
   if not @has(total) { return none }
 
   var packing = List<Packs>(), left = total
   for at, size in reverse @essential_sizes {
     invariant @has(left) and packing.sum(packs => packs.size * packs.count) + left == total
     invariant every done in @essential_sizes[at..] { not can_fill(@essential_sizes, left - done) }
+    invariant every packs in packing {
+      every waiting in @essential_sizes[..at] { waiting < packs.size }
+    }
+
+    invariant every waiting in @essential_sizes[..at] { held_below(packing, waiting) == 0 }
+    invariant every done in @essential_sizes[at..] {
+      not can_fill(@essential_sizes, held_below(packing, done) + left - done)
+    }
 
     if @has(left - size) {
       count = most_packs(left, size, rest => @has(rest))
