@@ -5,8 +5,8 @@ part proofs/table
 
 import ./essential { is_essential, splits }
 import ./fillable {
-  can_fill, lcm_divides, some_pack, is_scaled, multiples_are_fillable, one_more_size, scaling,
-  shares_factor, size_is_fillable, sums_are_fillable,
+  can_fill, gaps_up_to, lcm_divides, some_pack, is_scaled, multiples_are_fillable, one_more_size,
+  scaling, shares_factor, size_is_fillable, sums_are_fillable,
 }
 
 pub type Problem =
@@ -250,6 +250,8 @@ pub fn Table.last_missing(self) -> Int {
 
 // Counts the positive multiples of the factor that are missing.
 pub fn Table.missing_count(self) -> Int {
+  claim result == range_list(0, @least.size).sum(remainder => @least[remainder] / @least.size)
+
   var count = 0
   for remainder, entry in @least {
     invariant 0 <= count <= remainder * (Int.max_value() / @least.size)

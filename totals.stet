@@ -15,10 +15,12 @@ import ./essential {
   scaled_is_essential, splits,
 }
 import ./fillable {
-  can_fill, covers, is_scaled, is_sum, pooling, multiples_are_fillable, some_pack, scaling,
-  shares_factor, size_is_fillable, sums_are_fillable,
+  can_fill, covers, gaps_up_to, is_scaled, is_sum, pooling, multiples_are_fillable, some_pack,
+  scaling, shares_factor, size_is_fillable, sums_are_fillable,
 }
-import ./table { Table, essential_sizes_are_stored, factor_is_greatest, most_packs }
+import ./table {
+  Table, essential_sizes_are_stored, factor_is_greatest, missing_are_gaps, most_packs,
+}
 
 // The default for `max_remainders`. A set takes eight bytes for each remainder of its smallest
 // size, so pass a limit if the sizes come from someone that you don't trust.
@@ -311,6 +313,8 @@ pub fn Totals.gaps(self) -> Gaps {
     }
   }
 
+  claim if result is :finite(gaps) { gaps.count == gaps_up_to(@essential_sizes, gaps.largest) }
+
   claim if result is :endless(factor) {
     factor > 1 and every total: Int {
       if @has(total) { total % factor == 0 }
@@ -333,6 +337,7 @@ pub fn Totals.gaps(self) -> Gaps {
   if largest < 0 {
     :no_gaps
   } else {
+    proof missing_are_gaps(@table, @essential_sizes)
     :finite(FiniteGaps { largest, count: @table.missing_count() })
   }
 }

@@ -353,3 +353,49 @@ pub proof fn has_one_form(a: Table, b: Table) {
   more_totals_are_lower(a, b)
   more_totals_are_lower(b, a)
 }
+
+// Counts the totals from 0 to `last` that have this remainder, and are below its entry.
+spec fn missing_at(least: [Entry], remainder: Int, last: Int) -> Int {
+  entry = least.get(remainder) else return 0
+  min(entry / least.size, last / least.size + if remainder <= last % least.size { 1 } else { 0 })
+}
+
+// Each gap is counted under just one remainder.
+proof fn gaps_by_remainder(table: Table, sizes: [Int], last: Int) {
+  require table.is_for(sizes), table.factor == 1, 0 <= last <= Int.max_value()
+  decreases last
+  claim gaps_up_to(sizes, last)
+    == range_list(0, table.least.size).sum(r => missing_at(table.least, r, last))
+
+  least = table.least
+  remainders = range_list(0, least.size)
+  if last == 0 {
+    prove every r in remainders { missing_at(least, r, last) == 0 }
+  } else {
+    gaps_by_remainder(table, sizes, last - 1)
+    at = last % least.size
+    prove (last - 1) / least.size == last / least.size - if at == 0 { 1 } else { 0 }
+    prove (last - 1) % least.size == if at == 0 { least.size - 1 } else { at - 1 }
+    prove table.has(last) == (least[at] / least.size <= last / least.size)
+    sum_differs_at(
+      remainders,
+      at,
+      r => missing_at(least, r, last),
+      r => missing_at(least, r, last - 1),
+    )
+  }
+}
+
+pub proof fn missing_are_gaps(table: Table, sizes: [Int]) {
+  require table.is_for(sizes), table.factor == 1, table.last_missing() >= 0
+  claim table.missing_count() == gaps_up_to(sizes, table.last_missing())
+
+  least = table.least
+  last = table.last_missing()
+  gaps_by_remainder(table, sizes, last)
+  prove every r in 0..least.size { missing_at(least, r, last) == least[r] / least.size } by {
+    prove least[r] <= last + least.size and least[r] % least.size == r
+  }
+
+  sum_same(range_list(0, least.size), r => missing_at(least, r, last), r => least[r] / least.size)
+}
