@@ -13,6 +13,14 @@ pub spec fn splits(sizes: [Int], total: Int, part: Int) -> Bool {
   can_fill(sizes, part) and can_fill(sizes, total - part)
 }
 
+// Lists those of the given sizes that aren't essential, or that repeat an earlier one.
+pub spec fn redundant_among(sizes: [Int], given: [Int]) -> List<Int> {
+  size = given.last() else return []
+  earlier = given[..given.size - 1]
+  is_needed = is_essential(sizes, size) and not earlier.has(size)
+  redundant_among(sizes, earlier) + if is_needed { [] } else { [size] }
+}
+
 pub spec fn is_ascending(sizes: [Int]) -> Bool {
   every j in 0..sizes.size {
     every i in 0..j { sizes[i] < sizes[j] }

@@ -12,7 +12,7 @@ part proofs/totals
 
 import ./essential {
   essential_pack, fill_alike, is_ascending, is_essential, keeping_essential, lists_every_essential,
-  scaled_is_essential, splits,
+  redundant_among, scaled_is_essential, splits,
 }
 import ./fillable {
   can_fill, covers, gaps_up_to, is_scaled, is_sum, pooling, multiples_are_fillable, some_pack,
@@ -143,8 +143,12 @@ pub fn redundant_sizes(sizes: [Int], max_remainders: Int = no_limit) -> List<Int
     }
   }
 
+  // They come in the order that they were given.
+  claim if succeeds { result == redundant_among(sizes, sizes) }
+
   var needed = Set.of(Totals.of(sizes, max_remainders).essential_sizes), redundant = List<Int>()
   for at, size in sizes {
+    invariant redundant == redundant_among(sizes, sizes[..at])
     invariant every other: Int {
       needed.has(other) == (is_essential(sizes, other) and not sizes[..at].has(other))
     }
