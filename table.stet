@@ -8,6 +8,10 @@ import ./fillable {
   can_fill, gaps_up_to, lcm_divides, some_pack, is_scaled, multiples_are_fillable, one_more_size,
   scaling, shares_factor, size_is_fillable, sums_are_fillable,
 }
+import ./needs {
+  are_sizes, divides_in_turn, is_over_limit, shared_factor, shared_factor_divides,
+  shared_factor_is_greatest, smallest_pack,
+}
 
 pub type Problem =
   | negative_size(Int)
@@ -69,10 +73,16 @@ pub Table is Equal
 pub fn Table.of(sizes: [Int], max_remainders: Int) -> Table fails Problem {
   proved require every size in sizes { 0 < sizes[0] <= size }
   claim if succeeds { result.is_for(sizes) }
+  claim if is_over_limit(sizes, max_remainders) {
+    fails :too_many_remainders(limit) and limit == max_remainders
+  } else {
+    succeeds or fails :too_large
+  }
 
   if sizes.is_empty() { return Table.only_zero() }
   first = Table { factor: sizes[0], least: [0], highest: 0 }
   proof one_size_is_exact(first, sizes[0])
+  prove [sizes[0]] + sizes[1..] == sizes
   first.with_sizes(sizes[1..], max_remainders, proof_only([sizes[0]]))
 }
 
@@ -88,9 +98,15 @@ pub fn Table.with_sizes(
     every size in own_sizes { 0 < size <= Int.max_value() }
   proved require every size in sizes { size >= @smallest_size() }
   claim if succeeds { result.is_for(own_sizes + sizes) }
+  claim if is_over_limit(own_sizes + sizes, max_remainders) {
+    fails :too_many_remainders(limit) and limit == max_remainders
+  } else {
+    succeeds or fails :too_large
+  }
 
   factor = common_factor([@factor] + sizes)
   scale = @factor / factor
+  proof pooled_needs(self, own_sizes, sizes, factor)
   if @least.size * scale > max_remainders { fail :too_many_remainders(max_remainders) }
   if has_too_few_mixes(sizes, scale) { fail :too_large }
 
@@ -135,6 +151,9 @@ fn reaches(least: [Entry], total: Int) -> Bool {
 fn common_factor(sizes: [Int]) -> Int {
   proved require sizes.size > 0, every size in sizes { size > 0 }
   claim result > 0 and every size in sizes { size % result == 0 }
+  claim every divisor: Int {
+    if divisor > 0 and every size in sizes { size % divisor == 0 } { result % divisor == 0 }
+  }
 
   var factor = 0
   for size in sizes { factor = factor.gcd(size) }

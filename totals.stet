@@ -18,6 +18,7 @@ import ./fillable {
   can_fill, covers, gaps_up_to, is_scaled, is_sum, pooling, multiples_are_fillable, some_pack,
   scaling, shares_factor, size_is_fillable, sums_are_fillable,
 }
+import ./needs { is_over_limit, same_totals_same_needs }
 import ./table {
   Table, essential_sizes_are_stored, factor_is_greatest, missing_are_gaps, most_packs,
 }
@@ -67,8 +68,18 @@ pub fn Totals.of(sizes: [Int], max_remainders: Int = no_limit) -> Totals fails P
     }
   }
 
+  // It's only refused for a reason, and always when it's over the limit.
+  claim if sizes.any(size => size < 0) {
+    fails :negative_size(size) and size < 0 and sizes.has(size)
+  } else if is_over_limit(sizes, max_remainders) {
+    fails :too_many_remainders(limit) and limit == max_remainders
+  } else {
+    succeeds or fails :too_large
+  }
+
   if sizes.first_where(size => size < 0) is some(size) { fail :negative_size(size) }
   usable = distinct_positive(sizes)
+  proof same_totals_same_needs(usable, sizes)
   set = Totals.from_table(Table.of(usable, max_remainders), usable)
   proof lists_every_essential(set.essential_sizes, sizes)
   set
@@ -145,6 +156,15 @@ pub fn redundant_sizes(sizes: [Int], max_remainders: Int = no_limit) -> List<Int
 
   // They come in the order that they were given.
   claim if succeeds { result == redundant_among(sizes, sizes) }
+
+  // It's refused just as `Totals.of` is.
+  claim if sizes.any(size => size < 0) {
+    fails :negative_size(size) and size < 0 and sizes.has(size)
+  } else if is_over_limit(sizes, max_remainders) {
+    fails :too_many_remainders(limit) and limit == max_remainders
+  } else {
+    succeeds or fails :too_large
+  }
 
   var needed = Set.of(Totals.of(sizes, max_remainders).essential_sizes), redundant = List<Int>()
   for at, size in sizes {
@@ -392,6 +412,17 @@ pub fn Totals.plus(self, other: Totals, max_remainders: Int = no_limit) -> Total
     }
   }
 
+  spec pooled = @essential_sizes + other.essential_sizes
+  claim if @essential_sizes.is_empty() or other.essential_sizes.is_empty() {
+    succeeds
+  } else if is_over_limit(pooled, max_remainders) {
+    fails :too_many_remainders(limit) and limit == max_remainders
+  } else {
+    succeeds or fails :too_large
+  }
+
+  proof factor_is_greatest(@table, @essential_sizes)
+  proof factor_is_greatest(other.table, other.essential_sizes)
   prove every total: Int {
     can_fill(@essential_sizes + other.essential_sizes, total)
       == is_sum(@essential_sizes, other.essential_sizes, total)
@@ -406,10 +437,8 @@ pub fn Totals.plus(self, other: Totals, max_remainders: Int = no_limit) -> Total
   if @table.smallest_size() <= other.table.smallest_size() {
     @with_packs_of(other, max_remainders)
   } else {
-    proof same_positive_sizes(
-      @essential_sizes + other.essential_sizes,
-      other.essential_sizes + @essential_sizes,
-    )
+    proof same_positive_sizes(pooled, other.essential_sizes + @essential_sizes)
+    proof same_totals_same_needs(pooled, other.essential_sizes + @essential_sizes)
     other.with_packs_of(self, max_remainders)
   }
 }
@@ -418,6 +447,12 @@ fn Totals.with_packs_of(self, other: Totals, max_remainders: Int) -> Totals fail
   proved require 0 < @table.smallest_size() <= other.table.smallest_size()
   claim if succeeds {
     result.table.is_for(@essential_sizes + other.essential_sizes)
+  }
+
+  claim if is_over_limit(@essential_sizes + other.essential_sizes, max_remainders) {
+    fails :too_many_remainders(limit) and limit == max_remainders
+  } else {
+    succeeds or fails :too_large
   }
 
   table = @table.with_sizes(other.essential_sizes, max_remainders, proof_only(@essential_sizes))

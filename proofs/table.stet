@@ -399,3 +399,44 @@ pub proof fn missing_are_gaps(table: Table, sizes: [Int]) {
 
   sum_same(range_list(0, least.size), r => missing_at(least, r, last), r => least[r] / least.size)
 }
+
+// A table's unit and smallest size are the ones that needs.stet defines.
+pub proof fn table_needs(table: Table, sizes: [Int]) {
+  require table.is_for(sizes), every size in sizes { 0 < size <= Int.max_value() }
+  claim table.factor == shared_factor(sizes) and table.smallest_size() == smallest_pack(sizes)
+
+  factor_is_greatest(table, sizes)
+  sizes_are_in_units(table, sizes)
+  if table.factor > 0 {
+    has_in_units(table, table.least.size)
+    prove 0 < smallest_pack(sizes) <= some_pack(sizes, table.smallest_size())
+    shared_factor_divides(sizes)
+    shared_factor_is_greatest(sizes, table.factor)
+    prove table.factor % shared_factor(sizes) == 0
+  }
+}
+
+proof fn pooled_needs(table: Table, own: [Int], sizes: [Int], factor: Int) {
+  require table.factor > 0, table.is_for(own), every size in own { 0 < size <= Int.max_value() }
+  require every size in sizes { size >= table.smallest_size() }
+  require factor > 0, every size in [table.factor] + sizes { size % factor == 0 }
+  require every divisor: Int {
+    if divisor > 0 and every size in [table.factor] + sizes { size % divisor == 0 } {
+      factor % divisor == 0
+    }
+  }
+
+  claim shared_factor(own + sizes) == factor
+  claim smallest_pack(own + sizes) == table.smallest_size()
+  claim table.smallest_size() / factor == table.least.size * (table.factor / factor)
+
+  table_needs(table, own)
+  sizes_are_in_units(table, own)
+  prove table.factor % factor == 0
+  prove every size in own { size % factor == 0 } by { divides_in_turn(factor, table.factor, size) }
+  shared_factor_is_greatest(own + sizes, factor)
+  shared_factor_divides(own + sizes)
+  shared_factor_is_greatest(own, shared_factor(own + sizes))
+  prove factor % shared_factor(own + sizes) == 0
+  division_is_unique(table.smallest_size(), factor, table.least.size * (table.factor / factor), 0)
+}

@@ -1,0 +1,93 @@
+// The facts about the terms in needs.stet that the proofs use.
+part of needs
+
+pub spec fn are_sizes(sizes: [Int]) -> Bool {
+  every size in sizes { 0 <= size <= Int.max_value() }
+}
+
+pub proof fn divides_in_turn(a: Int, b: Int, c: Int) {
+  require a > 0, b > 0, c >= 0, b % a == 0, c % b == 0
+  claim c % a == 0
+
+  division_is_unique(c, a, c / b * (b / a), 0)
+}
+
+pub proof fn gcd_divides(a: Int, b: Int) {
+  require a >= 0, b >= 0, a + b > 0
+  decreases b
+  claim a % gcd(a, b) == 0 and b % gcd(a, b) == 0
+
+  if b > 0 {
+    gcd_divides(b, a % b)
+    divisor = gcd(a, b)
+    division_is_unique(a, divisor, a / b * (b / divisor) + a % b / divisor, 0)
+  }
+}
+
+pub proof fn gcd_is_greatest(a: Int, b: Int, divisor: Int) {
+  require a >= 0, b >= 0, divisor > 0, a % divisor == 0, b % divisor == 0
+  decreases b
+  claim gcd(a, b) % divisor == 0
+
+  if b > 0 {
+    division_is_unique(a % b, divisor, a / divisor - a / b * (b / divisor), 0)
+    gcd_is_greatest(b, a % b, divisor)
+  }
+}
+
+pub proof fn shared_factor_divides(sizes: [Int]) {
+  require every size in sizes { size >= 0 }, smallest_pack(sizes) > 0
+  decreases sizes.size
+  claim every size in sizes { size % shared_factor(sizes) == 0 }
+
+  earlier = sizes[..sizes.size - 1]
+  gcd_divides(shared_factor(earlier), sizes[sizes.size - 1])
+  if smallest_pack(earlier) > 0 {
+    shared_factor_divides(earlier)
+    prove every size in earlier { size % shared_factor(sizes) == 0 } by {
+      divides_in_turn(shared_factor(sizes), shared_factor(earlier), size)
+    }
+  }
+}
+
+pub proof fn shared_factor_is_greatest(sizes: [Int], divisor: Int) {
+  require divisor > 0, every size in sizes { size % divisor == 0 }
+  decreases sizes.size
+  claim shared_factor(sizes) % divisor == 0
+
+  if sizes.last() is some(size) {
+    earlier = sizes[..sizes.size - 1]
+    shared_factor_is_greatest(earlier, divisor)
+    gcd_is_greatest(shared_factor(earlier), max(size, 0), divisor)
+  }
+}
+
+// Sizes that fill more totals have a smallest pack and a factor that are no larger.
+proof fn more_totals_are_finer(more: [Int], fewer: [Int]) {
+  require are_sizes(more), are_sizes(fewer), smallest_pack(fewer) > 0
+  require every total: Int {
+    if can_fill(fewer, total) { can_fill(more, total) }
+  }
+
+  claim 0 < smallest_pack(more) <= smallest_pack(fewer)
+  claim shared_factor(more) <= shared_factor(fewer)
+
+  size_is_fillable(fewer, smallest_pack(fewer))
+  prove 0 < smallest_pack(more) <= some_pack(more, smallest_pack(fewer))
+  shared_factor_divides(more)
+  prove every size in fewer { size % shared_factor(more) == 0 } by {
+    size_is_fillable(fewer, size)
+    shares_factor(more, shared_factor(more), size)
+  }
+
+  shared_factor_is_greatest(fewer, shared_factor(more))
+}
+
+// What a set needs depends only on its totals.
+pub proof fn same_totals_same_needs(a: [Int], b: [Int]) {
+  require are_sizes(a), are_sizes(b), fill_alike(a, b)
+  claim smallest_pack(a) == smallest_pack(b) and shared_factor(a) == shared_factor(b)
+
+  if smallest_pack(b) > 0 { more_totals_are_finer(a, b) }
+  if smallest_pack(a) > 0 { more_totals_are_finer(b, a) }
+}
