@@ -4,7 +4,7 @@
 part proofs/needs
 
 import ./essential { fill_alike }
-import ./fillable { can_fill, shares_factor, size_is_fillable, some_pack }
+import ./fillable { can_fill, is_scaled, scaling, shares_factor, size_is_fillable, some_pack }
 
 // The smallest size that isn't 0, or 0 if there's none.
 pub spec fn smallest_pack(sizes: [Int]) -> Int {
@@ -35,4 +35,19 @@ pub spec fn gcd(a: Int, b: Int) -> Int {
 // Whether these sizes need more remainders than the limit. With no packs, they never do.
 pub spec fn is_over_limit(sizes: [Int], limit: Int) -> Bool {
   smallest_pack(sizes) > 0 and smallest_pack(sizes) / shared_factor(sizes) > limit
+}
+
+// No smaller fillable total leaves the same remainder of the smallest pack.
+pub spec fn is_first_of_remainder(sizes: [Int], total: Int) -> Bool {
+  can_fill(sizes, total) and not can_fill(sizes, total - smallest_pack(sizes))
+}
+
+// A total of any size. `every total: Int` would stop at the largest Int.
+pub spec data Unbounded { total: Int }
+
+// The smallest pack fits in an Int, and so does the smallest total for each of its remainders.
+pub spec fn fits(sizes: [Int]) -> Bool {
+  smallest_pack(sizes) <= Int.max_value() and every order: Unbounded {
+    if is_first_of_remainder(sizes, order.total) { order.total <= Int.max_value() }
+  }
 }

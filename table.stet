@@ -9,8 +9,8 @@ import ./fillable {
   scaling, shares_factor, size_is_fillable, sums_are_fillable,
 }
 import ./needs {
-  are_sizes, divides_in_turn, is_over_limit, shared_factor, shared_factor_divides,
-  shared_factor_is_greatest, smallest_pack,
+  Unbounded, divides_in_turn, first_fits, fits, is_first_of_remainder, is_over_limit, scaled_first,
+  scaled_smallest, shared_factor, shared_factor_divides, shared_factor_is_greatest, smallest_pack,
 }
 
 pub type Problem =
@@ -290,7 +290,7 @@ pub fn Table.largest_stored(self) -> Int { max(@highest, @smallest_size()) }
 // Multiplies every total by a positive number, which changes only the unit.
 pub fn Table.scaled(self, scale: Int) -> Table fails Problem {
   proved require scale > 0
-  claim if succeeds { @largest_stored() * scale <= Int.max_value() }
+  claim if @largest_stored() * scale <= Int.max_value() { succeeds } else { fails :too_large }
   claim if succeeds {
     every total: Int {
       result.has(total) == (total % scale == 0 and @has(total / scale))

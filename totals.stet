@@ -18,9 +18,9 @@ import ./fillable {
   can_fill, covers, gaps_up_to, is_scaled, is_sum, pooling, multiples_are_fillable, some_pack,
   scaling, shares_factor, size_is_fillable, sums_are_fillable,
 }
-import ./needs { is_over_limit, same_totals_same_needs }
+import ./needs { fits, is_over_limit, same_totals_same_needs }
 import ./table {
-  Table, essential_sizes_are_stored, factor_is_greatest, missing_are_gaps, most_packs,
+  Table, essential_sizes_are_stored, factor_is_greatest, missing_are_gaps, most_packs, scaled_fits,
 }
 
 // The default for `max_remainders`. A set takes eight bytes for each remainder of its smallest
@@ -473,9 +473,19 @@ pub fn Totals.scaled(self, scale: Int) -> Totals fails Problem {
     }
   }
 
+  spec scaled_sizes = @essential_sizes.map(size => size * scale)
+  claim if scale < 0 {
+    fails :negative_scale(named) and named == scale
+  } else if scale == 0 or fits(scaled_sizes) {
+    succeeds
+  } else {
+    fails :too_large
+  }
+
   if scale < 0 { fail :negative_scale(scale) }
   if scale == 0 { return Totals.of([]) }
   proof essential_sizes_are_stored(@table, @essential_sizes)
+  proof scaled_fits(@table, scaled_sizes, @essential_sizes, scale)
   table = @table.scaled(scale)
   essential_sizes = @essential_sizes.map(size => size * scale)
   proof scaled_table_is_for(table, @table, essential_sizes, @essential_sizes, scale)

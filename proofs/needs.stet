@@ -91,3 +91,29 @@ pub proof fn same_totals_same_needs(a: [Int], b: [Int]) {
   if smallest_pack(b) > 0 { more_totals_are_finer(a, b) }
   if smallest_pack(a) > 0 { more_totals_are_finer(b, a) }
 }
+
+pub proof fn first_fits(sizes: [Int], total: Int) {
+  require fits(sizes), is_first_of_remainder(sizes, total)
+  claim total <= Int.max_value()
+
+  prove is_first_of_remainder(sizes, Unbounded { total }.total)
+}
+
+pub proof fn scaled_smallest(large: [Int], small: [Int], scale: Int) {
+  require is_scaled(large, small, scale)
+  decreases small.size
+  claim smallest_pack(large) == smallest_pack(small) * scale
+
+  if small.size > 0 {
+    scaled_smallest(large[..large.size - 1], small[..small.size - 1], scale)
+  }
+}
+
+pub proof fn scaled_first(large: [Int], small: [Int], scale: Int, total: Int) {
+  require is_scaled(large, small, scale)
+  claim is_first_of_remainder(large, total * scale) == is_first_of_remainder(small, total)
+
+  scaled_smallest(large, small, scale)
+  scaling(large, small, scale, total)
+  scaling(large, small, scale, total - smallest_pack(small))
+}

@@ -440,3 +440,75 @@ proof fn pooled_needs(table: Table, own: [Int], sizes: [Int], factor: Int) {
   prove factor % shared_factor(own + sizes) == 0
   division_is_unique(table.smallest_size(), factor, table.least.size * (table.factor / factor), 0)
 }
+
+// Past the last missing one, every multiple of the factor can be filled, however large it is.
+proof fn fills_past_last_missing(table: Table, sizes: [Int], total: Int) {
+  require table.is_for(sizes), table.factor > 0
+  require total >= 0, total > table.highest - table.smallest_size(), total % table.factor == 0
+  decreases total
+  claim can_fill(sizes, total)
+
+  units = total / table.factor
+  if total <= Int.max_value() {
+    scaling_keeps_order(
+      table.least[units % table.least.size],
+      units + table.least.size,
+      table.factor,
+    )
+    prove table.has(total)
+  } else {
+    smallest = table.smallest_size()
+    has_in_units(table, table.least.size)
+    division_is_unique(total - smallest, table.factor, units - table.least.size, 0)
+    fills_past_last_missing(table, sizes, total - smallest)
+    sums_are_fillable(sizes, total - smallest, smallest)
+  }
+}
+
+// Of the totals that are the first of their remainders, the table's highest is the highest.
+proof fn highest_is_last_first(table: Table, sizes: [Int], total: Int) {
+  require table.is_for(sizes), every size in sizes { 0 < size <= Int.max_value() }
+  claim if is_first_of_remainder(sizes, total) { total <= table.highest }
+  claim table.factor == 0 or is_first_of_remainder(sizes, table.highest)
+
+  table_needs(table, sizes)
+  sizes_are_in_units(table, sizes)
+  if table.factor > 0 {
+    prove every entry in table.least { table.has(entry * table.factor) } by {
+      has_in_units(table, entry)
+    }
+
+    prove table.has(table.highest) and not table.has(table.last_missing())
+    if can_fill(sizes, total) and total > table.highest {
+      shares_factor(sizes, table.factor, total)
+      prove table.smallest_size() <= some_pack(sizes, total)
+      rest = total - table.smallest_size()
+      division_is_unique(rest, table.factor, total / table.factor - table.least.size, 0)
+      fills_past_last_missing(table, sizes, rest)
+    }
+  }
+}
+
+pub proof fn scaled_fits(table: Table, large: [Int], small: [Int], scale: Int) {
+  require table.is_for(small), every size in small { 0 < size <= Int.max_value() }
+  require is_scaled(large, small, scale)
+  claim fits(large) == (table.largest_stored() * scale <= Int.max_value())
+
+  table_needs(table, small)
+  scaled_smallest(large, small, scale)
+  scaling_keeps_order(table.highest, table.smallest_size(), scale)
+  if fits(large) and table.factor > 0 {
+    highest_is_last_first(table, small, table.highest)
+    scaled_first(large, small, scale, table.highest)
+    first_fits(large, table.highest * scale)
+  }
+
+  prove every order: Unbounded {
+    if is_first_of_remainder(large, order.total) { order.total <= table.highest * scale }
+  } by {
+    shares_factor(large, scale, order.total)
+    scaled_first(large, small, scale, order.total / scale)
+    highest_is_last_first(table, small, order.total / scale)
+    scaling_keeps_order(order.total / scale, table.highest, scale)
+  }
+}
