@@ -107,7 +107,7 @@ pub proof fn pooling(a: [Int], b: [Int], total: Int) {
 }
 
 // Returns how much of a total is in packs from the first list, for one way to fill it.
-spec fn first_part(a: [Int], b: [Int], total: Int) -> Int {
+pub spec fn first_part(a: [Int], b: [Int], total: Int) -> Int {
   require can_fill(a + b, total)
   decreases total
   claim can_fill(a, result) and can_fill(b, total - result)

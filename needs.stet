@@ -4,7 +4,10 @@
 part proofs/needs
 
 import ./essential { fill_alike }
-import ./fillable { can_fill, is_scaled, scaling, shares_factor, size_is_fillable, some_pack }
+import ./fillable {
+  can_fill, covers, is_scaled, multiples_are_fillable, scaling, shares_factor, size_is_fillable,
+  some_pack, sums_are_fillable,
+}
 
 // The smallest size that isn't 0, or 0 if there's none.
 pub spec fn smallest_pack(sizes: [Int]) -> Int {

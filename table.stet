@@ -8,9 +8,11 @@ import ./fillable {
   can_fill, gaps_up_to, lcm_divides, some_pack, is_scaled, multiples_are_fillable, one_more_size,
   scaling, shares_factor, size_is_fillable, sums_are_fillable,
 }
+import ./mixes { enough_mixes, mix_count }
 import ./needs {
-  Unbounded, divides_in_turn, first_fits, fits, is_first_of_remainder, is_over_limit, scaled_first,
-  scaled_smallest, shared_factor, shared_factor_divides, shared_factor_is_greatest, smallest_pack,
+  Unbounded, divides_in_turn, first_fits, first_with_remainder, fits, is_first_of_remainder,
+  is_over_limit, scaled_first, scaled_smallest, shared_factor, shared_factor_divides,
+  shared_factor_is_greatest, smallest_pack,
 }
 
 pub type Problem =
@@ -75,8 +77,10 @@ pub fn Table.of(sizes: [Int], max_remainders: Int) -> Table fails Problem {
   claim if succeeds { result.is_for(sizes) }
   claim if is_over_limit(sizes, max_remainders) {
     fails :too_many_remainders(limit) and limit == max_remainders
+  } else if fits(sizes) {
+    succeeds
   } else {
-    succeeds or fails :too_large
+    fails :too_large
   }
 
   if sizes.is_empty() { return Table.only_zero() }
@@ -100,14 +104,17 @@ pub fn Table.with_sizes(
   claim if succeeds { result.is_for(own_sizes + sizes) }
   claim if is_over_limit(own_sizes + sizes, max_remainders) {
     fails :too_many_remainders(limit) and limit == max_remainders
+  } else if fits(own_sizes + sizes) {
+    succeeds
   } else {
-    succeeds or fails :too_large
+    fails :too_large
   }
 
   factor = common_factor([@factor] + sizes)
   scale = @factor / factor
   proof pooled_needs(self, own_sizes, sizes, factor)
   if @least.size * scale > max_remainders { fail :too_many_remainders(max_remainders) }
+  proof if fits(own_sizes + sizes) { enough_mixes(own_sizes, sizes, @factor) }
   if has_too_few_mixes(sizes, scale) { fail :too_large }
 
   spec own_units = own_sizes.map(size => size / factor)
@@ -116,12 +123,14 @@ pub fn Table.with_sizes(
   proof finer_is_exact(self, own_sizes, least, own_units, factor, scale)
   add_sizes(edit least, units, proof_only(own_units))
   proof smallest_comes_first(least, own_units + units)
+  proof if fits(own_sizes + sizes) { entries_fit(least, own_sizes + sizes, own_units + units) }
 
   table = Table.from_least(factor, least)
   prove every total: Int { table.has(total) == can_fill(own_sizes + sizes, total) } by {
     exact_in_units(table, own_sizes + sizes, own_units + units, total)
   }
 
+  proof stored_sets_fit(table, own_sizes + sizes)
   table
 }
 
@@ -131,6 +140,7 @@ fn Table.from_least(factor: Int, take least: List<Entry>) -> Table fails Problem
   proved require is_well_formed(least), is_smallest_first(least)
   proved require factor > 0, least.size * factor <= Int.max_value()
   claim if succeeds { result.factor == factor and result.least == old least }
+  claim if all_fit(old least, factor) { succeeds } else { fails :too_large }
 
   highest = least.max() else panic("a table has at least one remainder")
   if highest > Int.max_value() / factor { fail :too_large }
@@ -164,9 +174,12 @@ fn common_factor(sizes: [Int]) -> Int {
 // Int, the set can be refused before its table is made, which might take all the memory there is.
 fn has_too_few_mixes(larger_sizes: [Int], remainders: Int) -> Bool {
   proved require every size in larger_sizes { size > 0 }
+  claim if result { mix_count(larger_sizes) < remainders }
 
   var mixes: i128 = 1
-  for size in larger_sizes {
+  for at, size in larger_sizes {
+    invariant mixes == mix_count(larger_sizes[..at])
+
     if mixes >= remainders { return false }
     mixes *= i128(Int.max_value() / size) + 1
   }

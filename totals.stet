@@ -68,13 +68,15 @@ pub fn Totals.of(sizes: [Int], max_remainders: Int = no_limit) -> Totals fails P
     }
   }
 
-  // It's only refused for a reason, and always when it's over the limit.
+  // These are the only reasons for a refusal, in this order.
   claim if sizes.any(size => size < 0) {
     fails :negative_size(size) and size < 0 and sizes.has(size)
   } else if is_over_limit(sizes, max_remainders) {
     fails :too_many_remainders(limit) and limit == max_remainders
+  } else if fits(sizes) {
+    succeeds
   } else {
-    succeeds or fails :too_large
+    fails :too_large
   }
 
   if sizes.first_where(size => size < 0) is some(size) { fail :negative_size(size) }
@@ -162,8 +164,10 @@ pub fn redundant_sizes(sizes: [Int], max_remainders: Int = no_limit) -> List<Int
     fails :negative_size(size) and size < 0 and sizes.has(size)
   } else if is_over_limit(sizes, max_remainders) {
     fails :too_many_remainders(limit) and limit == max_remainders
+  } else if fits(sizes) {
+    succeeds
   } else {
-    succeeds or fails :too_large
+    fails :too_large
   }
 
   var needed = Set.of(Totals.of(sizes, max_remainders).essential_sizes), redundant = List<Int>()
@@ -417,8 +421,10 @@ pub fn Totals.plus(self, other: Totals, max_remainders: Int = no_limit) -> Total
     succeeds
   } else if is_over_limit(pooled, max_remainders) {
     fails :too_many_remainders(limit) and limit == max_remainders
+  } else if fits(pooled) {
+    succeeds
   } else {
-    succeeds or fails :too_large
+    fails :too_large
   }
 
   proof factor_is_greatest(@table, @essential_sizes)
@@ -451,8 +457,10 @@ fn Totals.with_packs_of(self, other: Totals, max_remainders: Int) -> Totals fail
 
   claim if is_over_limit(@essential_sizes + other.essential_sizes, max_remainders) {
     fails :too_many_remainders(limit) and limit == max_remainders
+  } else if fits(@essential_sizes + other.essential_sizes) {
+    succeeds
   } else {
-    succeeds or fails :too_large
+    fails :too_large
   }
 
   table = @table.with_sizes(other.essential_sizes, max_remainders, proof_only(@essential_sizes))

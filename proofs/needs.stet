@@ -83,13 +83,32 @@ proof fn more_totals_are_finer(more: [Int], fewer: [Int]) {
   shared_factor_is_greatest(fewer, shared_factor(more))
 }
 
+// Sizes that fill the same Ints fill the same larger totals too.
+proof fn alike_at_any_size(a: [Int], b: [Int], total: Int) {
+  require are_sizes(a), are_sizes(b), fill_alike(a, b)
+  claim can_fill(a, total) == can_fill(b, total)
+
+  prove every size in a { can_fill(b, size) } by { size_is_fillable(a, size) }
+  prove every size in b { can_fill(a, size) } by { size_is_fillable(b, size) }
+
+  if can_fill(a, total) { covers(b, a, total) }
+  if can_fill(b, total) { covers(a, b, total) }
+}
+
 // What a set needs depends only on its totals.
 pub proof fn same_totals_same_needs(a: [Int], b: [Int]) {
   require are_sizes(a), are_sizes(b), fill_alike(a, b)
   claim smallest_pack(a) == smallest_pack(b) and shared_factor(a) == shared_factor(b)
+  claim fits(a) == fits(b)
 
   if smallest_pack(b) > 0 { more_totals_are_finer(a, b) }
   if smallest_pack(a) > 0 { more_totals_are_finer(b, a) }
+  prove every order: Unbounded {
+    is_first_of_remainder(a, order.total) == is_first_of_remainder(b, order.total)
+  } by {
+    alike_at_any_size(a, b, order.total)
+    alike_at_any_size(a, b, order.total - smallest_pack(a))
+  }
 }
 
 pub proof fn first_fits(sizes: [Int], total: Int) {
@@ -116,4 +135,65 @@ pub proof fn scaled_first(large: [Int], small: [Int], scale: Int, total: Int) {
   scaled_smallest(large, small, scale)
   scaling(large, small, scale, total)
   scaling(large, small, scale, total - smallest_pack(small))
+}
+
+// This total can be filled, and so can the one that's `step` above it.
+spec fn steps_up(sizes: [Int], total: Int, step: Int) -> Bool {
+  step >= 0 and can_fill(sizes, total) and can_fill(sizes, total + step)
+}
+
+// Euclid's algorithm, on the steps between fillable totals. This is Bézout's identity.
+spec fn gcd_step(sizes: [Int], from_a: Int, a: Int, from_b: Int, b: Int) -> Int {
+  require steps_up(sizes, from_a, a), steps_up(sizes, from_b, b)
+  decreases b
+  claim steps_up(sizes, result, gcd(a, b))
+
+  if b == 0 { return from_a }
+  times = a / b
+  proof multiples_are_fillable(sizes, from_b + b, times)
+  proof sums_are_fillable(sizes, from_a, times * (from_b + b))
+  proof multiples_are_fillable(sizes, from_b, times)
+  proof sums_are_fillable(sizes, from_a + a, times * from_b)
+  gcd_step(sizes, from_b, b, from_a + times * (from_b + b), a % b)
+}
+
+spec fn factor_step(sizes: [Int], some_sizes: [Int]) -> Int {
+  require every size in some_sizes { size >= 0 and sizes.has(size) }
+  decreases some_sizes.size
+  claim steps_up(sizes, result, shared_factor(some_sizes))
+
+  size = some_sizes.last() else return 0
+  earlier = some_sizes[..some_sizes.size - 1]
+  proof size_is_fillable(sizes, size)
+  gcd_step(sizes, factor_step(sizes, earlier), shared_factor(earlier), 0, size)
+}
+
+// Takes as many smallest packs from a total as it can.
+spec fn first_below(sizes: [Int], total: Int) -> Int {
+  require smallest_pack(sizes) > 0, can_fill(sizes, total)
+  decreases total
+  claim is_first_of_remainder(sizes, result)
+  claim result % smallest_pack(sizes) == total % smallest_pack(sizes)
+
+  rest = total - smallest_pack(sizes)
+  if can_fill(sizes, rest) { first_below(sizes, rest) } else { total }
+}
+
+// Every remainder that's a whole number of units has a total, where a unit is the shared factor.
+pub spec fn first_with_remainder(sizes: [Int], units: Int) -> Int {
+  opaque
+
+  require are_sizes(sizes), units >= 0, units * shared_factor(sizes) < smallest_pack(sizes)
+  claim is_first_of_remainder(sizes, result)
+  claim result % smallest_pack(sizes) == units * shared_factor(sizes)
+
+  smallest = smallest_pack(sizes)
+  factor = shared_factor(sizes)
+  from = factor_step(sizes, sizes)
+  proof multiples_are_fillable(sizes, from, smallest - 1)
+  proof sums_are_fillable(sizes, (smallest - 1) * from, from + factor)
+  one_unit_over = smallest * from + factor
+  proof multiples_are_fillable(sizes, one_unit_over, units)
+  proof division_is_unique(units * one_unit_over, smallest, units * from, units * factor)
+  first_below(sizes, units * one_unit_over)
 }

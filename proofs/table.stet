@@ -512,3 +512,30 @@ pub proof fn scaled_fits(table: Table, large: [Int], small: [Int], scale: Int) {
     scaling_keeps_order(order.total / scale, table.highest, scale)
   }
 }
+
+proof fn stored_sets_fit(table: Table, sizes: [Int]) {
+  require table.is_for(sizes), every size in sizes { 0 < size <= Int.max_value() }
+  claim fits(sizes)
+
+  scaled_fits(table, sizes, sizes, 1)
+}
+
+spec fn all_fit(least: [Entry], factor: Int) -> Bool {
+  every entry in least { entry * factor <= Int.max_value() }
+}
+
+proof fn entries_fit(least: [Entry], sizes: [Int], units: [Int]) {
+  require needs.are_sizes(sizes), fits(sizes), is_scaled(sizes, units, shared_factor(sizes))
+  require is_exact(least, units), smallest_pack(sizes) == least.size * shared_factor(sizes)
+  claim all_fit(least, shared_factor(sizes))
+
+  factor = shared_factor(sizes)
+  prove every remainder, entry in least { entry * factor <= Int.max_value() } by {
+    total = first_with_remainder(sizes, remainder)
+    first_fits(sizes, total)
+    remainder_in_units(total, remainder, least.size, factor)
+    scaling(sizes, units, factor, total / factor)
+    prove is_reached(least, total / factor)
+    scaling_keeps_order(entry, total / factor, factor)
+  }
+}

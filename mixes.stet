@@ -1,0 +1,97 @@
+// Why sizes can be refused just by counting their mixes of packs. Nothing here is compiled.
+
+import ./fillable { can_fill, first_part, shares_factor }
+import ./needs { are_sizes, first_fits, first_with_remainder, fits, shared_factor, smallest_pack }
+
+// The number of ways to choose a count of each size, if the packs of each size fit in an Int.
+pub spec fn mix_count(sizes: [Int]) -> Int {
+  require every size in sizes { size > 0 }
+  claim result >= 1
+
+  size = sizes.last() else return 1
+  mix_count(sizes[..sizes.size - 1]) * (Int.max_value() / size + 1)
+}
+
+// The mixes are numbered, with a digit for each size's count. This is what one of them adds up to.
+spec fn mix_total(sizes: [Int], mix: Int) -> Int {
+  require every size in sizes { size > 0 }
+
+  size = sizes.last() else return 0
+  counts = Int.max_value() / size + 1
+  mix_total(sizes[..sizes.size - 1], mix / counts) + mix % counts * size
+}
+
+// How many packs of the last size there are, in one way to fill a total.
+spec fn last_count(sizes: [Int], total: Int) -> Int {
+  require sizes.size > 0, can_fill(sizes, total)
+  decreases total
+  claim result >= 0 and can_fill(sizes[..sizes.size - 1], total - result * sizes[sizes.size - 1])
+
+  if can_fill(sizes[..sizes.size - 1], total) { return 0 }
+  last_count(sizes, total - sizes[sizes.size - 1]) + 1
+}
+
+spec fn mix_for(sizes: [Int], total: Int) -> Int {
+  require every size in sizes { size > 0 }, can_fill(sizes, total), total <= Int.max_value()
+  decreases sizes.size
+  claim 0 <= result < mix_count(sizes) and mix_total(sizes, result) == total
+
+  size = sizes.last() else return 0
+  earlier = sizes[..sizes.size - 1]
+  counts = Int.max_value() / size + 1
+  count = last_count(sizes, total)
+  rest = mix_for(earlier, total - count * size)
+  proof quotient_bound(Int.max_value(), size, count)
+  proof index_splits(rest, count, counts)
+  proof scaling_keeps_order(rest, mix_count(earlier), counts)
+  rest * counts + count
+}
+
+// Returns the mix of the added sizes that's in the first total with this remainder, in units. The
+// other sizes are all multiples of `coarse`, so they leave its remainder of that alone.
+spec fn mix_for_remainder(own: [Int], added: [Int], coarse: Int, remainder: Int) -> Int {
+  opaque
+
+  require is_pooled(own, added, coarse), 0 <= remainder < coarse / shared_factor(own + added)
+  claim 0 <= result < mix_count(added)
+  claim mix_total(added, result) % coarse == remainder * shared_factor(own + added)
+
+  pooled = own + added
+  smallest = smallest_pack(pooled)
+  proof quotient_bound(coarse, shared_factor(pooled), remainder + 1)
+  prove remainder * shared_factor(pooled) < coarse <= smallest
+  total = first_with_remainder(pooled, remainder)
+  proof first_fits(pooled, total)
+  in_own = first_part(own, added, total)
+  proof shares_factor(own, coarse, in_own)
+  times = total / smallest * (smallest / coarse) - in_own / coarse
+  proof division_is_unique(total - in_own, coarse, times, remainder * shared_factor(pooled))
+  mix_for(added, total - in_own)
+}
+
+spec fn is_pooled(own: [Int], added: [Int], coarse: Int) -> Bool {
+  are_sizes(own + added)
+    and fits(own + added)
+    and coarse > 0
+    and smallest_pack(own + added) > 0
+    and smallest_pack(own + added) % coarse == 0
+    and (every size in own { size % coarse == 0 })
+    and every size in added { size > 0 }
+}
+
+// Each remainder takes a different mix, so a set that fits has at least as many mixes.
+pub proof fn enough_mixes(own: [Int], added: [Int], coarse: Int) {
+  require is_pooled(own, added, coarse)
+  claim coarse / shared_factor(own + added) <= mix_count(added)
+
+  count = coarse / shared_factor(own + added)
+  mixes = range_list(0, count).map(remainder => {
+    if 0 <= remainder < count { mix_for_remainder(own, added, coarse, remainder) } else { 0 }
+  })
+
+  prove every remainder, mix in mixes {
+    mix_total(added, mix) % coarse == remainder * shared_factor(own + added)
+  }
+
+  pigeonhole_in_range(mixes, mix => mix, 0, mix_count(added))
+}
