@@ -5,8 +5,8 @@ part proofs/needs
 
 import ./essential { fill_alike }
 import ./fillable {
-  can_fill, covers, is_scaled, multiples_are_fillable, scaling, shares_factor, size_is_fillable,
-  some_pack, sums_are_fillable,
+  can_fill, covers, is_scaled, lcm_divides, multiples_are_fillable, scaling, shares_factor,
+  size_is_fillable, some_pack, sums_are_fillable,
 }
 
 // The smallest size that isn't 0, or 0 if there's none.
@@ -52,5 +52,50 @@ pub spec data Unbounded { total: Int }
 pub spec fn fits(sizes: [Int]) -> Bool {
   smallest_pack(sizes) <= Int.max_value() and every order: Unbounded {
     if is_first_of_remainder(sizes, order.total) { order.total <= Int.max_value() }
+  }
+}
+
+// The rest are the same terms for the intersection of two sets.
+pub spec fn both_fill(a: [Int], b: [Int], total: Int) -> Bool {
+  can_fill(a, total) and can_fill(b, total)
+}
+
+pub spec fn both_have_packs(a: [Int], b: [Int]) -> Bool {
+  smallest_pack(a) > 0 and smallest_pack(b) > 0
+}
+
+pub spec fn smallest_in_both(a: [Int], b: [Int]) -> Int {
+  opaque
+
+  require both_have_packs(a, b)
+  claim result > 0 and both_fill(a, b, result)
+  claim every total in 1..result { not both_fill(a, b, total) }
+
+  product = smallest_pack(a) * smallest_pack(b)
+  proof both_fill_product(a, b)
+  first = range_list(1, product).first_where(total => both_fill(a, b, total)) else product
+  prove every total in 1..first { not both_fill(a, b, range_list(1, product)[total - 1]) }
+  first
+}
+
+// The least common multiple of their factors.
+pub spec fn factor_of_both(a: [Int], b: [Int]) -> Int {
+  require both_have_packs(a, b)
+
+  shared_factor(a) / gcd(shared_factor(a), shared_factor(b)) * shared_factor(b)
+}
+
+pub spec fn intersection_is_over_limit(a: [Int], b: [Int], limit: Int) -> Bool {
+  both_have_packs(a, b) and smallest_in_both(a, b) > limit * factor_of_both(a, b)
+}
+
+pub spec fn intersection_fits(a: [Int], b: [Int]) -> Bool {
+  require both_have_packs(a, b)
+
+  smallest = smallest_in_both(a, b)
+  smallest <= Int.max_value() and every order: Unbounded {
+    if both_fill(a, b, order.total) and not both_fill(a, b, order.total - smallest) {
+      order.total <= Int.max_value()
+    }
   }
 }

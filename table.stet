@@ -10,9 +10,11 @@ import ./fillable {
 }
 import ./mixes { enough_mixes, mix_count }
 import ./needs {
-  Unbounded, divides_in_turn, first_fits, first_with_remainder, fits, is_first_of_remainder,
-  is_over_limit, scaled_first, scaled_smallest, shared_factor, shared_factor_divides,
-  shared_factor_is_greatest, smallest_pack,
+  Unbounded, both_fill, both_have_packs, divides_in_turn, each_factor_divides, factor_of_both,
+  factor_of_both_divides, gcd_is_std_gcd, int_in_both, intersection_fits,
+  intersection_is_over_limit, smallest_in_both, first_fits, first_with_remainder, fits,
+  is_first_of_remainder, is_over_limit, scaled_first, scaled_smallest, shared_factor,
+  shared_factor_divides, shared_factor_is_greatest, smallest_pack,
 }
 
 pub type Problem =
@@ -59,6 +61,11 @@ pub type Table {
 // The table has just the totals that these sizes can fill.
 pub spec fn Table.is_for(self, sizes: [Int]) -> Bool {
   every total: Int { @has(total) == can_fill(sizes, total) }
+}
+
+// It's the table for these sizes, and each is a positive Int.
+pub spec fn Table.is_made_of(self, sizes: [Int]) -> Bool {
+  @is_for(sizes) and every size in sizes { 0 < size <= Int.max_value() }
 }
 
 // The sum of two totals is a total.
@@ -332,11 +339,30 @@ pub fn Table.sizes(self) -> List<Int> {
   sizes
 }
 
-pub fn Table.intersection(self, other: Table, max_remainders: Int) -> Table fails Problem {
-  claim if succeeds and @is_closed() and other.is_closed() {
+pub fn Table.intersection(
+  self,
+  other: Table,
+  max_remainders: Int,
+  own: ProofOnly<List<Int>>,
+  others: ProofOnly<List<Int>>,
+) -> Table fails Problem {
+  proved require @is_made_of(own), other.is_made_of(others)
+  claim if succeeds {
     every total: Int { result.has(total) == (@has(total) and other.has(total)) }
   }
 
+  claim if not both_have_packs(own, others) {
+    succeeds
+  } else if intersection_is_over_limit(own, others, max_remainders) {
+    (fails :too_many_remainders(limit) and limit == max_remainders)
+      or (fails :too_large and smallest_in_both(own, others) > Int.max_value())
+  } else if intersection_fits(own, others) {
+    succeeds
+  } else {
+    fails :too_large
+  }
+
+  proof intersection_needs(self, other, own, others)
   if @factor == 0 or other.factor == 0 { return Table.only_zero() }
   factor = (@factor / @factor.gcd(other.factor)).checked_mul(other.factor) else fail :too_large
 
@@ -344,12 +370,16 @@ pub fn Table.intersection(self, other: Table, max_remainders: Int) -> Table fail
   while count <= max_remainders and not in_both(self, other, count * factor) {
     invariant count >= 1 and count * factor <= Int.max_value()
     invariant every fewer in 1..count { not in_both(self, other, fewer * factor) }
+    invariant count * factor <= smallest_in_both(own, others)
 
+    proof search_for_smallest(self, other, own, others, count)
     if count == Int.max_value() / factor { fail :too_large }
     count += 1
   }
 
+  proof scaling_keeps_order(count, max_remainders, factor)
   if count > max_remainders { fail :too_many_remainders(max_remainders) }
+  proof search_for_smallest(self, other, own, others, count)
 
   var least = List<Entry>.filled(count, 0)
   for remainder in 1..count {
@@ -359,15 +389,17 @@ pub fn Table.intersection(self, other: Table, max_remainders: Int) -> Table fail
       is_least_in_both(self, other, least[done] * factor, count * factor)
     }
 
+    proof if intersection_fits(own, others) {
+      remainder_has_int(self, other, own, others, remainder, count)
+    }
+
     total = least_in_both(self, other, remainder * factor, count * factor)
     proof remainder_in_units(total, remainder, count, factor)
     least[remainder] = u64(total / factor)
   }
 
   common = Table.from_least(factor, least)
-  prove every total: Int {
-    if @is_closed() and other.is_closed() { common.has(total) == in_both(self, other, total) }
-  } by {
+  prove every total: Int { common.has(total) == in_both(self, other, total) } by {
     if in_both(self, other, total) {
       lcm_divides(@factor, other.factor, @factor.gcd(other.factor), total)
     }
@@ -375,6 +407,7 @@ pub fn Table.intersection(self, other: Table, max_remainders: Int) -> Table fail
     intersection_is_exact(self, other, common, total)
   }
 
+  proof stored_intersection_fits(self, other, common, own, others)
   common
 }
 
@@ -386,11 +419,14 @@ fn least_in_both(a: Table, b: Table, remainder: Int, size: Int) -> Int fails Pro
   proved require 0 <= remainder < size
   claim if succeeds { result >= 0 and result % size == remainder }
   claim if succeeds { is_least_in_both(a, b, result, size) }
+  claim succeeds or fails :too_large
+  claim if a.is_closed() and b.is_closed() and has_remainder(a, b, remainder, size) { succeeds }
 
   // Neither table misses a multiple of its factor above its highest total, so start there, or as
   // near to there as an Int goes.
   packs = min(max(a.highest, b.highest).ceil_div(size), (Int.max_value() - remainder) / size)
   start = remainder + packs * size
+  proof start_is_in_both(a, b, remainder, size, packs)
   if not in_both(a, b, start) { fail :too_large }
   start - most_packs(start, size, rest => in_both(a, b, rest)) * size
 }

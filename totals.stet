@@ -18,7 +18,10 @@ import ./fillable {
   can_fill, covers, gaps_up_to, is_scaled, is_sum, pooling, multiples_are_fillable, some_pack,
   scaling, shares_factor, size_is_fillable, sums_are_fillable,
 }
-import ./needs { fits, is_over_limit, same_totals_same_needs }
+import ./needs {
+  both_have_packs, fits, intersection_fits, intersection_is_over_limit, is_over_limit,
+  same_totals_same_needs, smallest_in_both,
+}
 import ./table {
   Table, essential_sizes_are_stored, factor_is_greatest, missing_are_gaps, most_packs, scaled_fits,
 }
@@ -513,9 +516,25 @@ pub fn Totals.intersection(self, other: Totals, max_remainders: Int = no_limit) 
     every total: Int { result.has(total) == (@has(total) and other.has(total)) }
   }
 
-  proof is_closed(@table, @essential_sizes)
-  proof is_closed(other.table, other.essential_sizes)
-  table = @table.intersection(other.table, max_remainders)
+  // If it's over the limit and even its smallest size is too large, it may give either reason.
+  claim if not both_have_packs(@essential_sizes, other.essential_sizes) {
+    succeeds
+  } else if intersection_is_over_limit(@essential_sizes, other.essential_sizes, max_remainders) {
+    (fails :too_many_remainders(limit) and limit == max_remainders)
+      or (fails :too_large
+        and smallest_in_both(@essential_sizes, other.essential_sizes) > Int.max_value())
+  } else if intersection_fits(@essential_sizes, other.essential_sizes) {
+    succeeds
+  } else {
+    fails :too_large
+  }
+
+  table = @table.intersection(
+    other.table,
+    max_remainders,
+    proof_only(@essential_sizes),
+    proof_only(other.essential_sizes),
+  )
   sizes = distinct_positive(table.sizes())
   proof has_what_they_fill(@table, @essential_sizes, sizes)
   proof has_what_they_fill(other.table, other.essential_sizes, sizes)

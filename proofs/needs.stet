@@ -197,3 +197,61 @@ pub spec fn first_with_remainder(sizes: [Int], units: Int) -> Int {
   proof division_is_unique(units * one_unit_over, smallest, units * from, units * factor)
   first_below(sizes, units * one_unit_over)
 }
+
+proof fn both_fill_product(a: [Int], b: [Int]) {
+  require both_have_packs(a, b)
+  claim both_fill(a, b, smallest_pack(a) * smallest_pack(b))
+
+  size_is_fillable(a, smallest_pack(a))
+  multiples_are_fillable(a, smallest_pack(a), smallest_pack(b))
+  size_is_fillable(b, smallest_pack(b))
+  multiples_are_fillable(b, smallest_pack(b), smallest_pack(a))
+}
+
+pub proof fn gcd_is_std_gcd(a: Int, b: Int) {
+  require 0 < a <= Int.max_value(), 0 < b <= Int.max_value()
+  claim gcd(a, b) == a.gcd(b)
+
+  gcd_divides(a, b)
+  gcd_is_greatest(a, b, a.gcd(b))
+  prove a.gcd(b) % gcd(a, b) == 0
+}
+
+pub proof fn factor_of_both_divides(a: [Int], b: [Int], total: Int) {
+  require are_sizes(a), are_sizes(b), both_have_packs(a, b), both_fill(a, b, total)
+  claim factor_of_both(a, b) > 0 and total % factor_of_both(a, b) == 0
+
+  (of_a, of_b) = (shared_factor(a), shared_factor(b))
+  shared_factor_divides(a)
+  shared_factor_divides(b)
+  prove smallest_pack(a) % of_a == 0 and smallest_pack(b) % of_b == 0
+  shares_factor(a, of_a, total)
+  shares_factor(b, of_b, total)
+  gcd_is_std_gcd(of_a, of_b)
+  lcm_divides(of_a, of_b, of_a.gcd(of_b), total)
+}
+
+pub proof fn each_factor_divides(a: [Int], b: [Int], units: Int) {
+  require both_have_packs(a, b), units >= 0
+  claim units * factor_of_both(a, b) % shared_factor(a) == 0
+  claim units * factor_of_both(a, b) % shared_factor(b) == 0
+
+  (of_a, of_b) = (shared_factor(a), shared_factor(b))
+  divisor = gcd(of_a, of_b)
+  gcd_divides(of_a, of_b)
+  prove factor_of_both(a, b) == of_b / divisor * of_a
+  division_is_unique(units * factor_of_both(a, b), of_a, units * (of_b / divisor), 0)
+  division_is_unique(units * factor_of_both(a, b), of_b, units * (of_a / divisor), 0)
+}
+
+// Returns an Int that both fill, with the same remainder as this total.
+pub spec fn int_in_both(a: [Int], b: [Int], total: Int) -> Int {
+  require both_have_packs(a, b), intersection_fits(a, b), both_fill(a, b, total)
+  decreases total
+  claim both_fill(a, b, result) and result <= Int.max_value()
+  claim result % smallest_in_both(a, b) == total % smallest_in_both(a, b)
+
+  if total <= Int.max_value() { return total }
+  prove both_fill(a, b, Unbounded { total }.total - smallest_in_both(a, b))
+  int_in_both(a, b, total - smallest_in_both(a, b))
+}

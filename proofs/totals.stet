@@ -13,19 +13,6 @@ pub proof fn equal_when_totals_are(a: Totals, b: Totals) {
   }
 }
 
-proof fn is_closed(table: Table, sizes: [Int]) {
-  require table.is_for(sizes)
-  claim table.is_closed()
-
-  prove every a: Int {
-    every b: Int {
-      if table.has(a) and table.has(b) and a + b <= Int.max_value() { table.has(a + b) }
-    }
-  } by {
-    sums_are_fillable(sizes, a, b)
-  }
-}
-
 // A table has all that its own totals can fill.
 proof fn has_what_they_fill(table: Table, own_sizes: [Int], sizes: [Int]) {
   require table.is_for(own_sizes)
