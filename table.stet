@@ -3,6 +3,7 @@
 
 part proofs/table
 
+import cost
 import ./essential { is_essential, splits }
 import ./fillable {
   can_fill, gaps_up_to, lcm_divides, some_pack, is_scaled, multiples_are_fillable, one_more_size,
@@ -90,6 +91,8 @@ pub fn Table.of(sizes: [Int], max_remainders: Int) -> Table fails Problem {
     fails :too_large
   }
 
+  claim if fails :too_many_remainders(_) { cost.memory() <= 128 * (sizes.size + 1) }
+
   if sizes.is_empty() { return Table.only_zero() }
   first = Table { factor: sizes[0], least: [0], highest: 0 }
   proof one_size_is_exact(first, sizes[0])
@@ -116,6 +119,8 @@ pub fn Table.with_sizes(
   } else {
     fails :too_large
   }
+
+  claim if fails :too_many_remainders(_) { cost.memory() <= 128 * (sizes.size + 1) }
 
   factor = common_factor([@factor] + sizes)
   scale = @factor / factor
@@ -361,6 +366,9 @@ pub fn Table.intersection(
   } else {
     fails :too_large
   }
+
+  claim if fails :too_many_remainders(_) { in_both.calls.size <= max(max_remainders, 0) }
+  claim if fails :too_many_remainders(_) { cost.memory() <= 0 }
 
   proof intersection_needs(self, other, own, others)
   if @factor == 0 or other.factor == 0 { return Table.only_zero() }

@@ -10,6 +10,7 @@ must not panic
 
 part proofs/totals
 
+import cost
 import ./essential {
   essential_pack, fill_alike, is_ascending, is_essential, keeping_essential, lists_every_essential,
   redundant_among, scaled_is_essential, splits,
@@ -81,6 +82,10 @@ pub fn Totals.of(sizes: [Int], max_remainders: Int = no_limit) -> Totals fails P
   } else {
     fails :too_large
   }
+
+  // The limit refuses before a table is made. Table.of limits the memory that a refusal takes,
+  // which can't be done here, since the prover can't count a sort's.
+  claim if fails :too_many_remainders(_) { table.in_finer_units never called }
 
   if sizes.first_where(size => size < 0) is some(size) { fail :negative_size(size) }
   usable = distinct_positive(sizes)
@@ -430,6 +435,9 @@ pub fn Totals.plus(self, other: Totals, max_remainders: Int = no_limit) -> Total
     fails :too_large
   }
 
+  // The limit refuses before any memory is taken for a table.
+  claim if fails :too_many_remainders(_) { cost.memory() <= 128 * pooled.size }
+
   proof factor_is_greatest(@table, @essential_sizes)
   proof factor_is_greatest(other.table, other.essential_sizes)
   prove every total: Int {
@@ -528,6 +536,10 @@ pub fn Totals.intersection(self, other: Totals, max_remainders: Int = no_limit) 
   } else {
     fails :too_large
   }
+
+  // The limit refuses after trying at most that many totals, and without taking any memory.
+  claim if fails :too_many_remainders(_) { table.in_both.calls.size <= max(max_remainders, 0) }
+  claim if fails :too_many_remainders(_) { cost.memory() <= 0 }
 
   table = @table.intersection(
     other.table,
