@@ -3,7 +3,7 @@
 
 part proofs/needs
 
-import ./essential { fill_alike }
+import ./essential { fill_alike, is_ascending }
 import ./fillable {
   can_fill, covers, is_scaled, lcm_divides, multiples_are_fillable, scaling, shares_factor,
   size_is_fillable, some_pack, sums_are_fillable,

@@ -2,6 +2,7 @@
 
 import ./essential { lists_every_essential }
 import ./fillable { size_is_fillable }
+import ./needs { fits_if_product_does, shared_factor, smallest_pack }
 import ./totals { Totals }
 
 // However two sets were made, they report the same essential sizes if they have the same totals.
@@ -28,4 +29,21 @@ pub proof fn shared_factor_is_named(sizes: [Int], shared: Int) {
   } by {
     size_is_fillable(sizes, size)
   }
+}
+
+// Ordinary sizes are never refused: it's enough that one of them is within the limit, and that its
+// product with the largest fits in an Int. This uses none of the terms in needs.stet, so it would
+// catch a slip that made those too strict.
+pub proof fn ordinary_sizes_are_accepted(sizes: [Int], small: Int, largest: Int, limit: Int) {
+  require every size in sizes { 0 <= size <= largest }
+  require sizes.has(small), 0 < small <= limit, small * largest <= Int.max_value()
+  claim Totals.of(sizes, limit) succeeds
+
+  scaling_keeps_order(smallest_pack(sizes), small, largest)
+  fits_if_product_does(sizes, largest)
+}
+
+// By default there's no limit at all.
+pub proof fn default_is_no_limit(sizes: [Int]) {
+  claim not (Totals.of(sizes) fails :too_many_remainders(_))
 }

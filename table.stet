@@ -64,6 +64,8 @@ pub spec fn Table.is_for(self, sizes: [Int]) -> Bool {
   every total: Int { @has(total) == can_fill(sizes, total) }
 }
 
+pub spec fn Table.remainder_count(self) -> Int { @least.size }
+
 // It's the table for these sizes, and each is a positive Int.
 pub spec fn Table.is_made_of(self, sizes: [Int]) -> Bool {
   @is_for(sizes) and every size in sizes { 0 < size <= Int.max_value() }
@@ -112,6 +114,7 @@ pub fn Table.with_sizes(
     every size in own_sizes { 0 < size <= Int.max_value() }
   proved require every size in sizes { size >= @smallest_size() }
   claim if succeeds { result.is_for(own_sizes + sizes) }
+  claim if succeeds { result.remainder_count() <= max_remainders }
   claim if is_over_limit(own_sizes + sizes, max_remainders) {
     fails :too_many_remainders(limit) and limit == max_remainders
   } else if fits(own_sizes + sizes) {
@@ -367,6 +370,7 @@ pub fn Table.intersection(
     fails :too_large
   }
 
+  claim if succeeds { result.remainder_count() <= max(max_remainders, 1) }
   claim if fails :too_many_remainders(_) { in_both.calls.size <= max(max_remainders, 0) }
   claim if fails :too_many_remainders(_) { cost.memory() <= 0 }
 

@@ -25,6 +25,7 @@ import ./needs {
 }
 import ./table {
   Table, essential_sizes_are_stored, factor_is_greatest, missing_are_gaps, most_packs, scaled_fits,
+  sizes_are_in_units,
 }
 
 // The default for `max_remainders`. A set takes eight bytes for each remainder of its smallest
@@ -43,6 +44,9 @@ pub type Totals {
   claim @table.is_for(@essential_sizes)
   claim every size in @essential_sizes { is_essential(@essential_sizes, size) }
   claim is_ascending(@essential_sizes)
+
+// How many remainders this set really stores.
+pub spec fn Totals.remainder_count(self) -> Int { @table.remainder_count() }
 
 // A set has only one stored form, so sets are equal exactly when they have the same totals.
 pub Totals is Equal
@@ -82,6 +86,8 @@ pub fn Totals.of(sizes: [Int], max_remainders: Int = no_limit) -> Totals fails P
   } else {
     fails :too_large
   }
+
+  claim if succeeds { result.remainder_count() <= max(max_remainders, 1) }
 
   // The limit refuses before a table is made. Table.of limits the memory that a refusal takes,
   // which can't be done here, since the prover can't count a sort's.
@@ -425,7 +431,7 @@ pub fn Totals.plus(self, other: Totals, max_remainders: Int = no_limit) -> Total
   }
 
   spec pooled = @essential_sizes + other.essential_sizes
-  claim if @essential_sizes.is_empty() or other.essential_sizes.is_empty() {
+  claim if not both_have_packs(@essential_sizes, other.essential_sizes) {
     succeeds
   } else if is_over_limit(pooled, max_remainders) {
     fails :too_many_remainders(limit) and limit == max_remainders
@@ -433,6 +439,10 @@ pub fn Totals.plus(self, other: Totals, max_remainders: Int = no_limit) -> Total
     succeeds
   } else {
     fails :too_large
+  }
+
+  claim if succeeds and both_have_packs(@essential_sizes, other.essential_sizes) {
+    result.remainder_count() <= max_remainders
   }
 
   // The limit refuses before any memory is taken for a table.
@@ -474,6 +484,10 @@ fn Totals.with_packs_of(self, other: Totals, max_remainders: Int) -> Totals fail
     fails :too_large
   }
 
+  claim if succeeds { result.remainder_count() <= max_remainders }
+
+  // So none of the other's sizes is below this one's smallest.
+  proof sizes_are_in_units(other.table, other.essential_sizes)
   table = @table.with_sizes(other.essential_sizes, max_remainders, proof_only(@essential_sizes))
   Totals.from_table(table, distinct_positive(@essential_sizes + other.essential_sizes))
 }
@@ -536,6 +550,8 @@ pub fn Totals.intersection(self, other: Totals, max_remainders: Int = no_limit) 
   } else {
     fails :too_large
   }
+
+  claim if succeeds { result.remainder_count() <= max(max_remainders, 1) }
 
   // The limit refuses after trying at most that many totals, and without taking any memory.
   claim if fails :too_many_remainders(_) { table.in_both.calls.size <= max(max_remainders, 0) }

@@ -255,3 +255,65 @@ pub spec fn int_in_both(a: [Int], b: [Int], total: Int) -> Int {
   prove both_fill(a, b, Unbounded { total }.total - smallest_in_both(a, b))
   int_in_both(a, b, total - smallest_in_both(a, b))
 }
+
+// Lists the totals on the way to this one, a pack at a time. Each is the first of its remainder
+// too.
+spec fn firsts_up_to(sizes: [Int], total: Int, largest: Int) -> List<Int> {
+  require is_first_of_remainder(sizes, total), every size in sizes { size <= largest }
+  decreases total
+  claim every first in result { is_first_of_remainder(sizes, first) and first <= total }
+  claim is_ascending(result) and total <= (result.size - 1) * largest
+
+  if total == 0 { return [0] }
+  pack = some_pack(sizes, total)
+  proof size_is_fillable(sizes, pack)
+  below = total - pack - smallest_pack(sizes)
+  proof if can_fill(sizes, below) { sums_are_fillable(sizes, below, pack) }
+  firsts_up_to(sizes, total - pack, largest) + [total]
+}
+
+proof fn one_first_each(sizes: [Int], low: Int, high: Int) {
+  require smallest_pack(sizes) > 0, low < high
+  require can_fill(sizes, low), is_first_of_remainder(sizes, high)
+  claim low % smallest_pack(sizes) != high % smallest_pack(sizes)
+
+  smallest = smallest_pack(sizes)
+  if low % smallest == high % smallest {
+    packs = high / smallest - low / smallest - 1
+    size_is_fillable(sizes, smallest)
+    multiples_are_fillable(sizes, smallest, packs)
+    sums_are_fillable(sizes, low, packs * smallest)
+  }
+}
+
+// A remainder's first total has fewer packs in it than there are remainders.
+proof fn first_has_few_packs(sizes: [Int], total: Int, largest: Int) {
+  require smallest_pack(sizes) > 0, every size in sizes { size <= largest }
+  require is_first_of_remainder(sizes, total)
+  claim total < smallest_pack(sizes) * largest
+
+  smallest = smallest_pack(sizes)
+  firsts = firsts_up_to(sizes, total, largest)
+  remainders = firsts.map(first => first % smallest)
+  prove every j in 0..firsts.size {
+    every i in 0..j { remainders[i] != remainders[j] }
+  } by {
+    one_first_each(sizes, firsts[i], firsts[j])
+  }
+
+  prove every first in firsts { first >= 0 }
+  pigeonhole_in_range(remainders, remainder => remainder, 0, smallest)
+  scaling_keeps_order(firsts.size - 1, smallest, largest)
+}
+
+pub proof fn fits_if_product_does(sizes: [Int], largest: Int) {
+  require smallest_pack(sizes) > 0, every size in sizes { size <= largest }
+  require smallest_pack(sizes) * largest <= Int.max_value()
+  claim fits(sizes)
+
+  prove every order: Unbounded {
+    if is_first_of_remainder(sizes, order.total) { order.total <= Int.max_value() }
+  } by {
+    first_has_few_packs(sizes, order.total, largest)
+  }
+}
