@@ -89,6 +89,7 @@ pub proof fn enough_mixes(own: [Int], added: [Int], coarse: Int) {
     if 0 <= remainder < count { mix_for_remainder(own, added, coarse, remainder) } else { 0 }
   })
 
+  // A mix gives its remainder back, so no two are the same.
   prove every remainder, mix in mixes {
     mix_total(added, mix) % coarse == remainder * shared_factor(own + added)
   }

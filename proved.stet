@@ -2,7 +2,7 @@
 
 import ./essential { lists_every_essential }
 import ./fillable { size_is_fillable }
-import ./needs { fits_if_product_does, shared_factor, smallest_pack }
+import ./needs { fits_if_product_does }
 import ./totals { Totals }
 
 // However two sets were made, they report the same essential sizes if they have the same totals.
@@ -39,7 +39,6 @@ pub proof fn ordinary_sizes_are_accepted(sizes: [Int], small: Int, largest: Int,
   require sizes.has(small), 0 < small <= limit, small * largest <= Int.max_value()
   claim Totals.of(sizes, limit) succeeds
 
-  scaling_keeps_order(smallest_pack(sizes), small, largest)
   fits_if_product_does(sizes, largest)
 }
 

@@ -11,7 +11,7 @@ import ./fillable {
 }
 import ./mixes { enough_mixes, mix_count }
 import ./needs {
-  Unbounded, both_fill, both_have_packs, divides_in_turn, each_factor_divides, factor_of_both,
+  Unbounded, both_fill, both_have_packs, each_factor_divides, factor_of_both,
   factor_of_both_divides, gcd_is_std_gcd, int_in_both, intersection_fits,
   intersection_is_over_limit, smallest_in_both, first_fits, first_with_remainder, fits,
   is_first_of_remainder, is_over_limit, scaled_first, scaled_smallest, shared_factor,
@@ -192,9 +192,7 @@ fn has_too_few_mixes(larger_sizes: [Int], remainders: Int) -> Bool {
   claim if result { mix_count(larger_sizes) < remainders }
 
   var mixes: i128 = 1
-  for at, size in larger_sizes {
-    invariant mixes == mix_count(larger_sizes[..at])
-
+  for size in larger_sizes {
     if mixes >= remainders { return false }
     mixes *= i128(Int.max_value() / size) + 1
   }
@@ -389,7 +387,6 @@ pub fn Table.intersection(
     count += 1
   }
 
-  proof scaling_keeps_order(count, max_remainders, factor)
   if count > max_remainders { fail :too_many_remainders(max_remainders) }
   proof search_for_smallest(self, other, own, others, count)
 

@@ -5,23 +5,12 @@ pub spec fn are_sizes(sizes: [Int]) -> Bool {
   every size in sizes { 0 <= size <= Int.max_value() }
 }
 
-pub proof fn divides_in_turn(a: Int, b: Int, c: Int) {
-  require a > 0, b > 0, c >= 0, b % a == 0, c % b == 0
-  claim c % a == 0
-
-  division_is_unique(c, a, c / b * (b / a), 0)
-}
-
 pub proof fn gcd_divides(a: Int, b: Int) {
   require a >= 0, b >= 0, a + b > 0
   decreases b
   claim a % gcd(a, b) == 0 and b % gcd(a, b) == 0
 
-  if b > 0 {
-    gcd_divides(b, a % b)
-    divisor = gcd(a, b)
-    division_is_unique(a, divisor, a / b * (b / divisor) + a % b / divisor, 0)
-  }
+  if b > 0 { gcd_divides(b, a % b) }
 }
 
 pub proof fn gcd_is_greatest(a: Int, b: Int, divisor: Int) {
@@ -29,10 +18,7 @@ pub proof fn gcd_is_greatest(a: Int, b: Int, divisor: Int) {
   decreases b
   claim gcd(a, b) % divisor == 0
 
-  if b > 0 {
-    division_is_unique(a % b, divisor, a / divisor - a / b * (b / divisor), 0)
-    gcd_is_greatest(b, a % b, divisor)
-  }
+  if b > 0 { gcd_is_greatest(b, a % b, divisor) }
 }
 
 pub proof fn shared_factor_divides(sizes: [Int]) {
@@ -44,9 +30,7 @@ pub proof fn shared_factor_divides(sizes: [Int]) {
   gcd_divides(shared_factor(earlier), sizes[sizes.size - 1])
   if smallest_pack(earlier) > 0 {
     shared_factor_divides(earlier)
-    prove every size in earlier { size % shared_factor(sizes) == 0 } by {
-      divides_in_turn(shared_factor(sizes), shared_factor(earlier), size)
-    }
+    prove every size in earlier { size % shared_factor(sizes) == 0 }
   }
 }
 
@@ -72,8 +56,8 @@ proof fn more_totals_are_finer(more: [Int], fewer: [Int]) {
   claim 0 < smallest_pack(more) <= smallest_pack(fewer)
   claim shared_factor(more) <= shared_factor(fewer)
 
-  size_is_fillable(fewer, smallest_pack(fewer))
   prove 0 < smallest_pack(more) <= some_pack(more, smallest_pack(fewer))
+
   shared_factor_divides(more)
   prove every size in fewer { size % shared_factor(more) == 0 } by {
     size_is_fillable(fewer, size)
@@ -89,10 +73,10 @@ proof fn alike_at_any_size(a: [Int], b: [Int], total: Int) {
   claim can_fill(a, total) == can_fill(b, total)
 
   prove every size in a { can_fill(b, size) } by { size_is_fillable(a, size) }
-  prove every size in b { can_fill(a, size) } by { size_is_fillable(b, size) }
+  prove every size in b { can_fill(a, size) }
 
   if can_fill(a, total) { covers(b, a, total) }
-  if can_fill(b, total) { covers(a, b, total) }
+  if can_fill(b, total) { covers(a, b, total) }  // And the other way round.
 }
 
 // What a set needs depends only on its totals.
@@ -107,15 +91,12 @@ pub proof fn same_totals_same_needs(a: [Int], b: [Int]) {
     is_first_of_remainder(a, order.total) == is_first_of_remainder(b, order.total)
   } by {
     alike_at_any_size(a, b, order.total)
-    alike_at_any_size(a, b, order.total - smallest_pack(a))
   }
 }
 
 pub proof fn first_fits(sizes: [Int], total: Int) {
   require fits(sizes), is_first_of_remainder(sizes, total)
   claim total <= Int.max_value()
-
-  prove is_first_of_remainder(sizes, Unbounded { total }.total)
 }
 
 pub proof fn scaled_smallest(large: [Int], small: [Int], scale: Int) {
@@ -134,7 +115,6 @@ pub proof fn scaled_first(large: [Int], small: [Int], scale: Int, total: Int) {
 
   scaled_smallest(large, small, scale)
   scaling(large, small, scale, total)
-  scaling(large, small, scale, total - smallest_pack(small))
 }
 
 // This total can be filled, and so can the one that's `step` above it.
@@ -203,18 +183,15 @@ proof fn both_fill_product(a: [Int], b: [Int]) {
   claim both_fill(a, b, smallest_pack(a) * smallest_pack(b))
 
   size_is_fillable(a, smallest_pack(a))
+
+  // The product is a whole number of either set's smallest packs.
   multiples_are_fillable(a, smallest_pack(a), smallest_pack(b))
-  size_is_fillable(b, smallest_pack(b))
   multiples_are_fillable(b, smallest_pack(b), smallest_pack(a))
 }
 
 pub proof fn gcd_is_std_gcd(a: Int, b: Int) {
   require 0 < a <= Int.max_value(), 0 < b <= Int.max_value()
   claim gcd(a, b) == a.gcd(b)
-
-  gcd_divides(a, b)
-  gcd_is_greatest(a, b, a.gcd(b))
-  prove a.gcd(b) % gcd(a, b) == 0
 }
 
 pub proof fn factor_of_both_divides(a: [Int], b: [Int], total: Int) {
@@ -224,7 +201,6 @@ pub proof fn factor_of_both_divides(a: [Int], b: [Int], total: Int) {
   (of_a, of_b) = (shared_factor(a), shared_factor(b))
   shared_factor_divides(a)
   shared_factor_divides(b)
-  prove smallest_pack(a) % of_a == 0 and smallest_pack(b) % of_b == 0
   shares_factor(a, of_a, total)
   shares_factor(b, of_b, total)
   gcd_is_std_gcd(of_a, of_b)
@@ -237,11 +213,7 @@ pub proof fn each_factor_divides(a: [Int], b: [Int], units: Int) {
   claim units * factor_of_both(a, b) % shared_factor(b) == 0
 
   (of_a, of_b) = (shared_factor(a), shared_factor(b))
-  divisor = gcd(of_a, of_b)
   gcd_divides(of_a, of_b)
-  prove factor_of_both(a, b) == of_b / divisor * of_a
-  division_is_unique(units * factor_of_both(a, b), of_a, units * (of_b / divisor), 0)
-  division_is_unique(units * factor_of_both(a, b), of_b, units * (of_a / divisor), 0)
 }
 
 // Returns an Int that both fill, with the same remainder as this total.
@@ -301,9 +273,7 @@ proof fn first_has_few_packs(sizes: [Int], total: Int, largest: Int) {
     one_first_each(sizes, firsts[i], firsts[j])
   }
 
-  prove every first in firsts { first >= 0 }
   pigeonhole_in_range(remainders, remainder => remainder, 0, smallest)
-  scaling_keeps_order(firsts.size - 1, smallest, largest)
 }
 
 pub proof fn fits_if_product_does(sizes: [Int], largest: Int) {

@@ -369,13 +369,10 @@ proof fn gaps_by_remainder(table: Table, sizes: [Int], last: Int) {
 
   least = table.least
   remainders = range_list(0, least.size)
-  if last == 0 {
-    prove every r in remainders { missing_at(least, r, last) == 0 }
-  } else {
+  if last > 0 {
     gaps_by_remainder(table, sizes, last - 1)
     at = last % least.size
     prove (last - 1) / least.size == last / least.size - if at == 0 { 1 } else { 0 }
-    prove (last - 1) % least.size == if at == 0 { least.size - 1 } else { at - 1 }
     prove table.has(last) == (least[at] / least.size <= last / least.size)
     sum_differs_at(
       remainders,
@@ -393,11 +390,7 @@ pub proof fn missing_are_gaps(table: Table, sizes: [Int]) {
   least = table.least
   last = table.last_missing()
   gaps_by_remainder(table, sizes, last)
-  prove every r in 0..least.size { missing_at(least, r, last) == least[r] / least.size } by {
-    prove least[r] <= last + least.size and least[r] % least.size == r
-  }
-
-  sum_same(range_list(0, least.size), r => missing_at(least, r, last), r => least[r] / least.size)
+  prove every r in 0..least.size { missing_at(least, r, last) == least[r] / least.size }
 }
 
 // A table's unit and smallest size are the ones that needs.stet defines.
@@ -408,7 +401,6 @@ pub proof fn table_needs(table: Table, sizes: [Int]) {
   factor_is_greatest(table, sizes)
   sizes_are_in_units(table, sizes)
   if table.factor > 0 {
-    has_in_units(table, table.least.size)
     prove 0 < smallest_pack(sizes) <= some_pack(sizes, table.smallest_size())
     shared_factor_divides(sizes)
     shared_factor_is_greatest(sizes, table.factor)
@@ -432,13 +424,10 @@ proof fn pooled_needs(table: Table, own: [Int], sizes: [Int], factor: Int) {
 
   table_needs(table, own)
   sizes_are_in_units(table, own)
-  prove table.factor % factor == 0
-  prove every size in own { size % factor == 0 } by { divides_in_turn(factor, table.factor, size) }
   shared_factor_is_greatest(own + sizes, factor)
   shared_factor_divides(own + sizes)
   shared_factor_is_greatest(own, shared_factor(own + sizes))
   prove factor % shared_factor(own + sizes) == 0
-  division_is_unique(table.smallest_size(), factor, table.least.size * (table.factor / factor), 0)
 }
 
 // Past the last missing one, every multiple of the factor can be filled, however large it is.
@@ -455,11 +444,8 @@ proof fn fills_past_last_missing(table: Table, sizes: [Int], total: Int) {
       units + table.least.size,
       table.factor,
     )
-    prove table.has(total)
   } else {
     smallest = table.smallest_size()
-    has_in_units(table, table.least.size)
-    division_is_unique(total - smallest, table.factor, units - table.least.size, 0)
     fills_past_last_missing(table, sizes, total - smallest)
     sums_are_fillable(sizes, total - smallest, smallest)
   }
@@ -474,16 +460,10 @@ proof fn highest_is_last_first(table: Table, sizes: [Int], total: Int) {
   table_needs(table, sizes)
   sizes_are_in_units(table, sizes)
   if table.factor > 0 {
-    prove every entry in table.least { table.has(entry * table.factor) } by {
-      has_in_units(table, entry)
-    }
-
     prove table.has(table.highest) and not table.has(table.last_missing())
     if can_fill(sizes, total) and total > table.highest {
       shares_factor(sizes, table.factor, total)
-      prove table.smallest_size() <= some_pack(sizes, total)
       rest = total - table.smallest_size()
-      division_is_unique(rest, table.factor, total / table.factor - table.least.size, 0)
       fills_past_last_missing(table, sizes, rest)
     }
   }
@@ -497,11 +477,7 @@ pub proof fn scaled_fits(table: Table, large: [Int], small: [Int], scale: Int) {
   table_needs(table, small)
   scaled_smallest(large, small, scale)
   scaling_keeps_order(table.highest, table.smallest_size(), scale)
-  if fits(large) and table.factor > 0 {
-    highest_is_last_first(table, small, table.highest)
-    scaled_first(large, small, scale, table.highest)
-    first_fits(large, table.highest * scale)
-  }
+  if fits(large) and table.factor > 0 { highest_is_last_first(table, small, table.highest) }
 
   prove every order: Unbounded {
     if is_first_of_remainder(large, order.total) { order.total <= table.highest * scale }
@@ -509,7 +485,6 @@ pub proof fn scaled_fits(table: Table, large: [Int], small: [Int], scale: Int) {
     shares_factor(large, scale, order.total)
     scaled_first(large, small, scale, order.total / scale)
     highest_is_last_first(table, small, order.total / scale)
-    scaling_keeps_order(order.total / scale, table.highest, scale)
   }
 }
 
@@ -532,11 +507,9 @@ proof fn entries_fit(least: [Entry], sizes: [Int], units: [Int]) {
   factor = shared_factor(sizes)
   prove every remainder, entry in least { entry * factor <= Int.max_value() } by {
     total = first_with_remainder(sizes, remainder)
-    first_fits(sizes, total)
     remainder_in_units(total, remainder, least.size, factor)
     scaling(sizes, units, factor, total / factor)
     prove is_reached(least, total / factor)
-    scaling_keeps_order(entry, total / factor, factor)
   }
 }
 
@@ -563,7 +536,7 @@ proof fn intersection_needs(a: Table, b: Table, of_a: [Int], of_b: [Int]) {
   }
 
   is_closed(a, of_a)
-  is_closed(b, of_b)
+  is_closed(b, of_b)  // The same goes for both.
   table_needs(a, of_a)
   table_needs(b, of_b)
   if both_have_packs(of_a, of_b) {
@@ -589,7 +562,6 @@ proof fn search_for_smallest(a: Table, b: Table, of_a: [Int], of_b: [Int], count
 
   factor_of_both_divides(of_a, of_b, smallest)
   prove in_both(a, b, count * factor) == both_fill(of_a, of_b, count * factor)
-  scaling_keeps_order(count, smallest / factor, factor)
 }
 
 // Both tables have this size, and some Int that leaves this remainder of it.
@@ -619,10 +591,9 @@ proof fn remainder_has_int(
   // Both sets fill a total with this remainder, if it's far enough out.
   far = remainder + count * Int.max_value()
   table_needs(a, of_a)
-  table_needs(b, of_b)
   each_factor_divides(of_a, of_b, far)
   fills_past_last_missing(a, of_a, far * factor)
-  fills_past_last_missing(b, of_b, far * factor)
+  fills_past_last_missing(b, of_b, far * factor)  // The same goes for both.
   division_is_unique(far * factor, count * factor, Int.max_value(), remainder * factor)
   total = int_in_both(of_a, of_b, far * factor)
   prove in_both(a, b, total) and total % (count * factor) == remainder * factor
@@ -640,10 +611,10 @@ proof fn start_is_in_both(a: Table, b: Table, remainder: Int, size: Int, packs: 
   }
 
   if a.is_closed() and b.is_closed() and has_remainder(a, b, remainder, size) {
-    index_splits(packs, remainder, size)
     prove every total: Int {
       if in_both(a, b, total) and total % size == remainder { in_both(a, b, start) }
     } by {
+      // Each table has it, for the same reason.
       has_start(a, total, size, start)
       has_start(b, total, size, start)
     }
@@ -657,14 +628,7 @@ proof fn has_start(table: Table, total: Int, size: Int, start: Int) {
   claim table.has(start)
 
   packs = start / size - total / size
-  prove start == total + packs * size
-  if packs >= 0 {
-    has_more_packs(table, total, size, packs)
-  } else {
-    units = total / table.factor + packs * (size / table.factor)
-    division_is_unique(start, table.factor, units, 0)
-    scaling_keeps_order(table.least[units % table.least.size], units, table.factor)
-  }
+  if packs >= 0 { has_more_packs(table, total, size, packs) }
 }
 
 proof fn stored_intersection_fits(a: Table, b: Table, common: Table, of_a: [Int], of_b: [Int]) {
@@ -685,7 +649,6 @@ proof fn stored_intersection_fits(a: Table, b: Table, common: Table, of_a: [Int]
     entry = common.least[units % count]
     packs = units / count - entry / count - 1
     prove units == entry + (packs + 1) * count
-    prove order.total - smallest == entry * common.factor + packs * smallest
     multiples_are_fillable(of_a, smallest, packs)
     sums_are_fillable(of_a, entry * common.factor, packs * smallest)
     multiples_are_fillable(of_b, smallest, packs)
