@@ -325,8 +325,9 @@ test "the limit refuses a set before any memory is taken for it" {
   expect Totals.of([smallest] + larger, max_remainders: 1000) fails :too_many_remainders(1000)
   expect redundant_sizes([smallest] + larger, max_remainders: 1000) fails :too_many_remainders(1000)
 
-  // This sum fits too, and would take 24 GB.
-  (a, b) = (Totals.of([3_000_000_000]), Totals.of([3_000_000_001]))
+  // This sum fits too, and has as many remainders.
+  a = Totals.of([smallest])
+  b = Totals.of([1 << 18, (1 << 18) + 1]).scaled((1 << 22) + 1)
   expect a.plus(b, max_remainders: 1000) fails :too_many_remainders(1000)
   expect b.plus(a, max_remainders: 1000) fails :too_many_remainders(1000)
 }
