@@ -43,6 +43,9 @@ pub proof fn ordinary_sizes_are_accepted(sizes: [Int], small: Int, largest: Int,
 }
 
 // By default there's no limit at all.
-pub proof fn default_is_no_limit(sizes: [Int]) {
+pub proof fn default_is_no_limit(sizes: [Int], a: Totals, b: Totals, limit: Int) {
   claim not (Totals.of(sizes) fails :too_many_remainders(_))
+  claim not (totals.redundant_sizes(sizes) fails :too_many_remainders(_))
+  claim not (a.plus(b) fails :too_many_remainders(_))
+  claim if a.intersection(b, limit) succeeds { a.intersection(b) succeeds }
 }

@@ -184,6 +184,8 @@ pub fn redundant_sizes(sizes: [Int], max_remainders: Int = no_limit) -> List<Int
     fails :too_large
   }
 
+  claim if fails :too_many_remainders(_) { table.in_finer_units never called }
+
   var needed = Set.of(Totals.of(sizes, max_remainders).essential_sizes), redundant = List<Int>()
   for at, size in sizes {
     invariant redundant == redundant_among(sizes, sizes[..at])
