@@ -12,6 +12,5 @@
 5. The nearest totals can be filled, and nothing nearer can.
 6. A sum, an intersection or a scaled set has just the totals that it should, and a comparison goes by the totals alone.
 7. Numbers that are too large get a refusal, and never a wrong answer.
-
-## Other rules
-- The set with no packs needs no work, so `max_remainders` never refuses to make it, add it or intersect with it.
+8. A set is only refused for a negative size or scale, for needing more than `max_remainders`, or for not fitting in an Int, and the refusal gives a true reason.
+9. A set that needs more than `max_remainders` is refused before it's built. The set with no packs needs no work, so `max_remainders` never refuses to make it, add it or intersect with it.

@@ -50,20 +50,28 @@ A call that makes a set can fail with a `Problem`: a negative size or scale, or 
 
 A set takes 8 bytes for each remainder. Five sizes of a million or more take about 10 ms, and three of a hundred million take 3 s and 900 MB. An intersection can be far larger than its parts: that of [1000, 1001] and [1002, 1003] has 335,000 remainders and 167,833 essential sizes, and takes 7 s to make. A sum builds on the set with the smallest size, so adding a larger size to that intersection takes 2 s, but adding one just below its smallest takes 70 s.
 
-There's no limit by default, and a set that doesn't fit in memory stops the program. If the sizes come from someone you don't trust, pass `max_remainders` to `of`, `plus`, `intersection` and `redundant_sizes`, which then fail with `:too_many_remainders` before they do the work. Since k is at most m, that limits the time too.
+There's no limit by default, and a set that doesn't fit in memory stops the program. If the sizes come from someone you don't trust, pass `max_remainders` to `of`, `plus`, `intersection` and `redundant_sizes`, which then fail with `:too_many_remainders` before they build anything. An intersection first tries up to that many totals, to find its smallest. Since k is at most m, that limits the time too.
 
 ## What's proved
 These hold for every set that a call returns, and every total that fits in an Int. fillable.stet defines what it means for sizes to fill a total.
 - A total is called fillable exactly when some packs add up to it.
-- Every fillable total gets a packing, and no other does. It has a positive count of each size that it uses, uses only essential sizes, and adds up to exactly that total.
+- Every fillable total gets a packing, and no other does. It has a positive count of each size that it uses, uses only essential sizes, and adds up to exactly that total. It lists each size once, largest first, and takes as many of each as leaves a fillable rest.
 - The nearest totals can be filled, and nothing nearer can.
-- Sets with the same totals report the same essential sizes, however they were made. Those sizes fill every total in the set, and dropping the redundant sizes leaves just one of each.
-- If the sizes share a factor, the gaps are reported as endless, with the greatest such factor. If a largest gap is reported, it can't be filled and everything above it can. `gaps_between` lists just the gaps in its range.
+- Sets with the same totals report the same essential sizes, however they were made. Those sizes fill every total in the set, and dropping the redundant sizes leaves just one of each. The redundant sizes come in the order that they were given.
+- If the sizes share a factor, the gaps are reported as endless, with the greatest such factor. If a largest gap is reported, it can't be filled, everything above it can, and the count of gaps is right. `gaps_between` lists just the gaps in its range.
 - A sum, an intersection or a scaled set has just the totals that it should, and `==` and `has_all` go by the totals alone.
 - Every call ends, and none overflows or panics. That leaves out running out of memory.
 
-## What's only tested
-- When a set is refused, and with which `Problem`. The proofs don't show that any set gets made.
-- The count of gaps, which packing is chosen, the order of the redundant sizes, and the wording of messages.
+When a set is made or refused is proved too. needs.stet defines, from the sizes alone, how many remainders a set needs and whether it fits in an Int.
+- A set is made exactly when no size or scale is negative, it's within `max_remainders`, and it fits. That covers `of`, `redundant_sizes`, `plus`, `intersection` and `scaled`, which has no limit. No limit refuses to make the set with no packs, add it or intersect with it.
+- A refusal names the first of those reasons that applies, with the size, scale or limit at fault. The exception is an intersection that's over the limit and whose smallest size doesn't fit, which may give either reason.
+- So `of` accepts any sizes that aren't negative, if the smallest positive one is within the limit, and its product with the largest fits in an Int.
+- No call has a limit by default.
+- No set is built with more than `max_remainders` remainders, except that the set with no packs has one, and adding it returns the other set as it is.
+- When the limit refuses, `of` and `redundant_sizes` haven't begun the set's table, `plus` has taken at most 128 bytes for each essential size, and `intersection` has taken no memory and tried at most `max_remainders` totals. Those amounts of memory go by Stet's model of it.
 
-The tests compare the package with a slow model in model.tests, and with known formulas for large sets. Time and memory were measured by hand.
+## What's only tested
+- The wording of messages.
+- That sizes which plainly can't fit are refused before memory is taken for them.
+
+The tests also compare the package with a slow model in model.tests, and with known formulas for large sets. The times in the table of calls aren't proved, and the times and memory under Limits were measured by hand.
