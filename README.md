@@ -68,10 +68,11 @@ When a set is made or refused is proved too. needs.stet defines, from the sizes 
 - So `of` accepts any sizes that aren't negative, if the smallest positive one is within the limit, and its product with the largest fits in an Int.
 - No call has a limit by default.
 - No set is built with more than `max_remainders` remainders, except that the set with no packs has one, and adding it returns the other set as it is.
-- When the limit refuses, `of` and `redundant_sizes` haven't begun the set's table, `plus` has taken at most 128 bytes for each essential size, and `intersection` has taken no memory and tried at most `max_remainders` totals. Those amounts of memory go by Stet's model of it.
+- When the limit refuses, the function that allocates the table hasn't been called, and an intersection has tried at most `max_remainders` totals.
 
 ## What's only tested
 - The wording of messages.
+- That nothing else takes a table's worth of memory before the limit refuses.
 - That sizes which plainly can't fit are refused before memory is taken for them.
 
 The tests also compare the package with a slow model in model.tests, and with known formulas for large sets. The times in the table of calls aren't proved, and the times and memory under Limits were measured by hand.

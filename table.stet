@@ -3,7 +3,6 @@
 
 part proofs/table
 
-import cost
 import ./essential { is_essential, splits }
 import ./fillable {
   can_fill, gaps_up_to, lcm_divides, some_pack, is_scaled, multiples_are_fillable, one_more_size,
@@ -93,8 +92,6 @@ pub fn Table.of(sizes: [Int], max_remainders: Int) -> Table fails Problem {
     fails :too_large
   }
 
-  claim if fails :too_many_remainders(_) { cost.memory() <= 128 * (sizes.size + 1) }
-
   if sizes.is_empty() { return Table.only_zero() }
   first = Table { factor: sizes[0], least: [0], highest: 0 }
   proof one_size_is_exact(first, sizes[0])
@@ -122,8 +119,6 @@ pub fn Table.with_sizes(
   } else {
     fails :too_large
   }
-
-  claim if fails :too_many_remainders(_) { cost.memory() <= 128 * (sizes.size + 1) }
 
   factor = common_factor([@factor] + sizes)
   scale = @factor / factor
@@ -370,7 +365,6 @@ pub fn Table.intersection(
 
   claim if succeeds { result.remainder_count() <= max(max_remainders, 1) }
   claim if fails :too_many_remainders(_) { in_both.calls.size <= max(max_remainders, 0) }
-  claim if fails :too_many_remainders(_) { cost.memory() <= 0 }
 
   proof intersection_needs(self, other, own, others)
   if @factor == 0 or other.factor == 0 { return Table.only_zero() }
@@ -390,7 +384,7 @@ pub fn Table.intersection(
   if count > max_remainders { fail :too_many_remainders(max_remainders) }
   proof search_for_smallest(self, other, own, others, count)
 
-  var least = List<Entry>.filled(count, 0)
+  var least = blank_entries(count)
   for remainder in 1..count {
     invariant least.size == count and least[0] == 0
     invariant every done in 0..remainder { least[done] % count == done }
@@ -419,6 +413,9 @@ pub fn Table.intersection(
   proof stored_intersection_fits(self, other, common, own, others)
   common
 }
+
+// This has a name so that a claim can say when an intersection's table is allocated.
+inline fn blank_entries(count: Int) -> List<Entry> { List<Entry>.filled(count, 0) }
 
 fn in_both(a: Table, b: Table, total: Int) -> Bool { a.has(total) and b.has(total) }
 

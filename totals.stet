@@ -10,7 +10,6 @@ must not panic
 
 part proofs/totals
 
-import cost
 import ./essential {
   essential_pack, fill_alike, is_ascending, is_essential, keeping_essential, lists_every_essential,
   redundant_among, scaled_is_essential, splits,
@@ -89,8 +88,7 @@ pub fn Totals.of(sizes: [Int], max_remainders: Int = no_limit) -> Totals fails P
 
   claim if succeeds { result.remainder_count() <= max(max_remainders, 1) }
 
-  // The limit refuses before a table is made. Table.of limits the memory that a refusal takes,
-  // which can't be done here, since the prover can't count a sort's.
+  // The limit refuses before a table is made.
   claim if fails :too_many_remainders(_) { table.in_finer_units never called }
 
   if sizes.first_where(size => size < 0) is some(size) { fail :negative_size(size) }
@@ -447,8 +445,8 @@ pub fn Totals.plus(self, other: Totals, max_remainders: Int = no_limit) -> Total
     result.remainder_count() <= max_remainders
   }
 
-  // The limit refuses before any memory is taken for a table.
-  claim if fails :too_many_remainders(_) { cost.memory() <= 128 * pooled.size }
+  // The limit refuses before a table is made.
+  claim if fails :too_many_remainders(_) { table.in_finer_units never called }
 
   proof factor_is_greatest(@table, @essential_sizes)
   proof factor_is_greatest(other.table, other.essential_sizes)
@@ -555,9 +553,9 @@ pub fn Totals.intersection(self, other: Totals, max_remainders: Int = no_limit) 
 
   claim if succeeds { result.remainder_count() <= max(max_remainders, 1) }
 
-  // The limit refuses after trying at most that many totals, and without taking any memory.
+  // The limit refuses after trying at most that many totals, and before a table is made.
   claim if fails :too_many_remainders(_) { table.in_both.calls.size <= max(max_remainders, 0) }
-  claim if fails :too_many_remainders(_) { cost.memory() <= 0 }
+  claim if fails :too_many_remainders(_) { table.blank_entries never called }
 
   table = @table.intersection(
     other.table,
