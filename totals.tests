@@ -56,6 +56,13 @@ test "sizes that plainly can't fit are refused before any memory is taken" {
   expect Totals.of([size, size + 1]) fails :too_large
 }
 
+test "a third size doesn't stop sizes that plainly can't fit from being refused" {
+  size = 1_000_000_000_000
+  sizes = [size, size + 1, each(size + 2, 2 * size, 2 * size + 2)]
+  expect Totals.of(sizes) fails :too_large
+  expect redundant_sizes(sizes) fails :too_large
+}
+
 test "a set is refused only if a smallest total doesn't fit" {
   huge = (1 << 62) + 1
   expect Totals.of([3, huge]) fails :too_large
