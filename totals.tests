@@ -63,6 +63,59 @@ test "a third size doesn't stop sizes that plainly can't fit from being refused"
   expect redundant_sizes(sizes) fails :too_large
 }
 
+// A table for a smallest size in this range would take at least 800 GB. With any of the sizes that
+// the next tests put beside it, some remainder needs billions of packs, so the set doesn't fit.
+type Vast = Int where 100_000_000_000 <= it <= 1_000_000_000_000_000
+type Step = Int where 1 <= it <= 1_000_000_000_000_000
+
+// The first step, from this one up, that shares no factor with the size.
+fn coprime_step(size: Vast, from: Step) -> Int {
+  var step: Int = from
+  while step.gcd(size) > 1 { step += 1 }
+  step
+}
+
+fn expect_too_large(sizes: [Int], factor: model.SmallFactor) {
+  scaled = sizes.map(size => size * factor)
+  expect Totals.of(scaled) fails :too_large
+  expect redundant_sizes(scaled) fails :too_large
+}
+
+test "two vast sizes are refused, whatever sums of them are listed too" (
+  small: Vast,
+  step: Step,
+  counts: List<(model.SmallSize, model.SmallSize)>,
+  factor: model.SmallFactor,
+) {
+  large = small + coprime_step(small, step)
+  sums = counts.map(((of_small, of_large)) => of_small * small + of_large * large)
+  expect_too_large(sums + [large, small], factor)
+}
+
+test "vast sizes in equal steps are refused" (
+  first: Vast,
+  step: Step,
+  more: model.SmallSize,
+  factor: model.SmallFactor,
+) {
+  expect_too_large(List.filled_by(more + 2, i => first + i * coprime_step(first, step)), factor)
+}
+
+test "vast sizes that are close together are refused" (
+  first: Vast,
+  near: model.SmallSize,
+  others: List<model.SmallSize>,
+  factor: model.SmallFactor,
+) {
+  second = first + near + 1
+  expect_too_large([first, second] + others.map(above => first + above), factor)
+
+  // Each of these fits, and their sum doesn't.
+  (a, b) = (Totals.of([first]), Totals.of([2 * second, 3 * second]))
+  expect a.plus(b) fails :too_large
+  expect b.plus(a) fails :too_large
+}
+
 test "a set is refused only if a smallest total doesn't fit" {
   huge = (1 << 62) + 1
   expect Totals.of([3, huge]) fails :too_large
