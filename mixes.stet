@@ -1,6 +1,7 @@
-// Why sizes can be refused just by counting their mixes of packs. Nothing here is compiled.
+// Why sizes can be refused without making their table: their packs have too few mixes, or can't get
+// far enough round the remainders. Nothing here is compiled.
 
-import ./fillable { can_fill, first_part, shares_factor }
+import ./fillable { can_fill, first_part, shares_factor, some_pack }
 import ./needs { are_sizes, first_fits, first_with_remainder, fits, shared_factor, smallest_pack }
 
 // The number of ways to choose a count of each size, if the packs of each size fit in an Int.
@@ -47,14 +48,14 @@ spec fn mix_for(sizes: [Int], total: Int) -> Int {
   rest * counts + count
 }
 
-// Returns the mix of the added sizes that's in the first total with this remainder, in units. The
+// Returns how much of the first total with this remainder, in units, is in the added sizes. The
 // other sizes are all multiples of `coarse`, so they leave its remainder of that alone.
-spec fn mix_for_remainder(own: [Int], added: [Int], coarse: Int, remainder: Int) -> Int {
+spec fn added_part(own: [Int], added: [Int], coarse: Int, remainder: Int) -> Int {
   opaque
 
   require is_pooled(own, added, coarse), 0 <= remainder < coarse / shared_factor(own + added)
-  claim 0 <= result < mix_count(added)
-  claim mix_total(added, result) % coarse == remainder * shared_factor(own + added)
+  claim can_fill(added, result) and result <= Int.max_value()
+  claim result % coarse == remainder * shared_factor(own + added)
 
   pooled = own + added
   smallest = smallest_pack(pooled)
@@ -66,10 +67,20 @@ spec fn mix_for_remainder(own: [Int], added: [Int], coarse: Int, remainder: Int)
   proof shares_factor(own, coarse, in_own)
   times = total / smallest * (smallest / coarse) - in_own / coarse
   proof division_is_unique(total - in_own, coarse, times, remainder * shared_factor(pooled))
-  mix_for(added, total - in_own)
+  total - in_own
 }
 
-spec fn is_pooled(own: [Int], added: [Int], coarse: Int) -> Bool {
+spec fn mix_for_remainder(own: [Int], added: [Int], coarse: Int, remainder: Int) -> Int {
+  opaque
+
+  require is_pooled(own, added, coarse), 0 <= remainder < coarse / shared_factor(own + added)
+  claim 0 <= result < mix_count(added)
+  claim mix_total(added, result) % coarse == remainder * shared_factor(own + added)
+
+  mix_for(added, added_part(own, added, coarse, remainder))
+}
+
+pub spec fn is_pooled(own: [Int], added: [Int], coarse: Int) -> Bool {
   are_sizes(own + added)
     and fits(own + added)
     and coarse > 0
@@ -95,4 +106,68 @@ pub proof fn enough_mixes(own: [Int], added: [Int], coarse: Int) {
   }
 
   pigeonhole_in_range(mixes, mix => mix, 0, mix_count(added))
+}
+
+// The sizes fill some Int that's one stride short of a multiple of the modulus.
+pub spec fn undoes_stride(sizes: [Int], modulus: Int, stride: Int) -> Bool {
+  require modulus > 0
+
+  any total: Int {
+    can_fill(sizes, total) and total % modulus == modulus - stride % modulus
+  }
+}
+
+pub proof fn each_stride_is_undone(own: [Int], added: [Int], coarse: Int, stride: Int) {
+  require is_pooled(own, added, coarse), stride > 0, stride % coarse != 0
+  require stride % shared_factor(own + added) == 0, coarse % shared_factor(own + added) == 0
+  claim undoes_stride(added, coarse, stride)
+
+  factor = shared_factor(own + added)
+  units = (stride / coarse + 1) * (coarse / factor) - stride / factor
+  prove units * factor == coarse - stride % coarse
+  prove 0 <= units < coarse / factor
+  total = added_part(own, added, coarse, units)
+  prove can_fill(added, total) and total % coarse == coarse - stride % coarse
+}
+
+// At this size's rate, a total as large as an Int goes less than this far round.
+spec fn is_short(size: Int, modulus: Int, multiplier: Int, distance: Int) -> Bool {
+  require modulus > 0
+
+  multiplier * size % modulus * Int.max_value() < distance * size
+}
+
+// A total goes no further round than its packs do between them.
+proof fn totals_are_short(sizes: [Int], modulus: Int, multiplier: Int, distance: Int, total: Int) {
+  require modulus > 0, multiplier >= 0, total > 0, can_fill(sizes, total)
+  require every size in sizes { is_short(size, modulus, multiplier, distance) }
+  decreases total
+  claim is_short(total, modulus, multiplier, distance)
+
+  size = some_pack(sizes, total)
+  if size < total {
+    totals_are_short(sizes, modulus, multiplier, distance, total - size)
+    prove multiplier * total % modulus
+      <= multiplier * size % modulus + multiplier * (total - size) % modulus
+  }
+}
+
+pub proof fn short_packs_fall_short(sizes: [Int], modulus: Int, stride: Int, multiplier: Int) {
+  require modulus > 0, stride > 0, multiplier >= 0
+
+  target = modulus - stride % modulus
+  furthest = multiplier * target % modulus
+
+  require every size in sizes { is_short(size, modulus, multiplier, furthest) }
+
+  claim not undoes_stride(sizes, modulus, stride)
+
+  prove every total: Int {
+    if can_fill(sizes, total) { total % modulus != target }
+  } by {
+    if total % modulus == target {
+      totals_are_short(sizes, modulus, multiplier, furthest, total)
+      prove multiplier * total % modulus == furthest
+    }
+  }
 }
