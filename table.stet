@@ -122,6 +122,8 @@ pub fn Table.with_sizes(
     fails :too_large
   }
 
+  claim if fails :too_many_remainders(_) { in_finer_units never called }
+
   factor = common_factor([@factor] + sizes)
   scale = @factor / factor
   proof pooled_needs(self, own_sizes, sizes, factor)

@@ -485,6 +485,7 @@ fn Totals.with_packs_of(self, other: Totals, max_remainders: Int) -> Totals fail
   }
 
   claim if succeeds { result.remainder_count() <= max_remainders }
+  claim if fails :too_many_remainders(_) { table.in_finer_units never called }
 
   // So none of the other's sizes is below this one's smallest.
   proof sizes_are_in_units(other.table, other.essential_sizes)
