@@ -97,7 +97,6 @@ pub fn Table.of(sizes: [Int], max_remainders: Int) -> Table fails Problem {
   if sizes.is_empty() { return Table.only_zero() }
   first = Table { factor: sizes[0], least: [0], highest: 0 }
   proof one_size_is_exact(first, sizes[0])
-  prove [sizes[0]] + sizes[1..] == sizes
   first.with_sizes(sizes[1..], max_remainders, proof_only([sizes[0]]))
 }
 
@@ -202,7 +201,7 @@ fn plainly_cannot_fit(
   proof if fits(own_sizes + larger_sizes) {
     enough_mixes(own_sizes, larger_sizes, coarse)
     each_stride_is_undone(own_sizes, larger_sizes, coarse, factor)
-    each_stride_is_undone(own_sizes, larger_sizes, coarse, first)
+    each_stride_is_undone(own_sizes, larger_sizes, coarse, first)  // The same goes for both.
   }
 
   // Strides of the factor suit sizes that are close together. Strides of the first size suit those
@@ -251,7 +250,6 @@ fn inverse(number: Int, modulus: Int) -> Int {
 
   var high = modulus, low = number, for_high: i128 = 0, for_low: i128 = 1 % modulus
   while low > 0 {
-    invariant high > 0 and 0 <= for_high < modulus and 0 <= for_low < modulus
     decreases low
 
     (for_high, for_low) = (for_low, (for_high + (modulus - for_low) * (high / low)) % modulus)

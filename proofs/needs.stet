@@ -73,7 +73,7 @@ proof fn alike_at_any_size(a: [Int], b: [Int], total: Int) {
   claim can_fill(a, total) == can_fill(b, total)
 
   prove every size in a { can_fill(b, size) } by { size_is_fillable(a, size) }
-  prove every size in b { can_fill(a, size) }
+  prove every size in b { can_fill(a, size) }  // The same goes for both.
 
   if can_fill(a, total) { covers(b, a, total) }
   if can_fill(b, total) { covers(a, b, total) }  // And the other way round.
