@@ -43,14 +43,16 @@ A set is stored as the smallest total for each remainder of its smallest size. B
 | `a.scaled(n)` | Every total multiplied by n | m |
 | `a == b`, `a.has_all(b)` | Whether they have the same totals, or a has all of b's | m, and k |
 
-A packing uses only essential sizes, and takes as many of the largest as it can. That isn't always the fewest packs.
+A packing uses only essential sizes, and takes as many of the largest as it can. That isn't always the fewest packs: with sizes of 1, 5, 10 and 25, only 1 is essential, so 100 is packed as a hundred ones.
 
 ## Limits
 A call that makes a set can fail with a `Problem`: a negative size or scale, or `:too_large` if an essential size or the smallest total for some remainder doesn't fit in an Int.
 
-A set takes 8 bytes for each remainder. Five sizes of a million or more take about 10 ms, and three of a hundred million take 3 s and 900 MB. An intersection can be far larger than its parts: that of [1000, 1001] and [1002, 1003] has 335,000 remainders and 167,833 essential sizes, and takes 7 s to make. A sum builds on the set with the smallest size, so adding a larger size to that intersection takes 2 s, but adding one just below its smallest takes 70 s.
+A set takes 8 bytes for each remainder and for each essential size. Five sizes of about a million take about 10 ms, and three of a hundred million take 3 s and 900 MB. An intersection can be far larger than its parts: that of [1000, 1001] and [1002, 1003] has 335,000 remainders and 167,833 essential sizes, and takes 7 s to make. With sizes twice as large, it takes minutes. A sum builds on the set with the smallest size, so adding a larger size to that intersection takes 2 s, but adding one just below its smallest takes 70 s.
 
-There's no limit by default, and a set that doesn't fit in memory stops the program. If the sizes come from someone you don't trust, pass `max_remainders` to `of`, `plus`, `intersection` and `redundant_sizes`, which then fail with `:too_many_remainders` before they build anything. An intersection first tries up to that many totals, to find its smallest. Since k is at most m, that limits the time too.
+There's no limit by default, and a set that doesn't fit in memory stops the program. So can one that's `:too_large`, if it has billions of remainders, because it sometimes takes the table to find that out.
+
+If the sizes come from someone you don't trust, pass `max_remainders` to `of`, `plus`, `intersection` and `redundant_sizes`, which then fail with `:too_many_remainders` before they build anything. An intersection first tries up to that many totals, to find its smallest. Since k is at most m, that limits the time too, but only to the square of the limit: sizes that are chosen to be slow take 0.2 s at a limit of 10,000, and 20 s at 100,000. The limit doesn't cover `gaps_between`, so keep its range small. A set with two remainders can have more gaps than fit in memory.
 
 ## What's proved
 These hold for every set that a call returns, and every total that fits in an Int. fillable.stet defines what it means for sizes to fill a total.
@@ -62,7 +64,7 @@ These hold for every set that a call returns, and every total that fits in an In
 - A sum, an intersection or a scaled set has just the totals that it should, and `==` and `has_all` go by the totals alone.
 - Every call ends, and none overflows or panics. That leaves out running out of memory.
 
-When a set is made or refused is proved too. needs.stet defines, from the sizes alone, how many remainders a set needs and whether it fits in an Int.
+When a set is made or refused is proved too, unless memory runs out first. needs.stet defines, from the sizes alone, how many remainders a set needs and whether it fits in an Int.
 - A set is made exactly when no size or scale is negative, it's within `max_remainders`, and it fits. That covers `of`, `redundant_sizes`, `plus`, `intersection` and `scaled`, which has no limit. No limit refuses to make the set with no packs, add it or intersect with it.
 - A refusal names the first of those reasons that applies, with the size, scale or limit at fault. The exception is an intersection that's over the limit and whose smallest size doesn't fit, which may give either reason.
 - So `of` accepts any sizes that aren't negative, if the smallest positive one is within the limit, and its product with the largest fits in an Int.
@@ -73,6 +75,6 @@ When a set is made or refused is proved too. needs.stet defines, from the sizes 
 ## What's only tested
 - The wording of messages.
 - That nothing else takes a table's worth of memory before the limit refuses.
-- That sizes which plainly can't fit are refused before memory is taken for them.
+- That vast sizes which don't fit are refused before memory is taken for them, if there are two with any sums of them, if they rise in equal steps, or if they're close together. Others may not be.
 
 The tests also compare the package with a slow model in model.tests, and with known formulas for large sets. The times in the table of calls aren't proved, and the times and memory under Limits were measured by hand.
