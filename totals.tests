@@ -392,6 +392,15 @@ test "the limit refuses a set before any memory is taken for it" {
   expect b.plus(a, max_remainders: 1000) fails :too_many_remainders(1000)
 }
 
+test "vast sizes are refused when no limit is given" {
+  sizes = each(
+    [1_000_000_000_000, 1_999_999_999_989, 1_999_999_999_995, 1_999_999_999_997],
+    [5_000_000_000, 5_000_000_001, 7_000_000_003, 9_000_000_007],
+  )
+  expect Totals.of(sizes) fails :too_many_remainders(10_000_000)
+  expect redundant_sizes(sizes) fails :too_many_remainders(10_000_000)
+}
+
 test "the limit stops the search for an intersection's smallest size" {
   // The first total that they share is 300,000 x 300,001, which is too far for a test to reach.
   a = Totals.of([300_000, 300_000_000_001])
