@@ -2,7 +2,7 @@
 
 import ./essential { lists_every_essential }
 import ./fillable { size_is_fillable }
-import ./needs { fits_if_product_does }
+import ./needs { fits_if_product_does, is_over_limit }
 import ./totals { Totals }
 
 // However two sets were made, they report the same essential sizes if they have the same totals.
@@ -48,4 +48,21 @@ pub proof fn default_is_no_limit(sizes: [Int], a: Totals, b: Totals, limit: Int)
   claim not (totals.redundant_sizes(sizes) fails :too_many_remainders(_))
   claim not (a.plus(b) fails :too_many_remainders(_))
   claim if a.intersection(b, limit) succeeds { a.intersection(b) succeeds }
+}
+
+// A caller who gives no limit never has a set of more than ten million remainders built. The number
+// is written out, so that this doesn't follow a slip in the code.
+pub proof fn no_vast_set_is_built_unasked(sizes: [Int], a: Totals, b: Totals, scale: Int) {
+  claim if Totals.of(sizes) returns set { set.remainder_count() <= 10_000_000 }
+  claim if totals.redundant_sizes(sizes) succeeds { not is_over_limit(sizes, 10_000_000) }
+  claim if a.intersection(b) returns common { common.remainder_count() <= 10_000_000 }
+
+  // Adding the set with no packs returns the other as it is, however large that was allowed to be.
+  claim if a.plus(b) returns sum {
+    sum.remainder_count() <= 10_000_000
+      or (b.essential_sizes.is_empty() and sum == a)
+      or (a.essential_sizes.is_empty() and sum == b)
+  }
+
+  claim if a.scaled(scale) returns scaled { scaled.remainder_count() <= a.remainder_count() }
 }

@@ -401,6 +401,24 @@ test "vast sizes are refused when no limit is given" {
   expect redundant_sizes(sizes) fails :too_many_remainders(10_000_000)
 }
 
+test "any vast sizes are refused when no limit is given" (
+  first: Vast,
+  step: Step,
+  others: List<Vast>,
+  factor: model.SmallFactor,
+) {
+  // Two of them share only the factor, so the set needs a vast number of remainders.
+  second = first + coprime_step(first, step)
+  sizes = (others + [first, second]).map(size => size * factor)
+  expect Totals.of(sizes) fails :too_many_remainders(10_000_000)
+  expect redundant_sizes(sizes) fails :too_many_remainders(10_000_000)
+
+  // Each of these has few remainders, and their sum doesn't.
+  (a, b) = (Totals.of([first]), Totals.of([2 * second, 3 * second]))
+  expect a.plus(b) fails :too_many_remainders(10_000_000)
+  expect b.plus(a) fails :too_many_remainders(10_000_000)
+}
+
 test "the limit stops the search for an intersection's smallest size" {
   // The first total that they share is 300,000 x 300,001, which is too far for a test to reach.
   a = Totals.of([300_000, 300_000_000_001])
