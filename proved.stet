@@ -3,7 +3,7 @@
 import ./essential { lists_every_essential }
 import ./fillable { size_is_fillable }
 import ./needs { fits_if_product_does, is_over_limit }
-import ./totals { Totals }
+import ./totals { Totals, default_limit, no_limit }
 
 // However two sets were made, they report the same essential sizes if they have the same totals.
 pub proof fn same_totals_same_essential_sizes(a: Totals, b: Totals) {
@@ -16,9 +16,9 @@ pub proof fn same_totals_same_essential_sizes(a: Totals, b: Totals) {
 
 // If the sizes that were given share a factor, the gaps are reported as endless. The factor that's
 // named divides each size, and is a multiple of any other that does.
-pub proof fn shared_factor_is_named(sizes: [Int], shared: Int) {
+pub proof fn shared_factor_is_named(sizes: [Int], shared: Int, limit: Int) {
   require shared > 1, every size in sizes { size % shared == 0 }, any size in sizes { size > 0 }
-  claim if Totals.of(sizes) returns set {
+  claim if Totals.of(sizes, limit) returns set {
     set.gaps() is :endless(factor)
       and factor % shared == 0
       and every size in sizes { size % factor == 0 }
@@ -42,12 +42,38 @@ pub proof fn ordinary_sizes_are_accepted(sizes: [Int], small: Int, largest: Int,
   fits_if_product_does(sizes, largest)
 }
 
-// By default there's no limit at all.
-pub proof fn default_is_no_limit(sizes: [Int], a: Totals, b: Totals, limit: Int) {
-  claim not (Totals.of(sizes) fails :too_many_remainders(_))
-  claim not (totals.redundant_sizes(sizes) fails :too_many_remainders(_))
-  claim not (a.plus(b) fails :too_many_remainders(_))
-  claim if a.intersection(b, limit) succeeds { a.intersection(b) succeeds }
+// A call that gives no limit answers as one that gives ten million does.
+pub proof fn default_is_ten_million(sizes: [Int], a: Totals, b: Totals) {
+  claim default_limit == 10_000_000
+
+  claim if Totals.of(sizes, default_limit) returns set { Totals.of(sizes) == set }
+  claim if Totals.of(sizes, default_limit) fails problem {
+    Totals.of(sizes) fails same and same == problem
+  }
+
+  claim if totals.redundant_sizes(sizes, default_limit) returns spare {
+    totals.redundant_sizes(sizes) == spare
+  }
+
+  claim if totals.redundant_sizes(sizes, default_limit) fails problem {
+    totals.redundant_sizes(sizes) fails same and same == problem
+  }
+
+  claim if a.plus(b, default_limit) returns sum { a.plus(b) == sum }
+  claim if a.plus(b, default_limit) fails problem { a.plus(b) fails same and same == problem }
+
+  claim if a.intersection(b, default_limit) returns common { a.intersection(b) == common }
+  claim if a.intersection(b, default_limit) fails problem {
+    a.intersection(b) fails same and same == problem
+  }
+}
+
+// `no_limit` is no limit at all.
+pub proof fn no_limit_refuses_nothing(sizes: [Int], a: Totals, b: Totals, limit: Int) {
+  claim not (Totals.of(sizes, no_limit) fails :too_many_remainders(_))
+  claim not (totals.redundant_sizes(sizes, no_limit) fails :too_many_remainders(_))
+  claim not (a.plus(b, no_limit) fails :too_many_remainders(_))
+  claim if a.intersection(b, limit) succeeds { a.intersection(b, no_limit) succeeds }
 }
 
 // A caller who gives no limit never has a set of more than ten million remainders built. The number

@@ -28,7 +28,10 @@ import ./table {
 }
 
 // The default for `max_remainders`. A set takes eight bytes for each remainder of its smallest
-// size, so pass a limit if the sizes come from someone that you don't trust.
+// size, so this allows a table of 80 MB.
+pub const default_limit: Int = 10_000_000
+
+// Pass this as `max_remainders` to allow any set. One that doesn't fit in memory stops the program.
 pub const no_limit: Int = Int.max_value()
 
 // Why a set couldn't be made.
@@ -56,7 +59,7 @@ pub Totals is Shown {
 
 // Returns the totals that any number of packs of these sizes can make. The sizes can be in any
 // order, and can repeat.
-pub fn Totals.of(sizes: [Int], max_remainders: Int = no_limit) -> Totals fails Problem {
+pub fn Totals.of(sizes: [Int], max_remainders: Int = default_limit) -> Totals fails Problem {
   claim terminates
 
   // A total is called fillable exactly when some packs add up to it.
@@ -158,7 +161,8 @@ pub fn Totals.has(self, total: Int) -> Bool {
 
 // Returns the sizes that can all be dropped without losing a total, in the order that they were
 // given. If a size is repeated, each copy after the first is among them.
-pub fn redundant_sizes(sizes: [Int], max_remainders: Int = no_limit) -> List<Int> fails Problem {
+pub fn redundant_sizes(sizes: [Int], max_remainders: Int = default_limit) -> List<Int>
+    fails Problem {
   claim terminates
 
   // Dropping them leaves one copy of each essential size, and nothing else.
@@ -422,7 +426,8 @@ pub fn Totals.has_all(self, other: Totals) -> Bool {
 
 // Returns every sum of a total from this set and one from the other, which is what their packs can
 // fill together.
-pub fn Totals.plus(self, other: Totals, max_remainders: Int = no_limit) -> Totals fails Problem {
+pub fn Totals.plus(self, other: Totals, max_remainders: Int = default_limit) -> Totals
+    fails Problem {
   claim terminates
   claim if succeeds {
     every total: Int {
@@ -532,7 +537,7 @@ pub fn Totals.scaled(self, scale: Int) -> Totals fails Problem {
 
 // Returns the totals that both sets have. Its smallest size can be as large as the product of
 // theirs, and it can have far more essential sizes than either.
-pub fn Totals.intersection(self, other: Totals, max_remainders: Int = no_limit) -> Totals
+pub fn Totals.intersection(self, other: Totals, max_remainders: Int = default_limit) -> Totals
     fails Problem {
   claim terminates
   claim if succeeds {

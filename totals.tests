@@ -53,14 +53,14 @@ test "sizes can reach the largest Int" {
 
 test "sizes that plainly can't fit are refused before any memory is taken" {
   size = each(4_000_000_000, 1_000_000_000_000_000)
-  expect Totals.of([size, size + 1]) fails :too_large
+  expect Totals.of([size, size + 1], no_limit) fails :too_large
 }
 
 test "a third size doesn't stop sizes that plainly can't fit from being refused" {
   size = 1_000_000_000_000
   sizes = [size, size + 1, each(size + 2, 2 * size, 2 * size + 2)]
-  expect Totals.of(sizes) fails :too_large
-  expect redundant_sizes(sizes) fails :too_large
+  expect Totals.of(sizes, no_limit) fails :too_large
+  expect redundant_sizes(sizes, no_limit) fails :too_large
 }
 
 // A table for a smallest size in this range would take at least 800 GB. With any of the sizes that
@@ -77,8 +77,8 @@ fn coprime_step(size: Vast, from: Step) -> Int {
 
 fn expect_too_large(sizes: [Int], factor: model.SmallFactor) {
   scaled = sizes.map(size => size * factor)
-  expect Totals.of(scaled) fails :too_large
-  expect redundant_sizes(scaled) fails :too_large
+  expect Totals.of(scaled, no_limit) fails :too_large
+  expect redundant_sizes(scaled, no_limit) fails :too_large
 }
 
 test "two vast sizes are refused, whatever sums of them are listed too" (
@@ -112,8 +112,8 @@ test "vast sizes that are close together are refused" (
 
   // Each of these fits, and their sum doesn't.
   (a, b) = (Totals.of([first]), Totals.of([2 * second, 3 * second]))
-  expect a.plus(b) fails :too_large
-  expect b.plus(a) fails :too_large
+  expect a.plus(b, no_limit) fails :too_large
+  expect b.plus(a, no_limit) fails :too_large
 }
 
 test "a set is refused only if a smallest total doesn't fit" {
@@ -302,7 +302,7 @@ test "a sum is the set of the pooled sizes, in either order" (a: Sample, b: Samp
 
 test "a sum that plainly can't fit is refused before any memory is taken" {
   size = each(4_000_000_000, 1_000_000_000_000_000)
-  expect Totals.of([size + 1]).plus(Totals.of([size])) fails :too_large
+  expect Totals.of([size + 1]).plus(Totals.of([size]), no_limit) fails :too_large
 }
 
 test "a size can be added to a set that has thousands" {
@@ -409,7 +409,7 @@ test "any vast sizes are refused when no limit is given" (
 ) {
   // Two of them share only the factor, so the set needs a vast number of remainders.
   second = first + coprime_step(first, step)
-  sizes = (others + [first, second]).map(size => size * factor)
+  sizes = others.map(size => size * factor) + [first * factor, second * factor]
   expect Totals.of(sizes) fails :too_many_remainders(10_000_000)
   expect redundant_sizes(sizes) fails :too_many_remainders(10_000_000)
 
@@ -417,6 +417,52 @@ test "any vast sizes are refused when no limit is given" (
   (a, b) = (Totals.of([first]), Totals.of([2 * second, 3 * second]))
   expect a.plus(b) fails :too_many_remainders(10_000_000)
   expect b.plus(a) fails :too_many_remainders(10_000_000)
+}
+
+test "the default allows exactly ten million remainders" {
+  expect default_limit == 10_000_000
+  expect Totals.of([10_000_000, 10_000_001]).gaps()
+    == :finite(FiniteGaps { largest: 99_999_989_999_999, count: 49_999_995_000_000 })
+  expect Totals.of([10_000_001, 10_000_002]) fails :too_many_remainders(10_000_000)
+  expect redundant_sizes([10_000_001, 10_000_002]) fails :too_many_remainders(10_000_000)
+}
+
+test "a call can raise the limit" {
+  set = Totals.of([10_000_001, 10_000_002], each(10_000_001, no_limit))
+  expect set.gaps() is :finite(gaps) and gaps.largest == 100_000_009_999_999
+}
+
+test "the default limits the remainders, and not the sizes" {
+  factor = 1_000_000_000_000
+  expect Totals.of([6 * factor, 9 * factor, 20 * factor]).gaps() == :endless(factor)
+}
+
+test "a sum over the default has to be asked for" {
+  (a, b) = (Totals.of([10_000_001]), Totals.of([10_000_002]))
+  expect a.plus(b) fails :too_many_remainders(10_000_000)
+  expect b.plus(a) fails :too_many_remainders(10_000_000)
+  expect a.plus(b, no_limit) == Totals.of([10_000_001, 10_000_002], no_limit)
+}
+
+test "an intersection over the default is refused" {
+  // The first total that they share is 33,350,000.
+  (a, b) = (Totals.of([10_000, 10_001]), Totals.of([10_002, 10_003]))
+  expect a.intersection(b) fails :too_many_remainders(10_000_000)
+}
+
+test "a set doesn't remember its limit" {
+  set = Totals.of([10_000_001, 10_000_002], no_limit)
+  expect set.scaled(2).essential_sizes == [20_000_002, 20_000_004]
+  expect set.plus(Totals.of([])) == set
+  expect set.plus(Totals.of([6])).essential_sizes == [6, 10_000_001]
+  expect set.intersection(Totals.of([1])) fails :too_many_remainders(10_000_000)
+}
+
+test "sizes that are over the limit and too large name the limit" {
+  sizes = [1_000_000_000_000, 1_000_000_000_001]
+  expect Totals.of(sizes) fails :too_many_remainders(10_000_000)
+  expect Totals.of(sizes, no_limit) fails :too_large
+  expect Totals.of(sizes + [-1]) fails :negative_size(-1)
 }
 
 test "the limit stops the search for an intersection's smallest size" {
