@@ -38,7 +38,7 @@ A set is stored as the smallest total for each remainder of its smallest size. B
 | `totals.redundant_sizes(sizes)` | The sizes that can be dropped, including repeats and 0 | m × k |
 | `gaps()` | `:finite` with the largest gap and their count, `:endless` with the shared factor, `:no_gaps` or `:no_packs` | m |
 | `gaps_between(low, high)` | The gaps in a range that includes both ends | the range, up to the largest gap |
-| `a.plus(b)` | Every sum of a total from each | at most m × k |
+| `a.plus(b)` | Every sum of a total from each, which pools their packs | at most m × k |
 | `a.intersection(b)` | The totals that both have | m × (k + log total), for the result's m and k |
 | `a.scaled(n)` | Every total multiplied by n | m |
 | `a == b`, `a.has_all(b)` | Whether they have the same totals, or a has all of b's | m, and k |
@@ -46,13 +46,35 @@ A set is stored as the smallest total for each remainder of its smallest size. B
 A packing uses only essential sizes, and takes as many of the largest as it can. That isn't always the fewest packs: with sizes of 1, 5, 10 and 25, only 1 is essential, so 100 is packed as a hundred ones.
 
 ## Limits
-A call that makes a set can fail with a `Problem`: a negative size or scale, or `:too_large` if an essential size or the smallest total for some remainder doesn't fit in an Int.
+A call that makes a set can fail with a `Problem`: a negative size or scale, `:too_many_remainders` if the set needs more than `max_remainders`, or `:too_large` if an essential size or the smallest total for some remainder doesn't fit in an Int.
 
-A set takes 8 bytes for each remainder and for each essential size. Five sizes of about a million take about 10 ms, and three of a hundred million take 3 s and 900 MB. An intersection can be far larger than its parts: that of [1000, 1001] and [1002, 1003] has 335,000 remainders and 167,833 essential sizes, and takes 7 s to make. With sizes twice as large, it takes minutes. A sum builds on the set with the smallest size, so adding a larger size to that intersection takes 2 s, but adding one just below its smallest takes 70 s.
+`of`, `redundant_sizes`, `plus` and `intersection` take `max_remainders`, which defaults to `totals.default_limit`, or 10,000,000. Exactly that many are allowed, and a set that needs more is refused before anything is built. An intersection first tries up to that many totals, to find its smallest. The limit belongs to the call, and a set doesn't remember it. `scaled` and the queries have none.
 
-There's no limit by default, and a set that doesn't fit in memory stops the program. So can one that's `:too_large`, if it has billions of remainders, because it sometimes takes the table to find that out.
+### Memory
+A set takes 8 bytes for each remainder and for each essential size. At the default limit, that's 80 MB if it has few essential sizes, and 160 MB if it has one for every remainder. Making it takes more for a while. With few essential sizes, `of` and `plus` take 90 MB, and `intersection` takes 330 MB. With ten million, `plus` takes 570 MB. Those figures leave out the sets that you pass in, and the copies that `of` and `redundant_sizes` make of your list of sizes.
 
-If the sizes come from someone you don't trust, pass `max_remainders` to `of`, `plus`, `intersection` and `redundant_sizes`, which then fail with `:too_many_remainders` before they build anything. An intersection first tries up to that many totals, to find its smallest. Since k is at most m, that limits the time too, but only to the square of the limit: sizes that are chosen to be slow take 0.2 s at a limit of 10,000, and 20 s at 100,000. The limit doesn't cover `gaps_between`, so keep its range small. A set with two remainders can have more gaps than fit in memory.
+To make a larger set, pass a higher limit, or `totals.no_limit`, to each call that needs it:
+
+```stet
+import local/totals { Totals }
+
+test "a larger set has to be asked for" {
+  sizes = [10_000_001, 10_000_002]
+  expect Totals.of(sizes) fails :too_many_remainders(10_000_000)
+  expect Totals.of(sizes, max_remainders: 20_000_000).has(20_000_003)
+}
+```
+
+**If you raise the limit, you take on the risk.** A set that doesn't fit in memory stops your program, with no `Problem` to catch. So can one that's `:too_large`, if it has billions of remainders, because it sometimes takes the table to find that out.
+
+No limit covers `gaps_between`, so keep its range small. A set with two remainders can have more gaps than fit in memory.
+
+### Time
+Five sizes of about a million take about 10 ms. Three of a hundred million need a limit of at least the smallest of them, and take 3 s and 900 MB.
+
+Sets with very many essential sizes are slow, even within the default limit. An intersection can be far larger than its parts: that of [1000, 1001] and [1002, 1003] has 335,000 remainders and 167,833 essential sizes, and takes 7 s to make. With sizes twice as large, it takes minutes. Both are within the default, but that of [10_000, 10_001] and [10_002, 10_003] needs a limit of 33,350,000. A sum builds on the set with the smallest size, so adding a larger size to the first of those intersections takes 2 s, but adding one just below its smallest takes minutes.
+
+If the sizes come from someone you don't trust, pass a lower limit. Since k is at most m, that limits the time, but only to the square of the limit: sizes that are chosen to be slow take 0.2 s at a limit of 10,000, and 20 s at 100,000. At that rate, the default allows days.
 
 ## What's proved
 These hold for every set that a call returns, and every total that fits in an Int. fillable.stet defines what it means for sizes to fill a total.
@@ -68,13 +90,14 @@ When a set is made or refused is proved too, unless memory runs out first. needs
 - A set is made exactly when no size or scale is negative, it's within `max_remainders`, and it fits. That covers `of`, `redundant_sizes`, `plus`, `intersection` and `scaled`, which has no limit. No limit refuses to make the set with no packs, add it or intersect with it.
 - A refusal names the first of those reasons that applies, with the size, scale or limit at fault. The exception is an intersection that's over the limit and whose smallest size doesn't fit, which may give either reason.
 - So `of` accepts any sizes that aren't negative, if the smallest positive one is within the limit, and its product with the largest fits in an Int.
-- No call has a limit by default.
-- No set is built with more than `max_remainders` remainders, except that the set with no packs has one, and adding it returns the other set as it is.
+- A call that gives no limit answers just as one that gives 10,000,000 does. `no_limit` never refuses a set that a lower limit allows.
+- No set is built with more than `max_remainders` remainders, except that the set with no packs has one, and adding it returns the other set as it is. So by default, none is built with more than 10,000,000. Scaling a set adds no remainders.
 - When the limit refuses, the function that allocates the table hasn't been called, and an intersection has tried at most `max_remainders` totals.
 
 ## What's only tested
 - The wording of messages.
 - That nothing else takes a table's worth of memory before the limit refuses.
-- That vast sizes which don't fit are refused before memory is taken for them, if there are two with any sums of them, if they rise in equal steps, or if they're close together. Others may not be.
+- That a set of 10,000,000 remainders fits in memory. test/largest.stet makes one with each call that has a limit.
+- That with `no_limit`, vast sizes which don't fit are refused before memory is taken for them, if there are two with any sums of them, if they rise in equal steps, or if they're close together. Others may not be.
 
 The tests also compare the package with a slow model in model.tests, and with known formulas for large sets. The times in the table of calls aren't proved, and the times and memory under Limits were measured by hand.
