@@ -42,7 +42,8 @@ pub proof fn ordinary_sizes_are_accepted(sizes: [Int], small: Int, largest: Int,
   fits_if_product_does(sizes, largest)
 }
 
-// A call that gives no limit answers as one that gives ten million does.
+// A call that gives no limit answers as one that gives ten million does. The prover calls these
+// claims empty, since they go by the signatures alone, but they fail if a default is changed.
 pub proof fn default_is_ten_million(sizes: [Int], a: Totals, b: Totals) {
   claim default_limit == 10_000_000
 
