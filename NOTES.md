@@ -15,3 +15,9 @@ None.
 9. A set that needs more than `max_remainders` is refused before it's built. The set with no packs needs no work, so `max_remainders` never refuses to make it, add it or intersect with it.
 10. Unless I raise the limit, a call that makes a set either gives me the set or a refusal, and never builds one of more than 10,000,000 remainders. Scaling a set adds no remainders.
 11. Every set that's within the limit and fits in an Int is made, and its answers don't depend on the limit.
+12. A packing from a shelf has the total and cost that it states, is never short or beyond my allowance, and never exceeds the stock. What's packed and what's left add up to what was there.
+13. No qualifying packing is better than the one I get. The best has the lowest cost, then the smallest total, then the fewest packs, then the most packs from the line with the largest size, then from the next, and so on. Among lines of one size, the earlier comes first.
+14. I'm told that nothing qualifies only when that's so, with the true nearest totals. Totals beyond the largest Int never count.
+15. A shelf is only refused for a negative size, price or stock. An order is only refused for being negative, for a negative allowance, for work beyond the call's limit, or because its best packing's cost doesn't fit in an Int, in that order.
+16. An order whose work exceeds the limit is refused before memory is taken. An order of 0, or of more than the whole shelf holds, is answered whatever the limit.
+17. An order within the default limit of 10,000,000 takes seconds at most, however large the stocks or the allowance.
