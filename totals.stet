@@ -18,10 +18,12 @@ import ./fillable {
   can_fill, covers, gaps_up_to, is_scaled, is_sum, pooling, multiples_are_fillable, some_pack,
   scaling, shares_factor, size_is_fillable, sums_are_fillable,
 }
+import ./line
 import ./needs {
   both_have_packs, fits, intersection_fits, intersection_is_over_limit, is_over_limit,
   same_totals_same_needs, smallest_in_both,
 }
+import ./shelf
 import ./table {
   Table, essential_sizes_are_stored, factor_is_greatest, missing_are_gaps, most_packs, scaled_fits,
   sizes_are_in_units,
@@ -36,6 +38,11 @@ pub const no_limit: Int = Int.max_value()
 
 // Why a set couldn't be made.
 pub type Problem = table.Problem
+
+// A shelf has prices and stock, and finds the best packing for an order.
+pub type Shelf = shelf.Shelf
+pub type Line = line.Line
+pub type ShelfProblem = shelf.ShelfProblem
 
 pub type Totals {
   table: Table,
