@@ -9,3 +9,8 @@ pub data Line {
 }
 
 pub fn Line.is_usable(self) -> Bool { @size != 0 and @stock != 0 }
+
+// Returns the line that's left when some of its packs are taken.
+internal fn Line.less(self, count: Int) -> Line {
+  Line { ..self, stock: @stock.map(stock => stock - count) }
+}

@@ -1,3 +1,7 @@
+import ./shelf_model { Few, SmallOrder, SmallShelf }
+
+const largest = Int.max_value()
+
 fn sized(sizes: [Int]) -> Shelf { Shelf.of(sizes.map(size => Line { size })) }
 
 test "a shelf gives back its lines in order, with repeats and unusable ones" {
@@ -46,4 +50,163 @@ test "a shelf's refusal says which number is at fault" {
   expect "{ShelfProblem.negative_size(-3)}" == "a pack can't have a size of -3"
   expect "{ShelfProblem.negative_price(-5)}" == "a pack can't have a price of -5"
   expect "{ShelfProblem.negative_stock(-1)}" == "a line can't have a stock of -1"
+}
+
+// An answer in the ticket's words.
+fn Answer.summary(self) -> Text {
+  match self {
+    :packed(shipment) => {
+      packs = shipment.picks.map(pick => "{pick.count} x {pick.size}").join(" + ")
+      "{packs} for {shipment.cost}"
+    }
+    :nothing_qualifies(Nearest { below, above: some(above) }) => "nearest {below} and {above}"
+    :nothing_qualifies(Nearest { below, above: none }) => "nearest {below}"
+  }
+}
+
+fn Answer.shipment(self) -> Shipment {
+  :packed(shipment) = self else panic("nothing qualifies")
+  shipment
+}
+
+fn boxes(stocks: [Int?] = [none, none, none]) -> Shelf {
+  Shelf.of([
+    Line { size: 6, price: 400, stock: stocks[0] },
+    Line { size: 9, price: 550, stock: stocks[1] },
+    Line { size: 20, price: 1000, stock: stocks[2] },
+  ])
+}
+
+test "free packs ship the least that they can, in the fewest packs" {
+  shelf = sized([250, 500, 1000, 2000, 5000])
+  expect shelf.pack(251, largest).summary() == "1 x 500 for 0"
+  expect shelf.pack(12_001, each(249, largest)).summary() == "2 x 5000 + 1 x 2000 + 1 x 250 for 0"
+  expect shelf.pack(12_001, 248).summary() == "nearest 12000 and 12250"
+}
+
+test "a lower cost beats a smaller total" {
+  shelf = Shelf.of([250, 500, 1000, 2000, 5000].map(size => Line { size, price: 1 }))
+  expect shelf.pack(12_001, largest).summary() == "3 x 5000 for 3"
+  expect boxes().pack(18, each(0, 1)).summary() == "2 x 9 for 1100"
+  expect boxes().pack(18, 2).summary() == "1 x 20 for 1000"
+  expect boxes().pack(43).summary() == "nearest 42 and 44"
+}
+
+test "an order of 0 gets no packs" {
+  expect boxes().pack(0, each(0, largest))
+    == :packed(Shipment { picks: [], total: 0, cost: 0, left: boxes() })
+}
+
+test "the stock limits what can be filled" {
+  shelf = boxes([5, 2, 2])
+  expect shelf.pack(60).summary() == "nearest 59 and 61" and shelf.totals().has(60)
+  expect shelf.pack(60, 1).summary() == "2 x 20 + 1 x 9 + 2 x 6 for 3350"
+}
+
+test "a day's orders are packed in turn" {
+  first = boxes([5, 2, 2]).pack(58)
+  expect first.summary() == "2 x 20 + 2 x 9 for 3100"
+  left = first.shipment().left
+  expect left == boxes([5, 0, 0]) and left.totals() == Totals.of([6])
+  expect left.pack(18).summary() == "3 x 6 for 1200"
+  expect left.pack(20).summary() == "nearest 18 and 24"
+  expect left.pack(1_000_000_000_000_000_000).summary() == "nearest 30"
+}
+
+test "ties go to the fewest packs, and then to the largest" {
+  expect sized([1, 3, 4]).pack(6).summary() == "2 x 3 for 0"
+  expect sized([3, 4, 5]).pack(8).summary() == "1 x 5 + 1 x 3 for 0"
+}
+
+test "a shelf with no usable lines only fills 0" {
+  shelf = Shelf.of([Line { size: 0 }, Line { size: 1, stock: 0 }][..each(0, 1, 2)])
+  expect shelf.pack(1, each(0, largest)).summary() == "nearest 0"
+  expect shelf.pack(0).shipment().left == shelf
+}
+
+test "among lines of one size, the earlier is used and listed first" {
+  cheap = Line { size: 10, price: 5, stock: 2 }
+  shelf = Shelf.of([Line { size: 10, price: 7 }, cheap, cheap, Line { size: 0 }])
+  three = shelf.pack(30).shipment()
+  expect three.picks.map(pick => (pick.place, pick.count)) == [(1, 2), (2, 1)] and three.cost == 15
+  five = shelf.pack(50).shipment()
+  expect five.picks.map(pick => (pick.place, pick.count)) == [(0, 1), (1, 2), (2, 2)]
+  expect five.cost == 27
+}
+
+test "only the best packing's cost has to fit" {
+  dear = Line { size: 1, price: 1 << 62 }
+  expect Shelf.of([dear, Line { size: 2, price: 1 }]).pack(4).summary() == "2 x 2 for 2"
+  expect Shelf.of([dear]).pack(2) fails :cost_too_large
+
+  dearest = Shelf.of([Line { size: 2, price: largest }])
+  expect dearest.pack(2, largest).shipment().cost == largest
+  expect dearest.pack(5).summary() == "nearest 4 and 6"
+}
+
+test "totals beyond the largest Int never count" {
+  size = 1 << 62
+  shelf = Shelf.of([Line { size, stock: each(2, largest) }])
+  expect shelf.pack(size + 1, largest).summary() == "nearest {size}"
+  expect sized([largest]).pack(1, largest).summary() == "1 x {largest} for 0"
+  expect sized([largest]).pack(1).summary() == "nearest 0 and {largest}"
+}
+
+test "a negative order is refused, or else a negative allowance" {
+  expect boxes().pack(-1, -2) fails :negative_order(-1)
+  expect boxes([1, 1, 1]).pack(each(0, 6, 100), -2) fails :negative_allowance(-2)
+}
+
+test "an order's refusal says why" {
+  expect "{ShelfProblem.negative_order(-1)}" == "an order can't be for -1"
+  expect "{ShelfProblem.negative_allowance(-2)}" == "an order can't have an allowance of -2"
+  expect "{ShelfProblem.cost_too_large}" == "the best packing's cost doesn't fit in an Int"
+}
+
+// Checks a whole answer against the model's, and returns the shelf that's left.
+fn packed_as_model(shelf: Shelf, order: Int, allowance: Int) -> Shelf {
+  match shelf_model.answer(shelf.lines, order, allowance) {
+    :nearest(nearest) => {
+      expect shelf.pack(order, allowance) == :nothing_qualifies(nearest)
+      shelf
+    }
+    :best(counts) => {
+      var lines = copy shelf.lines, picks = List<Pick>(), total = 0, cost: i128 = 0
+      for place in shelf_model.listing(shelf.lines).filter(place => counts[place] > 0) {
+        edit line = lines[place]
+        count = counts[place]
+        picks.push(Pick { place, size: line.size, count })
+        total += count * line.size
+        cost += i128(count) * line.price
+        line.stock = line.stock.map(stock => stock - count)
+      }
+
+      if cost > largest {
+        expect shelf.pack(order, allowance) fails :cost_too_large
+        return shelf
+      }
+
+      left = Shelf.of(lines)
+      expect shelf.pack(order, allowance)
+        == :packed(Shipment { picks, total, cost: Int(cost), left })
+      left
+    }
+  }
+}
+
+test "orders in turn get the model's answers" (
+  sample: SmallShelf,
+  orders: List<(SmallOrder, Few?)>,
+) {
+  var shelf = Shelf.of(sample.lines())
+  for (order, allowance) in orders.first_items(8) {
+    shelf = packed_as_model(shelf, order, allowance else largest)
+  }
+}
+
+test "vast sizes and prices get the model's answers" (sample: SmallShelf, under: SmallOrder) {
+  unit = largest / 16
+  lines = sample.lines()
+    .map(line => Line { ..line, size: line.size * unit, price: line.price * (largest / 5) })
+  _ = packed_as_model(Shelf.of(lines), largest - under * (unit / 2), each(0, unit, largest))
 }

@@ -23,6 +23,7 @@ import ./needs {
   both_have_packs, fits, intersection_fits, intersection_is_over_limit, is_over_limit,
   same_totals_same_needs, smallest_in_both,
 }
+import ./search
 import ./shelf
 import ./table {
   Table, essential_sizes_are_stored, factor_is_greatest, missing_are_gaps, most_packs, scaled_fits,
@@ -42,6 +43,10 @@ pub type Problem = table.Problem
 // A shelf has prices and stock, and finds the best packing for an order.
 pub type Shelf = shelf.Shelf
 pub type Line = line.Line
+pub type Answer = shelf.Answer
+pub type Shipment = shelf.Shipment
+pub type Pick = shelf.Pick
+pub type Nearest = search.Nearest
 pub type ShelfProblem = shelf.ShelfProblem
 
 pub type Totals {
