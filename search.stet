@@ -12,7 +12,7 @@ pub data Nearest { below: Int, above: Int? }
 pub type Found = best(List<Int>) | nearest(Nearest)
 
 // Finds the best packing whose total is from a positive order to `most`.
-pub fn search(lines: [Line], units: Units, order: Int, most: Int) -> Found {
+pub fn find(lines: [Line], units: Units, order: Int, most: Int) -> Found {
   first = order.ceil_div(units.factor)
 
   // A packing that's a whole pack over the order would be better without that pack.

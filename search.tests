@@ -1,7 +1,7 @@
 import ./shelf_model { Few, SmallOrder, SmallShelf }
 
 fn found(lines: [Line], order: Int, most: Int) -> Found {
-  search(lines, Units.of(lines), order, most)
+  find(lines, Units.of(lines), order, most)
 }
 
 test "a larger total wins if it's cheaper" {

@@ -1,5 +1,6 @@
 // A shelf of packs with prices and stock, and the calls that pack an order from it.
 
+import ./bulk { is_unlimited }
 import ./line { Line }
 import ./search { Nearest }
 import ./totals { Problem, Totals, default_limit }
@@ -78,7 +79,14 @@ pub fn Shelf.pack(self, order: Int, allowance: Int = 0) -> Answer fails ShelfPro
 
   // Totals beyond the largest Int never count.
   most = order.saturating_add(allowance)
-  match search.search(@lines, Units.of(@lines), order, most) {
+  units = Units.of(@lines)
+  found = if is_unlimited(@lines) {
+    bulk.find(@lines, units, order, most)
+  } else {
+    search.find(@lines, units, order, most)
+  }
+
+  match found {
     :best(counts) => :packed(@ship(counts))
     :nearest(nearest) => :nothing_qualifies(nearest)
   }

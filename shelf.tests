@@ -210,3 +210,17 @@ test "vast sizes and prices get the model's answers" (sample: SmallShelf, under:
     .map(line => Line { ..line, size: line.size * unit, price: line.price * (largest / 5) })
   _ = packed_as_model(Shelf.of(lines), largest - under * (unit / 2), each(0, unit, largest))
 }
+
+test "vast orders are packed from unlimited lines" {
+  shelf = sized([23, 31, 53])
+  expect shelf.pack(500_000).summary() == "9429 x 53 + 7 x 31 + 2 x 23 for 0"
+  expect shelf.pack(1_000_000_000_000_000_000).summary()
+    == "18867924528301883 x 53 + 5 x 31 + 2 x 23 for 0"
+}
+
+test "an order and its cost can reach the largest Int" {
+  expect sized([2]).pack(largest, largest).summary() == "nearest {largest - 1}"
+  expect sized([6, 10]).pack(largest - 2).summary() == "nearest {largest - 3} and {largest - 1}"
+  expect Shelf.of([Line { size: 1, price: 1 }]).pack(largest).shipment().cost == largest
+  expect Shelf.of([Line { size: 1, price: each(2, largest) }]).pack(largest) fails :cost_too_large
+}
