@@ -13,6 +13,8 @@ pub type ShelfProblem =
   | negative_stock(Int)
   | negative_order(Int)
   | negative_allowance(Int)
+  // The order needs more work than this limit allows.
+  | too_much_work(Int)
   // The best packing's cost doesn't fit in an Int.
   | cost_too_large
 
@@ -24,6 +26,7 @@ pub ShelfProblem is Shown {
       :negative_stock(stock) => "a line can't have a stock of {stock}"
       :negative_order(order) => "an order can't be for {order}"
       :negative_allowance(allowance) => "an order can't have an allowance of {allowance}"
+      :too_much_work(limit) => "the order needs more work than max_work ({limit})"
       :cost_too_large => "the best packing's cost doesn't fit in an Int"
     }
   }
@@ -69,7 +72,8 @@ pub data Pick { place: Int, size: Int, count: Int }
 // Finds the best packing that's in stock, and whose total is from the order to the order plus the
 // allowance. That's the cheapest, then the one with the smallest total, then with the fewest packs,
 // and then with the most from each line in turn, in the order that picks are listed.
-pub fn Shelf.pack(self, order: Int, allowance: Int = 0) -> Answer fails ShelfProblem {
+pub fn Shelf.pack(self, order: Int, allowance: Int = 0, max_work: Int = default_limit) -> Answer
+    fails ShelfProblem {
   if order < 0 { fail :negative_order(order) }
   if allowance < 0 { fail :negative_allowance(allowance) }
   if order == 0 { return :packed(@ship(List.filled(@lines.size, 0))) }
@@ -77,9 +81,11 @@ pub fn Shelf.pack(self, order: Int, allowance: Int = 0) -> Answer fails ShelfPro
     return :nothing_qualifies(Nearest { below, above: none })
   }
 
+  units = Units.of(@lines)
+  if work(@lines, units, order) > max_work { fail :too_much_work(max_work) }
+
   // Totals beyond the largest Int never count.
   most = order.saturating_add(allowance)
-  units = Units.of(@lines)
   found = if is_unlimited(@lines) {
     bulk.find(@lines, units, order, most)
   } else {
@@ -103,6 +109,16 @@ fn whole_stock_below(lines: [Line], order: Int) -> Int? {
   }
 
   held
+}
+
+// The span of totals that an order's search covers, times the lines that it tries on each.
+fn work(lines: [Line], units: Units, order: Int) -> i128 {
+  largest = i128(units.largest)
+  whole_span = largest + order.ceil_div(units.factor)
+  span = if is_unlimited(lines) { min(whole_span, largest * largest) } else { whole_span }
+
+  // The span is below 2^64, so this can't overflow.
+  span * lines.count(line => line.is_usable())
 }
 
 // Takes a count of packs from each line.

@@ -160,6 +160,7 @@ test "a negative order is refused, or else a negative allowance" {
 test "an order's refusal says why" {
   expect "{ShelfProblem.negative_order(-1)}" == "an order can't be for -1"
   expect "{ShelfProblem.negative_allowance(-2)}" == "an order can't have an allowance of -2"
+  expect "{ShelfProblem.too_much_work(9)}" == "the order needs more work than max_work (9)"
   expect "{ShelfProblem.cost_too_large}" == "the best packing's cost doesn't fit in an Int"
 }
 
@@ -223,4 +224,50 @@ test "an order and its cost can reach the largest Int" {
   expect sized([6, 10]).pack(largest - 2).summary() == "nearest {largest - 3} and {largest - 1}"
   expect Shelf.of([Line { size: 1, price: 1 }]).pack(largest).shipment().cost == largest
   expect Shelf.of([Line { size: 1, price: each(2, largest) }]).pack(largest) fails :cost_too_large
+}
+
+fn expect_work(shelf: Shelf, order: Int, work: Int) {
+  expect shelf.pack(order, max_work: work) == shelf.pack(order, max_work: totals.no_limit)
+  expect shelf.pack(order, max_work: work - 1) fails :too_much_work(limit) and limit == work - 1
+}
+
+fn few_large_packs() -> Shelf {
+  Shelf.of([Line { size: 23 }, Line { size: 31 }, Line { size: 53, stock: 100 }])
+}
+
+test "with unlimited lines, the span stops at the square of the largest size" {
+  expect_work(sized([23, 31, 53]), 1_000_000_000_000_000_000, 8427)
+  expect_work(sized([23, 31, 53]), 100, 3 * 153)
+  expect_work(sized([2]), largest, 1)
+}
+
+test "work counts usable lines alone, in their units, with the order rounded up" {
+  unusable = [Line { size: 0, stock: 3 }, Line { size: 1001, stock: 0 }]
+  expect_work(Shelf.of([Line { size: 20 }, Line { size: 30, stock: 1 }] + unusable), 101, 2 * 14)
+  expect_work(Shelf.of([Line { size: 20 }, Line { size: 30 }] + unusable), 101, 2 * 9)
+}
+
+test "the default limit allows ten million units of work" {
+  shelf = few_large_packs()
+  expect shelf.pack(500_000).summary() == "98 x 53 + 15960 x 31 + 2 x 23 for 0"
+  expect shelf.pack(3_333_280).summary() == "100 x 53 + 107349 x 31 + 7 x 23 for 0"
+  expect shelf.pack(3_333_281) fails :too_much_work(10_000_000)
+}
+
+test "no limit refuses an order of 0, or of more than the shelf holds" {
+  max_work = each(0, -1)
+  expect boxes().pack(0, 0, max_work).shipment().picks.is_empty()
+  expect boxes([5, 2, 2]).pack(89, 0, max_work).summary() == "nearest 88"
+  expect boxes([5, 2, 2]).pack(88, 0, max_work) fails :too_much_work(_)
+}
+
+test "the limit comes after a negative number, and before the cost" {
+  expect boxes().pack(-1, max_work: -5) fails :negative_order(-1)
+  expect boxes().pack(6, -2, max_work: 0) fails :negative_allowance(-2)
+  expect Shelf.of([Line { size: 1, price: largest }]).pack(2, max_work: 0) fails :too_much_work(0)
+}
+
+test "work that doesn't fit in an Int is over every limit" {
+  expect few_large_packs().pack(largest, max_work: largest) fails :too_much_work(largest)
+  expect sized([1, largest]).pack(largest, max_work: largest) fails :too_much_work(largest)
 }

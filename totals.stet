@@ -31,7 +31,7 @@ import ./table {
 }
 
 // The default for `max_remainders`. A set takes eight bytes for each remainder of its smallest
-// size, so this allows a table of 80 MB.
+// size, so this allows a table of 80 MB. It's also the default for an order's `max_work`.
 pub const default_limit: Int = 10_000_000
 
 // Pass this as `max_remainders` to allow any set. One that doesn't fit in memory stops the program.
