@@ -21,7 +21,8 @@ pub data Supply { size: Int, price: Int, stock: Int } where size > 0 and price >
 
 // No total has more packs than units, or costs more than they could, so the sums can't overflow.
 pub spec fn is_in_range(score: Score, total: Int) -> Bool {
-  0 <= score.packs <= total and 0 <= score.cost <= unfilled + total * Int.max_value()
+  0 <= score.packs <= total
+    and 0 <= score.cost - (if score.is_filled() { 0 } else { unfilled }) <= total * Int.max_value()
 }
 
 pub spec fn are_in_range(scores: [Score]) -> Bool {

@@ -19,7 +19,7 @@ pub fn find(lines: [Line], units: Units, order: Int, most: Int) -> Found {
   end = first + units.largest
   plan = Plan.of(lines, units.factor, end)
   if cheapest(plan.scores, first, min(most / units.factor, end - 1)) is some(total) {
-    return :best(plan.counts(lines.size, total))
+    return :best(plan.counts(total))
   }
 
   below = plan.scores[..first].find_last_where(score => score.is_filled())

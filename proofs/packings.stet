@@ -1,0 +1,49 @@
+// The facts about the terms in packings.stet that the proofs use.
+part of packings
+
+// Adds packs from one line to a packing, or takes them away if the count is negative.
+pub spec fn with_more(counts: [Int], place: Int, count: Int) -> [Int] {
+  require 0 <= place < counts.size
+
+  counts.with_item_at(place, counts[place] + count)
+}
+
+pub proof fn adding_packs(lines: [Line], counts: [Int], place: Int, count: Int) {
+  require counts.size == lines.size, 0 <= place < lines.size
+
+  more = with_more(counts, place, count)
+
+  claim total_of(lines, more) == total_of(lines, counts) + count * lines[place].size
+  claim cost_of(lines, more) == cost_of(lines, counts) + count * lines[place].price
+  claim more.sum() == counts.sum() + count
+
+  places = range_list(0, lines.size)
+  sum_differs_at(places, place, at => more[at] * lines[at].size, at => counts[at] * lines[at].size)
+  sum_differs_at(
+    places,
+    place,
+    at => more[at] * lines[at].price,
+    at => counts[at] * lines[at].price,
+  )
+}
+
+pub proof fn adding_keeps_rank(lines: [Line], a: [Int], b: [Int], place: Int, count: Int) {
+  require a.size == lines.size, b.size == lines.size, 0 <= place < lines.size
+  claim is_better(lines, a, with_more(b, place, count))
+    == is_better(lines, with_more(a, place, -count), b)
+
+  adding_packs(lines, a, place, -count)
+  adding_packs(lines, b, place, count)
+  prove wins_tie(lines, a, with_more(b, place, count))
+    == wins_tie(lines, with_more(a, place, -count), b)
+}
+
+pub proof fn sums_are_not_negative(lines: [Line], counts: [Int]) {
+  require are_valid(lines), is_in_stock(lines, counts)
+  claim total_of(lines, counts) >= 0 and cost_of(lines, counts) >= 0
+}
+
+pub proof fn no_packs_make_zero(lines: [Line], counts: [Int]) {
+  require counts.size == lines.size, every count in counts { count == 0 }
+  claim total_of(lines, counts) == 0 and cost_of(lines, counts) == 0 and counts.sum() == 0
+}
