@@ -64,3 +64,30 @@ pub spec fn is_better(lines: [Line], a: [Int], b: [Int]) -> Bool {
   if a.sum() != b.sum() { return a.sum() < b.sum() }
   wins_tie(lines, a, b)
 }
+
+pub spec fn qualifies(lines: [Line], counts: [Int], order: Int, most: Int) -> Bool {
+  is_in_stock(lines, counts) and order <= total_of(lines, counts) <= most
+}
+
+pub spec fn is_best(lines: [Line], counts: [Int], order: Int, most: Int) -> Bool {
+  qualifies(lines, counts, order, most) and every rival: Rival {
+    if qualifies(lines, rival.counts, order, most) { not is_better(lines, rival.counts, counts) }
+  }
+}
+
+pub spec fn stock_fills(lines: [Line], total: Int) -> Bool {
+  any rival: Rival { makes(lines, rival.counts, total) }
+}
+
+// The stock fills both of these totals, and none between them. With none above, it fills no larger
+// Int at all.
+pub spec fn are_neighbors(lines: [Line], below: Int, above: Int?) -> Bool {
+  stock_fills(lines, below) and stock_fills(lines, above else below) and every rival: Rival {
+    not qualifies(
+      lines,
+      rival.counts,
+      below + 1,
+      if above is some(next) { next - 1 } else { Int.max_value() },
+    )
+  }
+}

@@ -1,7 +1,13 @@
 // Searches a shelf's totals for the best packing of an order.
 
+part proofs/search
+
 import ./line { Line }
-import ./plan { Plan }
+import ./packings {
+  Rival, are_neighbors, are_valid, cost_of, is_best, is_better, is_in_stock, makes, packing_fills,
+  qualifies, stock_fills, sums_are_not_negative, total_is_in_units, total_of, trimmed,
+}
+import ./plan { Plan, is_best_of_total }
 import ./scores { Score }
 import ./units { Units }
 
@@ -11,25 +17,61 @@ pub data Nearest { below: Int, above: Int? }
 // The best packing has a count for each line of the shelf.
 pub type Found = best(List<Int>) | nearest(Nearest)
 
+// They're the true nearest totals, and every total that would qualify is between them.
+pub spec fn Nearest.is_right(self, lines: [Line], order: Int, most: Int) -> Bool {
+  @below < order and (@above else (most + 1)) > most and are_neighbors(lines, @below, @above)
+}
+
+pub spec fn Found.is_right(self, lines: [Line], order: Int, most: Int) -> Bool {
+  match self {
+    :best(counts) => is_best(lines, counts, order, most)
+    :nearest(nearest) => nearest.is_right(lines, order, most)
+  }
+}
+
 // Finds the best packing whose total is from a positive order to `most`.
 pub fn find(lines: [Line], units: Units, order: Int, most: Int) -> Found {
+  proved require are_valid(lines), units.are_for(lines), 0 < order <= most
+  proved require order.ceil_div(units.factor) + units.largest <= Int.max_value()
+  claim result.is_right(lines, order, most)
+
   first = order.ceil_div(units.factor)
 
   // A packing that's a whole pack over the order would be better without that pack.
   end = first + units.largest
   plan = Plan.of(lines, units.factor, end)
   if cheapest(plan.scores, first, min(most / units.factor, end - 1)) is some(total) {
+    proof cheapest_is_best(plan, lines, units, order, most, total)
     return :best(plan.counts(total))
   }
 
   below = plan.scores[..first].find_last_where(score => score.is_filled())
     else panic("0 is always filled")
-  above = first_filled(plan.scores, first)?.checked_mul(units.factor)
-  :nearest(Nearest { below: below * units.factor, above })
+  above = first_filled(plan.scores, first)
+  prove below * units.factor < order
+  proof filled_is_in_stock(plan, lines, units.factor, below)
+  proof if above is some(total) { filled_is_in_stock(plan, lines, units.factor, total) }
+  prove if above is some(total) { total * units.factor > most }
+  proof gap_is_real(plan, lines, units, order, below, above else end)
+  :nearest(Nearest { below: below * units.factor, above: above?.checked_mul(units.factor) })
+}
+
+spec fn is_cheapest(scores: [Score], first: Int, last: Int, best: Int) -> Bool {
+  0 <= first <= best <= last < scores.size
+    and scores[best].is_filled()
+    and (every total in first..best { scores[total].cost > scores[best].cost })
+    and every total in best..last + 1 { scores[total].cost >= scores[best].cost }
 }
 
 // Returns the first of the cheapest filled totals in a range that includes both ends.
 fn cheapest(scores: [Score], first: Int, last: Int) -> Int? {
+  proved require 0 <= first, last < scores.size
+  claim if result is some(best) {
+    is_cheapest(scores, first, last, best)
+  } else {
+    every total in first..last + 1 { not scores[total].is_filled() }
+  }
+
   var best = first
   for total in first..last + 1 {
     if scores[total].cost < scores[best].cost { best = total }
@@ -39,6 +81,10 @@ fn cheapest(scores: [Score], first: Int, last: Int) -> Int? {
 }
 
 fn first_filled(scores: [Score], first: Int) -> Int? {
+  proved require 0 <= first
+  claim if result is some(total) { first <= total < scores.size and scores[total].is_filled() }
+  claim every total in first..(result else scores.size) { not scores[total].is_filled() }
+
   for total in first..scores.size {
     if scores[total].is_filled() { return total }
   }

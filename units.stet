@@ -9,6 +9,12 @@ pub data Units {
   largest: Int,
 } where factor > 0 and largest > 0
 
+pub spec fn Units.are_for(self, lines: [Line]) -> Bool {
+  every line in lines {
+    if line.is_usable() { line.size % @factor == 0 and line.size <= @largest * @factor }
+  }
+}
+
 // Some line has to be usable.
 pub fn Units.of(lines: [Line]) -> Units {
   var factor = 0, largest = 0

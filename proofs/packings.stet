@@ -47,3 +47,53 @@ pub proof fn no_packs_make_zero(lines: [Line], counts: [Int]) {
   require counts.size == lines.size, every count in counts { count == 0 }
   claim total_of(lines, counts) == 0 and cost_of(lines, counts) == 0 and counts.sum() == 0
 }
+
+pub proof fn packing_fills(lines: [Line], rival: Rival, total: Int) {
+  require makes(lines, rival.counts, total)
+  claim stock_fills(lines, total)
+}
+
+pub proof fn total_is_in_units(lines: [Line], counts: [Int], factor: Int) {
+  require is_in_stock(lines, counts), factor > 0
+  require every line in lines {
+    if line.is_usable() { line.size % factor == 0 }
+  }
+
+  claim total_of(lines, counts) % factor == 0
+
+  sum_scaled(
+    range_list(0, lines.size),
+    factor,
+    at => counts[at] * (lines[at].size / factor),
+    at => counts[at] * lines[at].size,
+  )
+}
+
+// Returns the place of some line that a packing uses.
+pub spec fn some_place(counts: [Int]) -> Int {
+  require any count in counts { count > 0 }
+  claim 0 <= result < counts.size and counts[result] > 0
+
+  counts.find_where(count => count > 0) else 0
+}
+
+// Takes packs away until a packing is less than the largest size over the order.
+pub spec fn trimmed(lines: [Line], counts: [Int], order: Int, largest: Int) -> [Int] {
+  opaque
+
+  require are_valid(lines), is_in_stock(lines, counts), 0 < order <= total_of(lines, counts)
+  require every line in lines {
+    if line.is_usable() { line.size <= largest }
+  }
+
+  decreases total_of(lines, counts)
+  claim qualifies(lines, result, order, min(total_of(lines, counts), order + largest - 1))
+  claim cost_of(lines, result) <= cost_of(lines, counts)
+  claim result == counts or total_of(lines, result) < total_of(lines, counts)
+
+  if total_of(lines, counts) < order + largest { return counts }
+  proof if every count in counts { count == 0 } { no_packs_make_zero(lines, counts) }
+  place = some_place(counts)
+  proof adding_packs(lines, counts, place, -1)
+  trimmed(lines, with_more(counts, place, -1), order, largest)
+}
