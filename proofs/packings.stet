@@ -97,3 +97,19 @@ pub spec fn trimmed(lines: [Line], counts: [Int], order: Int, largest: Int) -> [
   proof adding_packs(lines, counts, place, -1)
   trimmed(lines, with_more(counts, place, -1), order, largest)
 }
+
+pub proof fn better_is_transitive(lines: [Line], a: [Int], b: [Int], c: [Int]) {
+  require a.size == lines.size, b.size == lines.size, c.size == lines.size
+  require is_better(lines, a, b), is_better(lines, b, c)
+  claim is_better(lines, a, c)
+
+  prove if wins_tie(lines, a, b) and wins_tie(lines, b, c) { wins_tie(lines, a, c) }
+}
+
+pub proof fn count_is_within_total(lines: [Line], counts: [Int], place: Int) {
+  require are_valid(lines), is_in_stock(lines, counts), 0 <= place < lines.size
+  claim counts[place] <= total_of(lines, counts)
+
+  adding_packs(lines, counts, place, -counts[place])
+  sums_are_not_negative(lines, with_more(counts, place, -counts[place]))
+}

@@ -1,0 +1,126 @@
+// Why the answer for the rest of an order gives the answer for all of it.
+part of bulk
+
+// Any packing from one pack below the order upward can be traded up to this count of the best
+// value.
+spec fn is_sure(lines: [Line], units: Units, best: Int, count: Int, order: Int) -> Bool {
+  can_trade(lines, units, best)
+    and count >= 0
+    and count * lines[best].size < order
+    and (count == 0 or order > count * lines[best].size + most_untraded(lines, units, best))
+}
+
+// Trades a packing up, and returns what's left when the sure packs are set aside.
+spec fn rest_of(
+  lines: [Line],
+  units: Units,
+  best: Int,
+  count: Int,
+  order: Int,
+  counts: [Int],
+) -> Rival {
+  opaque
+
+  require is_sure(lines, units, best, count, order), is_in_stock(lines, counts)
+  require total_of(lines, counts) >= order - lines[best].size
+  claim makes(lines, result.counts, total_of(lines, counts) - count * lines[best].size)
+  claim result.counts == with_more(traded_up(lines, units, best, counts, count), best, -count)
+
+  better = traded_up(lines, units, best, counts, count)
+  proof adding_packs(lines, better, best, -count)
+  Rival { counts: with_more(better, best, -count) }
+}
+
+proof fn best_carries_over(
+  lines: [Line],
+  units: Units,
+  best: Int,
+  count: Int,
+  order: Int,
+  most: Int,
+  rest: [Int],
+) {
+  require is_sure(lines, units, best, count, order)
+
+  set_aside = count * lines[best].size
+
+  require is_best(lines, rest, order - set_aside, most - set_aside)
+
+  claim is_best(lines, with_more(rest, best, count), order, most)
+
+  whole = with_more(rest, best, count)
+  adding_packs(lines, rest, best, count)
+  prove every rival: Rival {
+    if qualifies(lines, rival.counts, order, most) { not is_better(lines, rival.counts, whole) }
+  } by {
+    better = traded_up(lines, units, best, rival.counts, count)
+    smaller = rest_of(lines, units, best, count, order, rival.counts)
+    prove qualifies(lines, smaller.counts, order - set_aside, most - set_aside)
+    prove not is_better(lines, smaller.counts, rest)
+    adding_keeps_rank(lines, better, rest, best, count)
+    if better != rival.counts and is_better(lines, rival.counts, whole) {
+      better_is_transitive(lines, better, rival.counts, whole)
+    }
+  }
+}
+
+proof fn more_packs_fill(lines: [Line], place: Int, count: Int, total: Int) {
+  require has_no_limits(lines), 0 <= place < lines.size, lines[place].is_usable(), are_valid(lines)
+  require count >= 0, stock_fills(lines, total)
+  claim stock_fills(lines, total + count * lines[place].size)
+
+  prove every rival: Rival {
+    if makes(lines, rival.counts, total) { stock_fills(lines, total + count * lines[place].size) }
+  } by {
+    adding_packs(lines, rival.counts, place, count)
+    packing_fills(
+      lines,
+      Rival { counts: with_more(rival.counts, place, count) },
+      total + count * lines[place].size,
+    )
+  }
+}
+
+proof fn neighbors_carry_over(
+  lines: [Line],
+  units: Units,
+  best: Int,
+  count: Int,
+  order: Int,
+  rest: Nearest,
+  whole: Nearest,
+) {
+  require is_sure(lines, units, best, count, order), order <= Int.max_value()
+
+  set_aside = count * lines[best].size
+
+  require rest.is_right(lines, order - set_aside, order - set_aside)
+  require whole.below == rest.below + set_aside
+  require if rest.above is some(above) and above + set_aside <= Int.max_value() {
+    whole.above is some(moved) and moved == above + set_aside
+  } else {
+    whole.above is none
+  }
+
+  claim are_neighbors(lines, whole.below, whole.above)
+
+  more_packs_fill(lines, best, count, rest.below)
+  more_packs_fill(lines, best, count, rest.above else rest.below)
+  more_packs_fill(lines, best, 1, rest.below)
+  prove set_aside >= 0
+  prove whole.below + lines[best].size >= order
+  last = if whole.above is some(above) { above - 1 } else { Int.max_value() }
+  prove every rival: Rival { not qualifies(lines, rival.counts, whole.below + 1, last) } by {
+    if qualifies(lines, rival.counts, whole.below + 1, last) {
+      smaller = rest_of(lines, units, best, count, order, rival.counts)
+      prove qualifies(lines, smaller.counts, rest.below + 1, last - set_aside)
+    }
+  }
+}
+
+proof fn value_is_transitive(a: Line, b: Line, c: Line) {
+  require a.size > 0, b.size > 0, c.size > 0, is_better_value(a, b), not is_better_value(c, b)
+  claim is_better_value(a, c)
+
+  prove trades.markup(c, a) * b.size == trades.markup(c, b) * a.size + trades.markup(b, a) * c.size
+}
