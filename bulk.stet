@@ -13,7 +13,7 @@ import ./packings {
   qualifies, stock_fills, total_of, with_more,
 }
 import ./search { Found, Nearest }
-import ./trades { can_trade, is_best_value, most_untraded, traded_up }
+import ./trades { can_trade, is_best_value, markup, most_untraded, traded_up }
 import ./units { Units }
 
 pub fn is_unlimited(lines: [Line]) -> Bool {

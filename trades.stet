@@ -4,8 +4,8 @@
 import ./line { Line }
 import ./packings {
   Rival, adding_packs, are_valid, better_is_transitive, comes_before, cost_of, has_no_limits,
-  is_better, is_in_stock, makes, no_packs_make_zero, some_place, total_is_in_units, total_of,
-  wins_tie, with_more,
+  is_better, is_in_stock, makes, no_packs_make_zero, some_place, sums_are_not_negative,
+  total_is_in_units, total_of, wins_tie, with_more,
 }
 import ./units { Units }
 
@@ -99,7 +99,7 @@ spec fn divisible_part(lines: [Line], units: Units, counts: [Int], n: Int) -> [I
     total_of(lines, part.counts) >= 0 and total_of(lines, part.counts) % units.factor == 0
   } by {
     prove is_in_stock(lines, part.counts)
-    packings.sums_are_not_negative(lines, part.counts)
+    sums_are_not_negative(lines, part.counts)
     total_is_in_units(lines, part.counts, units.factor)
   }
 

@@ -1,6 +1,11 @@
 // The units that a shelf's totals are counted in.
 
+part proofs/units
+
 import ./line { Line }
+import ./needs { gcd_is_std_gcd, shared_factor, shared_factor_divides }
+import ./packings { are_valid }
+import ./work { usable_sizes }
 
 pub data Units {
   // The greatest factor that the usable sizes share.
@@ -15,14 +20,27 @@ pub spec fn Units.are_for(self, lines: [Line]) -> Bool {
   }
 }
 
-// Some line has to be usable.
 pub fn Units.of(lines: [Line]) -> Units {
+  proved require are_valid(lines), any line in lines { line.is_usable() }
+  claim result.are_for(lines) and result.factor == shared_factor(usable_sizes(lines))
+  claim result.largest == (usable_sizes(lines).max() else 0) / result.factor
+  claim never allocates
+
   var factor = 0, largest = 0
-  for line in lines {
+  for at, line in lines {
+    invariant factor >= 0 and largest >= 0 and (factor == 0) == (largest == 0)
+    invariant factor == shared_factor(usable_sizes(lines[..at]))
+    invariant largest == 0 or any seen in lines[..at] { seen.is_usable() and seen.size == largest }
+    invariant every seen in lines[..at] {
+      if seen.is_usable() { seen.size <= largest }
+    }
+
+    proof one_more_line(lines, at, factor)
     if line.is_usable() {
       (factor, largest) = (factor.gcd(line.size), max(largest, line.size))
     }
   }
 
+  proof usable_sizes_are_in_units(lines, factor, largest)
   Units { factor, largest: largest / factor }
 }

@@ -122,5 +122,5 @@ proof fn value_is_transitive(a: Line, b: Line, c: Line) {
   require a.size > 0, b.size > 0, c.size > 0, is_better_value(a, b), not is_better_value(c, b)
   claim is_better_value(a, c)
 
-  prove trades.markup(c, a) * b.size == trades.markup(c, b) * a.size + trades.markup(b, a) * c.size
+  prove markup(c, a) * b.size == markup(c, b) * a.size + markup(b, a) * c.size
 }

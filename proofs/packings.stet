@@ -113,3 +113,21 @@ pub proof fn count_is_within_total(lines: [Line], counts: [Int], place: Int) {
   adding_packs(lines, counts, place, -counts[place])
   sums_are_not_negative(lines, with_more(counts, place, -counts[place]))
 }
+
+pub proof fn no_packs_are_best(lines: [Line], counts: [Int], most: Int) {
+  require are_valid(lines),
+    counts.size == lines.size,
+    every count in counts { count == 0 },
+    most >= 0
+  claim is_best(lines, counts, 0, most) and cost_of(lines, counts) == 0
+
+  no_packs_make_zero(lines, counts)
+  prove every rival: Rival {
+    if is_in_stock(lines, rival.counts) { not is_better(lines, rival.counts, counts) }
+  } by {
+    sums_are_not_negative(lines, rival.counts)
+    prove every place, count in rival.counts { count <= total_of(lines, rival.counts) } by {
+      count_is_within_total(lines, rival.counts, place)
+    }
+  }
+}

@@ -1,0 +1,33 @@
+// What an order's work is, in terms of the shelf's lines and not of how it's packed. The claims
+// about refusals use these terms. Nothing here is compiled.
+
+import ./line { Line }
+import ./needs { shared_factor }
+import ./packings { has_no_limits }
+
+pub spec fn usable_sizes(lines: [Line]) -> [Int] {
+  lines.filter(line => line.is_usable()).map(line => line.size)
+}
+
+pub spec fn holds_less_than(lines: [Line], order: Int) -> Bool {
+  (every line in lines { not line.is_usable() or line.stock is not none })
+    and limited_stock(lines) < order
+}
+
+// How much the lines with a limited stock hold.
+pub spec fn limited_stock(lines: [Line]) -> Int {
+  lines.sum(line => (line.stock else 0) * line.size)
+}
+
+pub spec fn work_of(lines: [Line], order: Int) -> Int {
+  sizes = usable_sizes(lines)
+  factor = shared_factor(sizes)
+  if factor == 0 { return 0 }
+  largest = (sizes.max() else 0) / factor
+  span = (order + factor - 1) / factor + largest
+  sizes.size * if has_no_limits(lines) { min(span, largest * largest) } else { span }
+}
+
+pub spec fn is_too_much_work(lines: [Line], order: Int, limit: Int) -> Bool {
+  order > 0 and not holds_less_than(lines, order) and work_of(lines, order) > limit
+}
