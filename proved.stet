@@ -3,7 +3,8 @@
 import ./essential { lists_every_essential }
 import ./fillable { size_is_fillable }
 import ./needs { fits_if_product_does, is_over_limit }
-import ./totals { Totals, default_limit, no_limit }
+import ./packings { Rival, adding_packs, no_packs_make_zero, qualifies, with_more }
+import ./totals { Shelf, Totals, default_limit, no_limit }
 
 // However two sets were made, they report the same essential sizes if they have the same totals.
 pub proof fn same_totals_same_essential_sizes(a: Totals, b: Totals) {
@@ -92,4 +93,58 @@ pub proof fn no_vast_set_is_built_unasked(sizes: [Int], a: Totals, b: Totals, sc
   }
 
   claim if a.scaled(scale) returns scaled { scaled.remainder_count() <= a.remainder_count() }
+}
+
+// If some packs from a single line would do, the order is never turned away, and never costs more
+// than they do. This uses none of the terms in packings.stet, so it would catch a slip in those.
+pub proof fn one_line_is_never_cheaper(
+  shelf: Shelf,
+  order: Int,
+  allowance: Int,
+  limit: Int,
+  place: Int,
+  count: Int,
+) {
+  require 0 <= place < shelf.lines.size
+
+  line = shelf.lines[place]
+
+  require line.size > 0, 0 <= count <= (line.stock else count)
+  require order <= count * line.size <= min(order + allowance, Int.max_value())
+
+  claim if shelf.pack(order, allowance, limit) returns answer {
+    answer is :packed(shipment) and shipment.cost <= count * line.price
+  }
+
+  claim if shelf.pack(order, allowance, limit) fails :cost_too_large {
+    count * line.price > Int.max_value()
+  }
+
+  empty = shelf.lines.map(_ => 0)
+  no_packs_make_zero(shelf.lines, empty)
+  adding_packs(shelf.lines, empty, place, count)
+  rival = packings.Rival { counts: with_more(empty, place, count) }
+  prove qualifies(shelf.lines, rival.counts, order, min(order + allowance, Int.max_value()))
+}
+
+// Nobody is sent too little or too much, and no pack is sold that isn't there, or stays on the
+// shelf once it's sold.
+pub proof fn nothing_is_oversold(shelf: Shelf, order: Int, allowance: Int, limit: Int) {
+  claim if shelf.pack(order, allowance, limit) returns :packed(shipment) {
+    order <= shipment.total <= order + allowance and every pick in shipment.picks {
+      if shelf.lines[pick.place].stock is some(stock) {
+        shipment.left.lines[pick.place].stock is some(rest)
+          and rest >= 0
+          and pick.count + rest == stock
+      }
+    }
+  }
+}
+
+// An order that gives no allowance or limit answers as one that gives 0 and ten million does.
+pub proof fn order_defaults(shelf: Shelf, order: Int) {
+  claim if shelf.pack(order, 0, 10_000_000) returns answer { shelf.pack(order) == answer }
+  claim if shelf.pack(order, 0, 10_000_000) fails problem {
+    shelf.pack(order) fails same and same == problem
+  }
 }
