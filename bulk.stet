@@ -9,11 +9,11 @@ part proofs/bulk
 import ./line { Line }
 import ./packings {
   Rival, adding_keeps_rank, adding_packs, are_neighbors, are_valid, better_is_transitive,
-  count_is_within_total, has_no_limits, is_best, is_better, is_in_stock, makes, packing_fills,
-  qualifies, stock_fills, total_of, with_more,
+  count_is_within_total, has_no_limits, is_best, is_better, is_in_stock, makes, qualifies,
+  stock_fills, total_of, with_more,
 }
 import ./search { Found, Nearest }
-import ./trades { can_trade, is_best_value, markup, most_untraded, traded_up }
+import ./trades { can_trade, is_best_value, most_untraded, traded_up }
 import ./units { Units }
 
 pub fn is_unlimited(lines: [Line]) -> Bool {
@@ -81,12 +81,6 @@ fn best_value(lines: [Line]) -> Int {
     }
 
     if line.is_usable() and (not lines[best].is_usable() or is_better_value(line, lines[best])) {
-      prove every seen in 0..place {
-        if lines[seen].is_usable() { is_better_value(line, lines[seen]) }
-      } by {
-        value_is_transitive(line, lines[best], lines[seen])
-      }
-
       best = place
     }
   }

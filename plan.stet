@@ -8,7 +8,7 @@ import ./packings {
   no_packs_make_zero, sums_are_not_negative, wins_tie, with_more,
 }
 import ./scores {
-  Score, Supply, add_line, are_in_range, beats, blank_scores, can_take, is_chosen, offer, unfilled,
+  Score, Supply, add_line, are_in_range, beats, blank_scores, is_chosen, offer, unfilled,
 }
 
 // How many packs each total takes from one line, if the rest come from the lines added before it.
@@ -55,7 +55,7 @@ pub fn Plan.of(lines: [Line], factor: Int, end: Int) -> Plan {
   // A line wins any tie with those before it, so the one that should win every tie is added last.
   places = last_listed_first(lines)
   for at, place in places {
-    invariant scores.size == end and are_in_range(scores)
+    // Each total has its best packing from the lines that have been added so far.
     invariant is_planned(lines, factor, places[..at], scores, stages)
 
     line = lines[place]
@@ -63,7 +63,6 @@ pub fn Plan.of(lines: [Line], factor: Int, end: Int) -> Plan {
     spec before = scores
     stage = Stage { place, size: supply.size, counts: add_line(edit scores, supply) }
     proof stage_is_planned(lines, factor, places[..at], before, stages, stage, supply, scores)
-    prove places[..at] + [place] == places[..at + 1]
     stages.push(stage)
   }
 
@@ -85,7 +84,6 @@ fn last_listed_first(lines: [Line]) -> List<Int> {
 
   var places = List<Int>()
   for place, line in reverse lines {
-    invariant every later in places { later >= place }
     invariant every j in 0..places.size {
       every i in 0..j { places[j] < places[i] }
     }

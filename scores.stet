@@ -90,7 +90,6 @@ pub fn add_line(edit scores: [Score], supply: Supply) -> List<Int> {
 
   var counts = List.filled(scores.size, 0)
   for remainder in 0..min(supply.size, scores.size) {
-    invariant counts.size == scores.size
     invariant every total, count in counts {
       if total % supply.size < remainder { is_best_count(scores, supply, total, count) }
     }
@@ -100,16 +99,7 @@ pub fn add_line(edit scores: [Score], supply: Supply) -> List<Int> {
 
   // A total builds on a smaller one's old score, so the largest go first.
   for total in reverse 0..scores.size {
-    invariant are_in_range(scores)
-    invariant every waiting in 0..total { scores[waiting] == (old scores)[waiting] }
-    invariant every done in total..scores.size {
-      is_chosen(old scores, supply, done, counts[done], scores[done])
-    }
-
     count = counts[total]
-    prove can_take(supply, total, count)
-    prove count <= count * supply.size
-    prove 0 <= count * supply.price <= count * Int.max_value()
     rest = scores[total - count * supply.size]
     scores[total] = Score {
       cost: rest.cost + i128(count) * supply.price,
@@ -160,6 +150,7 @@ fn Ladder.choose_counts(self, edit counts: [Int]) {
   // The rungs within reach that no higher one has beaten, lowest first. So the first is the best.
   var starts = Deque<Int>()
   for rung in 0..@rung_count() {
+    // The queue covers just the rungs that were within reach of the one before this.
     invariant is_queue(handicaps, starts.items(), max(rung - 1 - @supply.stock, 0))
     invariant queue_end(starts.items(), max(rung - 1 - @supply.stock, 0)) == rung
     invariant every total, count in counts {

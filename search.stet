@@ -4,8 +4,8 @@ part proofs/search
 
 import ./line { Line }
 import ./packings {
-  Rival, are_neighbors, are_valid, cost_of, is_best, is_better, is_in_stock, makes, packing_fills,
-  qualifies, stock_fills, sums_are_not_negative, total_is_in_units, total_of, trimmed,
+  Rival, are_neighbors, are_valid, cost_of, is_best, is_better, is_in_stock, makes, qualifies,
+  sums_are_not_negative, total_is_in_units, total_of, trimmed,
 }
 import ./plan { Plan, is_best_of_total }
 import ./scores { Score }
@@ -48,10 +48,6 @@ pub fn find(lines: [Line], units: Units, order: Int, most: Int) -> Found {
   below = plan.scores[..first].find_last_where(score => score.is_filled())
     else panic("0 is always filled")
   above = first_filled(plan.scores, first)
-  prove below * units.factor < order
-  proof filled_is_in_stock(plan, lines, units.factor, below)
-  proof if above is some(total) { filled_is_in_stock(plan, lines, units.factor, total) }
-  prove if above is some(total) { total * units.factor > most }
   proof gap_is_real(plan, lines, units, order, below, above else end)
   :nearest(Nearest { below: below * units.factor, above: above?.checked_mul(units.factor) })
 }

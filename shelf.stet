@@ -236,9 +236,7 @@ fn whole_stock_below(lines: [Line], order: Int) -> Int? {
   var held = 0
   for at, line in lines {
     invariant 0 <= held < order and held == limited_stock(lines[..at])
-    invariant every seen in lines[..at] { not seen.is_usable() or seen.stock is not none }
 
-    prove limited_stock(lines[at + 1..]) >= 0
     if not line.is_usable() { continue }
     with_line = held + i128(try line.stock) * line.size
     if with_line >= order { return none }

@@ -3,9 +3,8 @@
 
 import ./line { Line }
 import ./packings {
-  Rival, adding_packs, are_valid, better_is_transitive, comes_before, cost_of, has_no_limits,
-  is_better, is_in_stock, makes, no_packs_make_zero, some_place, sums_are_not_negative,
-  total_is_in_units, total_of, wins_tie, with_more,
+  Rival, adding_packs, are_valid, comes_before, cost_of, has_no_limits, is_better, is_in_stock,
+  makes, some_place, sums_are_not_negative, total_is_in_units, total_of, wins_tie, with_more,
 }
 import ./units { Units }
 
@@ -124,7 +123,6 @@ proof fn packs_hold_at_most(lines: [Line], counts: [Int], size: Int) {
 
   places = range_list(0, lines.size)
   sum_le(places, at => counts[at] * lines[at].size, at => size * counts[at])
-  sum_scaled(places, size, at => counts[at], at => size * counts[at])
 }
 
 // Other packs cost at least what the best value does, and only as little if they all lose ties.
@@ -137,9 +135,7 @@ proof fn other_packs_cost_more(lines: [Line], best: Int, counts: [Int]) {
   claim extra >= 0
   claim extra > 0 or every place, count in counts { count == 0 or comes_before(lines, best, place) }
 
-  if every count in counts { count == 0 } {
-    no_packs_make_zero(lines, counts)
-  } else {
+  if any count in counts { count > 0 } {
     place = some_place(counts)
     adding_packs(lines, counts, place, -1)
     other_packs_cost_more(lines, best, with_more(counts, place, -1))

@@ -29,11 +29,7 @@ pub fn Units.of(lines: [Line]) -> Units {
   var factor = 0, largest = 0
   for at, line in lines {
     invariant factor >= 0 and largest >= 0 and (factor == 0) == (largest == 0)
-    invariant factor == shared_factor(usable_sizes(lines[..at]))
     invariant largest == 0 or any seen in lines[..at] { seen.is_usable() and seen.size == largest }
-    invariant every seen in lines[..at] {
-      if seen.is_usable() { seen.size <= largest }
-    }
 
     proof one_more_line(lines, at, factor)
     if line.is_usable() {

@@ -56,7 +56,6 @@ proof fn best_carries_over(
     better = traded_up(lines, units, best, rival.counts, count)
     smaller = rest_of(lines, units, best, count, order, rival.counts)
     prove qualifies(lines, smaller.counts, order - set_aside, most - set_aside)
-    prove not is_better(lines, smaller.counts, rest)
     adding_keeps_rank(lines, better, rest, best, count)
     if better != rival.counts and is_better(lines, rival.counts, whole) {
       better_is_transitive(lines, better, rival.counts, whole)
@@ -73,11 +72,6 @@ proof fn more_packs_fill(lines: [Line], place: Int, count: Int, total: Int) {
     if makes(lines, rival.counts, total) { stock_fills(lines, total + count * lines[place].size) }
   } by {
     adding_packs(lines, rival.counts, place, count)
-    packing_fills(
-      lines,
-      Rival { counts: with_more(rival.counts, place, count) },
-      total + count * lines[place].size,
-    )
   }
 }
 
@@ -116,11 +110,4 @@ proof fn neighbors_carry_over(
       prove qualifies(lines, smaller.counts, rest.below + 1, last - set_aside)
     }
   }
-}
-
-proof fn value_is_transitive(a: Line, b: Line, c: Line) {
-  require a.size > 0, b.size > 0, c.size > 0, is_better_value(a, b), not is_better_value(c, b)
-  claim is_better_value(a, c)
-
-  prove markup(c, a) * b.size == markup(c, b) * a.size + markup(b, a) * c.size
 }

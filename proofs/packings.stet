@@ -19,12 +19,6 @@ pub proof fn adding_packs(lines: [Line], counts: [Int], place: Int, count: Int) 
 
   places = range_list(0, lines.size)
   sum_differs_at(places, place, at => more[at] * lines[at].size, at => counts[at] * lines[at].size)
-  sum_differs_at(
-    places,
-    place,
-    at => more[at] * lines[at].price,
-    at => counts[at] * lines[at].price,
-  )
 }
 
 pub proof fn adding_keeps_rank(lines: [Line], a: [Int], b: [Int], place: Int, count: Int) {
@@ -34,8 +28,6 @@ pub proof fn adding_keeps_rank(lines: [Line], a: [Int], b: [Int], place: Int, co
 
   adding_packs(lines, a, place, -count)
   adding_packs(lines, b, place, count)
-  prove wins_tie(lines, a, with_more(b, place, count))
-    == wins_tie(lines, with_more(a, place, -count), b)
 }
 
 pub proof fn sums_are_not_negative(lines: [Line], counts: [Int]) {
@@ -102,8 +94,6 @@ pub proof fn better_is_transitive(lines: [Line], a: [Int], b: [Int], c: [Int]) {
   require a.size == lines.size, b.size == lines.size, c.size == lines.size
   require is_better(lines, a, b), is_better(lines, b, c)
   claim is_better(lines, a, c)
-
-  prove if wins_tie(lines, a, b) and wins_tie(lines, b, c) { wins_tie(lines, a, c) }
 }
 
 pub proof fn count_is_within_total(lines: [Line], counts: [Int], place: Int) {
@@ -111,7 +101,6 @@ pub proof fn count_is_within_total(lines: [Line], counts: [Int], place: Int) {
   claim counts[place] <= total_of(lines, counts)
 
   adding_packs(lines, counts, place, -counts[place])
-  sums_are_not_negative(lines, with_more(counts, place, -counts[place]))
 }
 
 pub proof fn no_packs_are_best(lines: [Line], counts: [Int], most: Int) {
@@ -124,10 +113,5 @@ pub proof fn no_packs_are_best(lines: [Line], counts: [Int], most: Int) {
   no_packs_make_zero(lines, counts)
   prove every rival: Rival {
     if is_in_stock(lines, rival.counts) { not is_better(lines, rival.counts, counts) }
-  } by {
-    sums_are_not_negative(lines, rival.counts)
-    prove every place, count in rival.counts { count <= total_of(lines, rival.counts) } by {
-      count_is_within_total(lines, rival.counts, place)
-    }
   }
 }

@@ -88,7 +88,6 @@ proof fn blank_is_planned(lines: [Line], factor: Int, scores: [Score]) {
     is_entry(lines, [], total * factor, score, traced([], lines.size, scores.size, total))
   } by {
     empty = traced([], lines.size, scores.size, total)
-    no_packs_make_zero(lines, empty)
     prove every rival: Rival {
       if is_candidate(lines, [], total * factor, rival.counts) {
         score.is_filled() and not is_better(lines, rival.counts, empty)
@@ -148,7 +147,6 @@ proof fn choice_is_entry(
     is_candidate(lines, places + [place], total * factor, chosen)
       and is_scored(lines, chosen, score)
   } by {
-    prove scores[rest].is_filled()
     entry_meets_rival(lines, places, rest * factor, scores[rest], base, Rival { counts: base })
     prove base[place] == 0
     adding_packs(lines, base, place, count)
@@ -165,14 +163,12 @@ proof fn choice_is_entry(
     adding_packs(lines, rival.counts, place, -taken)
     prove is_candidate(lines, places, smaller * factor, fewer)
     sums_are_not_negative(lines, fewer)
-    prove can_take(supply, total, taken)
     best = traced(stages, lines.size, scores.size, smaller)
     entry_meets_rival(lines, places, smaller * factor, scores[smaller], best, Rival {
       counts: fewer,
     })
 
     prove not beats(offer(scores, supply, total, taken), offer(scores, supply, total, count))
-    prove taken <= taken * supply.size and taken * supply.price <= taken * Int.max_value()
     prove score.is_filled()
     if taken == count {
       adding_keeps_rank(lines, rival.counts, base, place, count)
@@ -201,12 +197,6 @@ proof fn stage_is_planned(
 
   claim is_planned(lines, factor, places + [stage.place], improved, stages + [stage])
 
-  prove every total, count in stage.counts { 0 <= count <= count * stage.size <= total } by {
-    prove is_chosen(scores, supply, total, count, improved[total])
-  }
-
-  prove is_traceable(stages + [stage], lines.size, scores.size)
-  prove (stages + [stage])[..stages.size] == stages
   prove every total, score in improved {
     is_entry(
       lines,
@@ -240,19 +230,4 @@ proof fn whole_plan_is_for(plan: Plan, lines: [Line], factor: Int, places: [Int]
   }
 
   claim plan.is_for(lines, factor)
-
-  prove every total, score in plan.scores {
-    is_best_of_total(lines, total * factor, score, plan.packing(total))
-  } by {
-    counts = plan.packing(total)
-    entry_meets_rival(lines, places, total * factor, score, counts, Rival { counts })
-    prove every rival: Rival {
-      if makes(lines, rival.counts, total * factor) {
-        score.is_filled() and not is_better(lines, rival.counts, counts)
-      }
-    } by {
-      prove is_candidate(lines, places, total * factor, rival.counts)
-      entry_meets_rival(lines, places, total * factor, score, counts, rival)
-    }
-  }
 }

@@ -58,15 +58,11 @@ proof fn lowest_is_best(ladder: Ladder, rung: Int, start: Int) {
   claim is_best_count(ladder.scores, ladder.supply, ladder.total(rung), rung - start)
 
   (scores, supply, total) = (ladder.scores, ladder.supply, ladder.total(rung))
-  prove total - (rung - start) * supply.size == ladder.total(start)
-  prove can_take(supply, total, rung - start)
   prove every other in 0..supply.stock + 1 {
     if can_take(supply, total, other) {
       not beats(offer(scores, supply, total, other), offer(scores, supply, total, rung - start))
     }
   } by {
-    prove other <= rung
     prove total - other * supply.size == ladder.total(rung - other)
-    prove ladder.handicaps()[rung - other] == ladder.handicap(rung - other)
   }
 }

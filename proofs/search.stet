@@ -9,13 +9,6 @@ spec fn covers_order(plan: Plan, lines: [Line], units: Units, order: Int) -> Boo
     and plan.scores.size == order.ceil_div(units.factor) + units.largest
 }
 
-proof fn filled_is_in_stock(plan: Plan, lines: [Line], factor: Int, total: Int) {
-  require plan.is_for(lines, factor), 0 <= total < plan.scores.size, plan.scores[total].is_filled()
-  claim stock_fills(lines, total * factor)
-
-  packing_fills(lines, Rival { counts: plan.packing(total) }, total * factor)
-}
-
 // Returns a total in the plan, on the same side of the order as a packing, that does as well as it.
 spec fn stand_in(plan: Plan, lines: [Line], units: Units, order: Int, counts: [Int]) -> Int {
   opaque
@@ -61,7 +54,6 @@ proof fn cheapest_is_best(
   claim is_best(lines, plan.packing(total), order, most)
 
   prove is_best_of_total(lines, total * units.factor, plan.scores[total], plan.packing(total))
-  prove order <= total * units.factor <= most
   prove every rival: Rival {
     if qualifies(lines, rival.counts, order, most) {
       not is_better(lines, rival.counts, plan.packing(total))
@@ -69,7 +61,6 @@ proof fn cheapest_is_best(
   } by {
     other = stand_in(plan, lines, units, order, rival.counts)
     prove order.ceil_div(units.factor) <= other <= most / units.factor
-    scaling_keeps_order(total, other, units.factor)
   }
 }
 

@@ -7,11 +7,6 @@ proof fn whole_stock_is_nearest(lines: [Line], order: Int) {
 
   everything = lines.map(line => if line.size == 0 { 0 } else { line.stock else 0 })
   places = range_list(0, lines.size)
-  sum_same(
-    places,
-    at => everything[at] * lines[at].size,
-    at => (lines[at].stock else 0) * lines[at].size,
-  )
   packing_fills(lines, Rival { counts: everything }, limited_stock(lines))
   prove every rival: Rival {
     if is_in_stock(lines, rival.counts) { total_of(lines, rival.counts) <= limited_stock(lines) }

@@ -24,7 +24,5 @@ proof fn usable_sizes_are_in_units(lines: [Line], factor: Int, largest: Int) {
   claim every line in lines { not line.is_usable() or line.size % factor == 0 }
   claim (usable_sizes(lines).max() else 0) == largest and largest / factor * factor == largest
 
-  prove every line in lines { not line.is_usable() or usable_sizes(lines).has(line.size) }
-
   shared_factor_divides(usable_sizes(lines))
 }
