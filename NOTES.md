@@ -21,3 +21,6 @@ None.
 15. A shelf is only refused for a negative size, price or stock. An order is only refused for being negative, for a negative allowance, for work beyond the call's limit, or because its best packing's cost doesn't fit in an Int, in that order.
 16. An order whose work exceeds the limit is refused before memory is taken. An order of 0, or of more than the whole shelf holds, is answered whatever the limit.
 17. An order within the default limit of 10,000,000 takes seconds at most, however large the stocks or the allowance.
+
+## Other rules
+- What a whole shelf holds is counted exactly, even beyond the largest Int. So two packs of 2^62 hold more than any order, and the limit applies to every positive order from them.

@@ -1,5 +1,5 @@
 # totals
-With boxes of 6, 9 and 20, some orders can be filled exactly and others never can. This Stet package treats all the fillable totals as one value, which you can query, add, intersect, scale and compare. (Mathematicians call it a numerical monoid, and its largest gap the Frobenius number.)
+With boxes of 6, 9 and 20, some orders can be filled exactly and others never can. This Stet package treats all the fillable totals as one value, which you can query, add, intersect, scale and compare. (Mathematicians call it a numerical monoid, and its largest gap the Frobenius number.) It also finds the best packing for an order from a shelf, with prices and stock.
 
 Add it to a project with `stet add DIR local/totals`, where DIR is this folder.
 
@@ -43,7 +43,54 @@ A set is stored as the smallest total for each remainder of its smallest size. B
 | `a.scaled(n)` | Every total multiplied by n | m |
 | `a == b`, `a.has_all(b)` | Whether they have the same totals, or a has all of b's | m, and k |
 
-A packing uses only essential sizes, and takes as many of the largest as it can. That isn't always the fewest packs: with sizes of 1, 5, 10 and 25, only 1 is essential, so 100 is packed as a hundred ones.
+A packing uses only essential sizes, and takes as many of the largest as it can. That isn't always the fewest packs: with sizes of 1, 5, 10 and 25, only 1 is essential, so 100 is packed as a hundred ones. For the best packing, use a shelf.
+
+## Shelves
+A shelf is a list of lines. Each has a pack size, a price per pack (0 unless given) and a stock of packs (unlimited unless given). Sizes can repeat. A line is usable unless its size or stock is 0.
+
+```stet
+import local/totals { Line, Nearest, Pick, Shelf, Totals }
+
+test "a day's orders" {
+  shelf = Shelf.of([
+    Line { size: 6, price: 400 },
+    Line { size: 9, price: 550, stock: 2 },
+    Line { size: 20, price: 1000, stock: 2 },
+  ])
+
+  // Shipping 2 extra is cheaper than filling 18 exactly.
+  expect shelf.pack(18) is :packed(exact) and exact.cost == 1100
+  expect shelf.pack(18, allowance: 2) is :packed(over) and over.cost == 1000
+
+  :packed(first) = shelf.pack(58) else panic("58 is in stock")
+  expect first.picks == [Pick { place: 2, size: 20, count: 2 }, Pick { place: 1, size: 9, count: 2 }]
+  expect first.total == 58 and first.cost == 3100
+
+  // Packing doesn't change a shelf, so take the next order from the one that's left.
+  expect first.left.pack(20) == :nothing_qualifies(Nearest { below: 18, above: 24 })
+  expect first.left.totals() == Totals.of([6])
+}
+```
+
+| Call | What it gives |
+|-|-|
+| `Shelf.of(lines)` | A shelf |
+| `lines` | Its lines, in order |
+| `totals()` | The set of its usable sizes, ignoring quantities. It takes `max_remainders`, and is refused as `Totals.of` is |
+| `pack(order, allowance = 0, max_work = default_limit)` | An `Answer`: `:packed` with a `Shipment`, or `:nothing_qualifies` with the `Nearest` totals |
+
+A packing qualifies if it's within every line's stock, and its total is from the order to the order plus the allowance. Pass `Int.max_value()` to allow any extra. Totals beyond that never count. The best packing has:
+1. the lowest cost;
+2. then the smallest total;
+3. then the fewest packs;
+4. then the most packs from the line with the largest size, then from the next, and so on. Among lines of one size, the earlier comes first.
+
+A `Shipment` has a `Pick` for each line that it uses, in that order, whose `place` counts from 0. It also has the `total`, the `cost` and the shelf that's `left`, where every line keeps its place and unlimited stock stays unlimited. `Nearest` has the nearest total `below` the order that the stock can fill, which may be 0, and the nearest `above`, or none.
+
+Refusals are a `ShelfProblem`. `Shelf.of` fails with `:negative_size`, `:negative_price` or `:negative_stock`, checked in that order, for the first line at fault. `pack` fails with the first of these that applies:
+- `:negative_order`, or else `:negative_allowance`.
+- `:too_much_work`, if the order's work is more than `max_work` (see Limits). An order of 0, or of more than the whole shelf holds, is answered whatever the limit.
+- `:cost_too_large`, if the best packing's cost doesn't fit in an Int.
 
 ## Limits
 A call that makes a set can fail with a `Problem`: a negative size or scale, `:too_many_remainders` if the set needs more than `max_remainders`, or `:too_large` if an essential size or the smallest total for some remainder doesn't fit in an Int.
@@ -76,6 +123,21 @@ Sets with very many essential sizes are slow, even within the default limit. An 
 
 If the sizes come from someone you don't trust, pass a lower limit. Since k is at most m, that limits the time, but only to the square of the limit: sizes that are chosen to be slow take 0.2 s at a limit of 10,000, and 20 s at 100,000. At that rate, the default allows days.
 
+### Orders from a shelf
+To find an order's work, take only the usable lines, and count in units of the greatest factor that their sizes share, rounding the order up. The span is the order plus the largest size. If all those lines are unlimited, it's at most the square of the largest size, so vast orders stay cheap. The work is the span times the number of those lines.
+
+Time and memory go by the work and the number of lines, however large the stocks or the allowance. These orders are just at the default `max_work` of 10,000,000. The figures are for a whole built program, including its shelf.
+
+| Shelf | Order | Time | Memory |
+|-|-|-|-|
+| A thousand sizes, with one pack of each | 9,000 | 0.1 s | 80 MB |
+| Ten unlimited sizes, from 991 to 1,000 | 10^18 + 1 | 0.3 s | 110 MB |
+| Unlimited sizes of 1 and 2,000,000 | 3,000,000 | 0.2 s | 200 MB |
+| One line of size 1, with a vast stock | 9,999,999 | 0.3 s | 320 MB |
+| Ten million unlimited lines of size 1 | 10^9 | 1.5 s | 900 MB |
+
+If you raise `max_work`, you take on the risk of running out of memory, as you do for a set.
+
 ## What's proved
 These hold for every set that a call returns, and every total that fits in an Int. fillable.stet defines what it means for sizes to fill a total.
 - A total is called fillable exactly when some packs add up to it.
@@ -94,10 +156,20 @@ When a set is made or refused is proved too, unless memory runs out first. needs
 - No set is built with more than `max_remainders` remainders, except that the set with no packs has one, and adding it returns the other set as it is. So by default, none is built with more than 10,000,000. Scaling a set adds no remainders.
 - When the limit refuses, the function that allocates the table hasn't been called, and an intersection has tried at most `max_remainders` totals.
 
+These hold for every shelf, order, allowance and limit, unless memory runs out first. packings.stet defines which packings qualify and which is better, and work.stet defines an order's work. The proofs take the standard library's sort on trust.
+- A shelf is refused exactly when a line has a negative number, naming the first. Otherwise it has the lines that it was given. Its set has just the totals of its usable sizes, and is refused as any set is.
+- A packing from a shelf has the total and cost that it states, is never short or beyond the allowance, and never exceeds the stock. It lists each line that it uses once, in order, with its true size and a positive count.
+- What's packed and what's left add up to what was there. Every line keeps its place, size and price, and unlimited stock stays unlimited.
+- No qualifying packing is better, by any of the four rules.
+- You're told that nothing qualifies only when that's so. The stock can fill the nearest totals, and nothing between them. If there's none above, it fills no larger Int.
+- An order is refused exactly for the reasons under Shelves, in that order, with the number or limit at fault. When the limit refuses, the function that allocates the search's tables hasn't been called, and finding the work has allocated nothing.
+- Every call ends, and none overflows or panics.
+
 ## What's only tested
 - The wording of messages.
 - That nothing else takes a table's worth of memory before the limit refuses.
 - That a set of 10,000,000 remainders fits in memory. test/largest.stet makes one with each call that has a limit.
+- That an order at the default limit fits in memory. test/largest_order.stet packs each one in the table above.
 - That with `no_limit`, vast sizes which don't fit are refused before memory is taken for them, if there are two with any sums of them, if they rise in equal steps, or if they're close together. Others may not be.
 
-The tests also compare the package with a slow model in model.tests, and with known formulas for large sets. The times in the table of calls aren't proved, and the times and memory under Limits were measured by hand.
+The tests also compare the package with slow models in model.tests and shelf_model.tests, and with known formulas for large sets. The times in the table of calls aren't proved, and the times and memory under Limits were measured by hand.
