@@ -1,7 +1,7 @@
 # Notes
 
 ## Open questions about the spec
-None.
+- What should be quoted for a nearest total whose cost doesn't fit in an Int? The ticket for quotes doesn't say. Rules 14 and 15 rule out refusing the order, so the exact cost is quoted, as an i128, although packing that total is refused.
 
 ## Rules that must always hold
 1. A total is called fillable exactly when some packs add up to it.
@@ -21,6 +21,10 @@ None.
 15. A shelf is only refused for a negative size, price or stock. An order is only refused for being negative, for a negative allowance, for work beyond the call's limit, or because its best packing's cost doesn't fit in an Int, in that order.
 16. An order whose work exceeds the limit is refused before memory is taken. An order of 0, or of more than the whole shelf holds, is answered whatever the limit.
 17. An order within the default limit of 10,000,000 takes seconds at most, however large the stocks or the allowance.
+18. A cost that I'm quoted is what I pay when that total is then packed, with no allowance, from the same shelf.
+19. Nothing in stock fills exactly that total for less than I'm quoted.
 
 ## Other rules
+- When nothing qualifies, each nearest total is quoted at the cost of its own best packing, which may use the whole stock. A total of 0 costs 0, and with no total above there's no cost above.
+- A quote needs no more work than its order. Packing the quoted total is an order of its own, which its limit may refuse.
 - What a whole shelf holds is counted exactly, even beyond the largest Int. So two packs of 2^62 hold more than any order, and the limit applies to every positive order from them.
