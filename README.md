@@ -62,12 +62,18 @@ test "a day's orders" {
   expect shelf.pack(18) is :packed(exact) and exact.cost == 1100
   expect shelf.pack(18, allowance: 2) is :packed(over) and over.cost == 1000
 
+  // Nothing fills 43, so we're told the nearest totals and their costs. The larger is cheaper.
+  :nothing_qualifies(nearest) = shelf.pack(43) else panic("43 can't be filled")
+  expect nearest.below == 42 and nearest.below_cost == 2700
+  expect nearest.above == 44 and nearest.above_cost == 2500
+
   :packed(first) = shelf.pack(58) else panic("58 is in stock")
   expect first.picks == [Pick { place: 2, size: 20, count: 2 }, Pick { place: 1, size: 9, count: 2 }]
   expect first.total == 58 and first.cost == 3100
 
   // Packing doesn't change a shelf, so take the next order from the one that's left.
-  expect first.left.pack(20) == :nothing_qualifies(Nearest { below: 18, above: 24 })
+  expect first.left.pack(20)
+    == :nothing_qualifies(Nearest { below: 18, below_cost: 1200, above: 24, above_cost: 1600 })
   expect first.left.totals() == Totals.of([6])
 }
 ```
@@ -77,7 +83,7 @@ test "a day's orders" {
 | `Shelf.of(lines)` | A shelf |
 | `lines` | Its lines, in order |
 | `totals()` | The set of its usable sizes, ignoring quantities. It takes `max_remainders`, and is refused as `Totals.of` is |
-| `pack(order, allowance = 0, max_work = default_limit)` | An `Answer`: `:packed` with a `Shipment`, or `:nothing_qualifies` with the `Nearest` totals |
+| `pack(order, allowance = 0, max_work = default_limit)` | An `Answer`: `:packed` with a `Shipment`, or `:nothing_qualifies` with the `Nearest` totals and their costs |
 
 A packing qualifies if it's within every line's stock, and its total is from the order to the order plus the allowance. Pass `Int.max_value()` to allow any extra. Totals beyond that never count. The best packing has:
 1. the lowest cost;
@@ -85,7 +91,11 @@ A packing qualifies if it's within every line's stock, and its total is from the
 3. then the fewest packs;
 4. then the most packs from the line with the largest size, then from the next, and so on. Among lines of one size, the earlier comes first.
 
-A `Shipment` has a `Pick` for each line that it uses, in that order, whose `place` counts from 0. It also has the `total`, the `cost` and the shelf that's `left`, where every line keeps its place and unlimited stock stays unlimited. `Nearest` has the nearest total `below` the order that the stock can fill, which may be 0, and the nearest `above`, or none.
+A `Shipment` has a `Pick` for each line that it uses, in that order, whose `place` counts from 0. It also has the `total`, the `cost` and the shelf that's `left`, where every line keeps its place and unlimited stock stays unlimited.
+
+`Nearest` has the nearest total `below` the order that the stock can fill, which may be 0, and the nearest `above`, or none. `below_cost` and `above_cost` are the costs of the best packings of exactly those totals. They're alternatives, so each may use the whole stock, and nothing is taken from the shelf. With no total above, `above_cost` is none.
+
+A quote adds nothing to an order's work, and never gets it refused. The costs are i128s, so they're exact even if they don't fit in an Int. Packing a quoted total is an order of its own, and can be refused for such a cost, or for its work.
 
 Refusals are a `ShelfProblem`. `Shelf.of` fails with `:negative_size`, `:negative_price` or `:negative_stock`, checked in that order, for the first line at fault. `pack` fails with the first of these that applies:
 - `:negative_order`, or else `:negative_allowance`.

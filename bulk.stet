@@ -54,7 +54,19 @@ pub fn find(lines: [Line], units: Units, order: Int, most: Int) -> Found {
       :best(counts)
     }
     :nearest(rest) => {
-      nearest = Nearest { below: rest.below + set_aside, above: rest.above?.checked_add(set_aside) }
+      sure_cost = i128(sure_count) * lines[place].price
+      above = rest.above?.checked_add(set_aside)
+      nearest = Nearest {
+        below: rest.below + set_aside,
+        below_cost: rest.below_cost + sure_cost,
+        above,
+        above_cost: if above is none {
+          none
+        } else {
+          rest.above_cost.map(cost => cost + sure_cost)
+        },
+      }
+
       proof neighbors_carry_over(lines, units, place, sure_count, order, rest, nearest)
       :nearest(nearest)
     }

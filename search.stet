@@ -12,7 +12,9 @@ import ./scores { Score }
 import ./units { Units }
 
 // The nearest totals on each side of an order that the stock can fill. There may be no Int above.
-pub data Nearest { below: Int, above: Int? }
+// Each cost is that of the best packing of exactly that total. It's exact, even if it doesn't fit
+// in an Int, since a total that's too dear to pack is still the nearest.
+pub data Nearest { below: Int, below_cost: i128, above: Int?, above_cost: i128? }
 
 // The best packing has a count for each line of the shelf.
 pub type Found = best(List<Int>) | nearest(Nearest)
@@ -47,9 +49,15 @@ pub fn find(lines: [Line], units: Units, order: Int, most: Int) -> Found {
 
   below = plan.scores[..first].find_last_where(score => score.is_filled())
     else panic("0 is always filled")
-  above = first_filled(plan.scores, first)
-  proof gap_is_real(plan, lines, units, order, below, above else end)
-  :nearest(Nearest { below: below * units.factor, above: above?.checked_mul(units.factor) })
+  next = first_filled(plan.scores, first)
+  proof gap_is_real(plan, lines, units, order, below, next else end)
+  above = next?.checked_mul(units.factor)
+  :nearest(Nearest {
+    below: below * units.factor,
+    below_cost: plan.scores[below].cost,
+    above,
+    above_cost: above.map(total => plan.scores[total / units.factor].cost),
+  })
 }
 
 spec fn is_cheapest(scores: [Score], first: Int, last: Int, best: Int) -> Bool {

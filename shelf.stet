@@ -197,9 +197,9 @@ pub fn Shelf.pack(self, order: Int, allowance: Int = 0, max_work: Int = default_
     return :packed(@ship(counts))
   }
 
-  if whole_stock_below(@lines, order) is some(below) {
+  if whole_stock_below(@lines, order) is some((below, below_cost)) {
     proof whole_stock_is_nearest(@lines, order)
-    return :nothing_qualifies(Nearest { below, above: none })
+    return :nothing_qualifies(Nearest { below, below_cost, above: none, above_cost: none })
   }
 
   units = Units.of(@lines)
@@ -221,11 +221,11 @@ pub fn Shelf.pack(self, order: Int, allowance: Int = 0, max_work: Int = default_
   }
 }
 
-// Returns how much the whole shelf holds, if that's less than a positive order.
-fn whole_stock_below(lines: [Line], order: Int) -> Int? {
+// Returns how much the whole shelf holds, and its cost, if it holds less than a positive order.
+fn whole_stock_below(lines: [Line], order: Int) -> (Int, i128)? {
   proved require are_valid(lines), order > 0
   claim (result is not none) == holds_less_than(lines, order)
-  claim if result is some(held) {
+  claim if result is some((held, _)) {
     held == limited_stock(lines)
   } else {
     any line in lines { line.is_usable() }
@@ -233,17 +233,19 @@ fn whole_stock_below(lines: [Line], order: Int) -> Int? {
 
   claim never allocates
 
-  var held = 0
+  var held = 0, cost: i128 = 0
   for at, line in lines {
     invariant 0 <= held < order and held == limited_stock(lines[..at])
 
     if not line.is_usable() { continue }
-    with_line = held + i128(try line.stock) * line.size
+    stock = i128(try line.stock)
+    with_line = held + stock * line.size
     if with_line >= order { return none }
     held = Int(with_line)
+    cost += stock * line.price
   }
 
-  held
+  (held, cost)
 }
 
 // The span of totals that an order's search covers, times the lines that it tries on each.

@@ -59,8 +59,8 @@ fn Answer.summary(self) -> Text {
       packs = shipment.picks.map(pick => "{pick.count} x {pick.size}").join(" + ")
       "{packs} for {shipment.cost}"
     }
-    :nothing_qualifies(Nearest { below, above: some(above) }) => "nearest {below} and {above}"
-    :nothing_qualifies(Nearest { below, above: none }) => "nearest {below}"
+    :nothing_qualifies(Nearest { below, above: some(above), .. }) => "nearest {below} and {above}"
+    :nothing_qualifies(Nearest { below, above: none, .. }) => "nearest {below}"
   }
 }
 
@@ -270,4 +270,94 @@ test "the limit comes after a negative number, and before the cost" {
 test "work that doesn't fit in an Int is over every limit" {
   expect few_large_packs().pack(largest, max_work: largest) fails :too_much_work(largest)
   expect sized([1, largest]).pack(largest, max_work: largest) fails :too_much_work(largest)
+}
+
+// The nearest totals and their costs, in the ticket's words.
+fn Answer.quotes(self) -> Text {
+  :nothing_qualifies(nearest) = self else panic("it was packed")
+  below = "{nearest.below} for {nearest.below_cost}"
+  match (nearest.above, nearest.above_cost) {
+    (some(above), some(cost)) => "{below} and {above} for {cost}"
+    (none, none) => below
+    else => panic("a total above and its cost go together")
+  }
+}
+
+test "each nearest total is quoted at the cost of its best packing" {
+  expect boxes().pack(43).quotes() == "42 for 2600 and 44 for 2500"
+  expect boxes().pack(5).quotes() == "0 for 0 and 6 for 400"
+  expect boxes().pack(43, 1).summary() == "1 x 20 + 2 x 9 + 1 x 6 for 2500"
+}
+
+test "each quote may use the whole stock, and no more" {
+  shelf = boxes([5, 2, 2])
+  expect shelf.pack(60).quotes() == "59 for 3550 and 61 for 3350"
+  expect shelf.pack(100).quotes() == "88 for 5100"
+  expect shelf.pack(58).shipment().left.pack(20).quotes() == "18 for 1200 and 24 for 1600"
+
+  one_size = Shelf.of([Line { size: 10, price: 7 }, Line { size: 10, price: 5, stock: 2 }])
+  expect one_size.pack(25).quotes() == "20 for 10 and 30 for 17"
+}
+
+test "a larger total that's cheaper doesn't lower a quote" {
+  shelf = Shelf.of([Line { size: 6, price: 400 }, Line { size: 20, price: 300 }])
+  expect shelf.pack(7, 2).quotes() == "6 for 400 and 12 for 800"
+}
+
+test "a vast order is quoted in full" {
+  shelf = Shelf.of([
+    Line { size: 250, price: 300 },
+    Line { size: 500, price: 550 },
+    Line { size: 1000, price: 1000 },
+  ])
+  vast = 1_000_000_000_000_000
+  expect shelf.pack(vast + 251).quotes()
+    == "{vast + 250} for {vast + 300} and {vast + 500} for {vast + 550}"
+}
+
+test "free packs, or none, are quoted at 0" {
+  expect sized([6, 9]).pack(10).quotes() == "9 for 0 and 12 for 0"
+  expect sized([]).pack(1).quotes() == "0 for 0"
+}
+
+test "the whole stock is quoted whatever the limit, without its unusable lines" {
+  shelf = Shelf.of([
+    Line { size: 0, price: 7, stock: each(3, largest) },
+    Line { size: 0, price: 7 },
+    Line { size: 5, price: 7, stock: 0 },
+    Line { size: 2, price: 3, stock: 1_000_000_000_000 },
+  ])
+  expect shelf.pack(largest, max_work: 0).quotes() == "2000000000000 for 3000000000000"
+}
+
+test "a quote needs no more work than its order" {
+  shelf = boxes([5, 2, 2])
+  expect shelf.pack(60, max_work: 240).quotes() == "59 for 3550 and 61 for 3350"
+  expect shelf.pack(61, max_work: 240) fails :too_much_work(240)
+}
+
+test "a cost that doesn't fit in an Int is quoted exactly" {
+  dear = i128(largest)
+  shelf = Shelf.of([Line { size: 2, price: largest, stock: each(none, 9) }])
+  expect shelf.pack(3).quotes() == "2 for {dear} and 4 for {2 * dear}"
+  expect shelf.pack(4) fails :cost_too_large
+
+  dearest = Shelf.of([Line { size: 1, price: largest, stock: largest - 1 }])
+  expect dearest.pack(largest).quotes() == "{largest - 1} for {(dear - 1) * dear}"
+}
+
+test "a total beyond the largest Int isn't quoted" {
+  expect Shelf.of([Line { size: 2, price: largest }]).pack(largest).quotes()
+    == "{largest - 1} for {i128(largest / 2) * largest}"
+
+  size = 1 << 62
+  expect Shelf.of([Line { size, price: 5, stock: 2 }]).pack(size + 1).quotes() == "{size} for 5"
+}
+
+test "a quote is what's paid for that total" (sample: SmallShelf, under: SmallOrder, far: Few) {
+  shelf = Shelf.of(sample.lines())
+  if shelf.pack(under + 100 * far) is :nothing_qualifies(nearest) {
+    expect shelf.pack(nearest.below).shipment().cost == nearest.below_cost
+    expect nearest.above.map(total => i128(shelf.pack(total).shipment().cost)) == nearest.above_cost
+  }
 }

@@ -53,5 +53,16 @@ pub fn answer(lines: [Line], order: Int, allowance: Int) -> Found {
   if best is some(packing) { return :best(packing.counts) }
   totals = all.map(packing => Int(packing.total))
   below = totals.filter(total => total < order).max() else panic("no packs make 0")
-  :nearest(Nearest { below, above: totals.filter(total => total > order).min() })
+  above = totals.filter(total => total > order).min()
+  :nearest(Nearest {
+    below,
+    below_cost: lowest_cost(all, below),
+    above,
+    above_cost: above.map(total => lowest_cost(all, total)),
+  })
+}
+
+fn lowest_cost(all: [Packing], total: Int) -> i128 {
+  costs = all.filter(packing => packing.total == total).map(packing => packing.cost)
+  costs.min() else panic("the total is filled")
 }
