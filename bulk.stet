@@ -8,9 +8,9 @@ part proofs/bulk
 
 import ./line { Line }
 import ./packings {
-  Rival, adding_keeps_rank, adding_packs, are_neighbors, are_valid, better_is_transitive,
-  count_is_within_total, has_no_limits, is_best, is_better, is_in_stock, makes, qualifies,
-  stock_fills, total_of, with_more,
+  Rival, adding_keeps_rank, adding_packs, are_neighbors, are_valid, better_is_transitive, cost_of,
+  count_is_within_total, has_no_limits, is_best, is_better, is_in_stock, is_lowest_cost, makes,
+  qualifies, stock_fills, total_of, with_more,
 }
 import ./search { Found, Nearest }
 import ./trades { can_trade, is_best_value, most_untraded, traded_up }
@@ -68,6 +68,11 @@ pub fn find(lines: [Line], units: Units, order: Int, most: Int) -> Found {
       }
 
       proof neighbors_carry_over(lines, units, place, sure_count, order, rest, nearest)
+      proof cost_carries_over(lines, units, place, sure_count, order, rest.below, rest.below_cost)
+      proof if rest.above is some(total) and rest.above_cost is some(cost) {
+        cost_carries_over(lines, units, place, sure_count, order, total, cost)
+      }
+
       :nearest(nearest)
     }
   }

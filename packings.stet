@@ -97,3 +97,13 @@ pub spec fn are_neighbors(lines: [Line], below: Int, above: Int?) -> Bool {
     )
   }
 }
+
+// Something in stock fills exactly this total at this cost, and nothing fills it for less.
+pub spec fn is_lowest_cost(lines: [Line], total: Int, cost: Int) -> Bool {
+  (any rival: Rival {
+    makes(lines, rival.counts, total) and cost_of(lines, rival.counts) == cost
+  })
+    and every rival: Rival {
+      if makes(lines, rival.counts, total) { cost_of(lines, rival.counts) >= cost }
+    }
+}

@@ -4,11 +4,11 @@ part proofs/search
 
 import ./line { Line }
 import ./packings {
-  Rival, are_neighbors, are_valid, cost_of, is_best, is_better, is_in_stock, makes, qualifies,
-  sums_are_not_negative, total_is_in_units, total_of, trimmed,
+  Rival, are_neighbors, are_valid, cost_of, is_best, is_better, is_in_stock, is_lowest_cost, makes,
+  qualifies, sums_are_not_negative, total_is_in_units, total_of, trimmed,
 }
 import ./plan { Plan, is_best_of_total }
-import ./scores { Score }
+import ./scores { Score, unfilled }
 import ./units { Units }
 
 // The nearest totals on each side of an order that the stock can fill. There may be no Int above.
@@ -24,10 +24,18 @@ pub spec fn Nearest.is_right(self, lines: [Line], order: Int, most: Int) -> Bool
   @below < order and (@above else (most + 1)) > most and are_neighbors(lines, @below, @above)
 }
 
+// Each total has its lowest cost, and there's only a cost above if there's a total above.
+pub spec fn Nearest.has_true_costs(self, lines: [Line]) -> Bool {
+  is_lowest_cost(lines, @below, @below_cost) and match @above {
+    some(above) => @above_cost is some(cost) and is_lowest_cost(lines, above, cost)
+    none => @above_cost is none
+  }
+}
+
 pub spec fn Found.is_right(self, lines: [Line], order: Int, most: Int) -> Bool {
   match self {
     :best(counts) => is_best(lines, counts, order, most)
-    :nearest(nearest) => nearest.is_right(lines, order, most)
+    :nearest(nearest) => nearest.is_right(lines, order, most) and nearest.has_true_costs(lines)
   }
 }
 
@@ -36,6 +44,11 @@ pub fn find(lines: [Line], units: Units, order: Int, most: Int) -> Found {
   proved require are_valid(lines), units.are_for(lines), 0 < order <= most
   proved require order.ceil_div(units.factor) + units.largest <= Int.max_value()
   claim result.is_right(lines, order, most)
+
+  // This leaves room to add the cost of more packs.
+  claim if result is :nearest(nearest) {
+    nearest.below_cost < unfilled and (nearest.above_cost else 0) < unfilled
+  }
 
   first = order.ceil_div(units.factor)
 
@@ -51,6 +64,8 @@ pub fn find(lines: [Line], units: Units, order: Int, most: Int) -> Found {
     else panic("0 is always filled")
   next = first_filled(plan.scores, first)
   proof gap_is_real(plan, lines, units, order, below, next else end)
+  proof score_is_lowest_cost(plan, lines, units.factor, below)
+  proof if next is some(total) { score_is_lowest_cost(plan, lines, units.factor, total) }
   above = next?.checked_mul(units.factor)
   :nearest(Nearest {
     below: below * units.factor,

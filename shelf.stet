@@ -7,14 +7,17 @@ import ./fillable { can_fill }
 import ./line { Line }
 import ./needs { fits, is_over_limit, shared_factor }
 import ./packings {
-  Rival, are_neighbors, are_valid, comes_before, cost_of, has_no_limits, is_best, is_in_stock,
-  is_valid, no_packs_are_best, packing_fills, total_of,
+  Rival, adding_packs, are_neighbors, are_valid, comes_before, cost_of, has_no_limits, is_best,
+  is_in_stock, is_lowest_cost, is_valid, makes, no_packs_are_best, packing_fills, total_of,
+  with_more,
 }
 import ./plan { Plan }
 import ./search { Nearest }
 import ./totals { Problem, Totals, default_limit }
 import ./units { Units }
-import ./work { holds_less_than, is_too_much_work, limited_stock, usable_sizes, work_of }
+import ./work {
+  holds_less_than, is_too_much_work, limited_stock, limited_stock_cost, usable_sizes, work_of,
+}
 
 // Why a shelf couldn't be made, or an order was refused.
 pub type ShelfProblem =
@@ -171,6 +174,9 @@ pub fn Shelf.pack(self, order: Int, allowance: Int = 0, max_work: Int = default_
     nearest.is_right(@lines, order, highest)
   }
 
+  // Each is quoted at the lowest cost of exactly that total.
+  claim if succeeds and result is :nothing_qualifies(nearest) { nearest.has_true_costs(@lines) }
+
   // These are the only reasons for a refusal, in this order.
   claim if order < 0 {
     fails :negative_order(named) and named == order
@@ -199,6 +205,7 @@ pub fn Shelf.pack(self, order: Int, allowance: Int = 0, max_work: Int = default_
 
   if whole_stock_below(@lines, order) is some((below, below_cost)) {
     proof whole_stock_is_nearest(@lines, order)
+    proof whole_stock_has_one_cost(@lines, order)
     return :nothing_qualifies(Nearest { below, below_cost, above: none, above_cost: none })
   }
 
@@ -225,8 +232,8 @@ pub fn Shelf.pack(self, order: Int, allowance: Int = 0, max_work: Int = default_
 fn whole_stock_below(lines: [Line], order: Int) -> (Int, i128)? {
   proved require are_valid(lines), order > 0
   claim (result is not none) == holds_less_than(lines, order)
-  claim if result is some((held, _)) {
-    held == limited_stock(lines)
+  claim if result is some((held, cost)) {
+    held == limited_stock(lines) and cost == limited_stock_cost(lines)
   } else {
     any line in lines { line.is_usable() }
   }
@@ -236,11 +243,13 @@ fn whole_stock_below(lines: [Line], order: Int) -> (Int, i128)? {
   var held = 0, cost: i128 = 0
   for at, line in lines {
     invariant 0 <= held < order and held == limited_stock(lines[..at])
+    invariant 0 <= cost <= held * Int.max_value() and cost == limited_stock_cost(lines[..at])
 
     if not line.is_usable() { continue }
     stock = i128(try line.stock)
     with_line = held + stock * line.size
     if with_line >= order { return none }
+    prove stock <= stock * line.size and 0 <= stock * line.price <= stock * Int.max_value()
     held = Int(with_line)
     cost += stock * line.price
   }

@@ -19,6 +19,11 @@ pub spec fn limited_stock(lines: [Line]) -> Int {
   lines.sum(line => (line.stock else 0) * line.size)
 }
 
+// What all of that costs. Packs that hold nothing are never used.
+pub spec fn limited_stock_cost(lines: [Line]) -> Int {
+  lines.sum(line => if line.size == 0 { 0 } else { (line.stock else 0) * line.price })
+}
+
 pub spec fn work_of(lines: [Line], order: Int) -> Int {
   sizes = usable_sizes(lines)
   factor = shared_factor(sizes)

@@ -97,6 +97,7 @@ proof fn neighbors_carry_over(
   }
 
   claim are_neighbors(lines, whole.below, whole.above)
+  claim whole.below + lines[best].size >= order
 
   more_packs_fill(lines, best, count, rest.below)
   more_packs_fill(lines, best, count, rest.above else rest.below)
@@ -109,5 +110,46 @@ proof fn neighbors_carry_over(
       smaller = rest_of(lines, units, best, count, order, rival.counts)
       prove qualifies(lines, smaller.counts, rest.below + 1, last - set_aside)
     }
+  }
+}
+
+// Any packing of the whole total trades up to one with the sure packs, and costs no more for it.
+proof fn cost_carries_over(
+  lines: [Line],
+  units: Units,
+  best: Int,
+  count: Int,
+  order: Int,
+  total: Int,
+  cost: Int,
+) {
+  require is_sure(lines, units, best, count, order), is_lowest_cost(lines, total, cost)
+
+  whole_total = total + count * lines[best].size
+  whole_cost = cost + count * lines[best].price
+
+  require whole_total >= order - lines[best].size
+
+  claim is_lowest_cost(lines, whole_total, whole_cost)
+
+  prove every rival: Rival {
+    if makes(lines, rival.counts, total) and cost_of(lines, rival.counts) == cost {
+      any whole: Rival {
+        makes(lines, whole.counts, whole_total) and cost_of(lines, whole.counts) == whole_cost
+      }
+    }
+  } by {
+    adding_packs(lines, rival.counts, best, count)
+    prove makes(lines, Rival { counts: with_more(rival.counts, best, count) }.counts, whole_total)
+  }
+
+  prove every rival: Rival {
+    if makes(lines, rival.counts, whole_total) { cost_of(lines, rival.counts) >= whole_cost }
+  } by {
+    better = traded_up(lines, units, best, rival.counts, count)
+    smaller = rest_of(lines, units, best, count, order, rival.counts)
+    adding_packs(lines, better, best, -count)
+    prove makes(lines, smaller.counts, total)
+    prove cost_of(lines, smaller.counts) >= cost
   }
 }

@@ -14,3 +14,29 @@ proof fn whole_stock_is_nearest(lines: [Line], order: Int) {
     sum_le(places, at => rival.counts[at] * lines[at].size, at => everything[at] * lines[at].size)
   }
 }
+
+// Only one packing holds the whole stock, since any other is short of some line.
+proof fn whole_stock_has_one_cost(lines: [Line], order: Int) {
+  require are_valid(lines), holds_less_than(lines, order)
+  claim is_lowest_cost(lines, limited_stock(lines), limited_stock_cost(lines))
+
+  everything = lines.map(line => if line.size == 0 { 0 } else { line.stock else 0 })
+  places = range_list(0, lines.size)
+  prove makes(lines, Rival { counts: everything }.counts, limited_stock(lines))
+  prove cost_of(lines, everything) == limited_stock_cost(lines)
+  prove every rival: Rival {
+    if makes(lines, rival.counts, limited_stock(lines)) {
+      cost_of(lines, rival.counts) >= limited_stock_cost(lines)
+    }
+  } by {
+    prove every place in 0..lines.size { rival.counts[place] == everything[place] } by {
+      if rival.counts[place] < everything[place] {
+        more = with_more(rival.counts, place, 1)
+        adding_packs(lines, rival.counts, place, 1)
+        sum_le(places, at => more[at] * lines[at].size, at => everything[at] * lines[at].size)
+      }
+    }
+
+    prove rival.counts == everything
+  }
+}
