@@ -3,8 +3,11 @@
 import ./essential { lists_every_essential }
 import ./fillable { size_is_fillable }
 import ./needs { fits_if_product_does, is_over_limit }
-import ./packings { Rival, adding_packs, no_packs_make_zero, qualifies, with_more }
-import ./totals { Shelf, Totals, default_limit, no_limit }
+import ./packings {
+  Rival, adding_packs, cost_of, makes, no_packs_make_zero, qualifies, sums_are_not_negative,
+  with_more,
+}
+import ./totals { Answer, Shelf, Totals, default_limit, no_limit }
 
 // However two sets were made, they report the same essential sizes if they have the same totals.
 pub proof fn same_totals_same_essential_sizes(a: Totals, b: Totals) {
@@ -138,6 +141,70 @@ pub proof fn nothing_is_oversold(shelf: Shelf, order: Int, allowance: Int, limit
           and pick.count + rest == stock
       }
     }
+  }
+}
+
+// The answer offers this total at this cost, on one side of the order or the other.
+spec fn is_quoted(answer: Answer, total: Int, cost: Int) -> Bool {
+  answer is :nothing_qualifies(nearest)
+    and ((nearest.below == total and nearest.below_cost == cost)
+      or (nearest.above == total and nearest.above_cost is some(quote) and quote == cost))
+}
+
+// Packing a quoted total, with no allowance, costs just what was quoted. It can only be refused for
+// its own limit, or because the quote doesn't fit in an Int.
+pub proof fn quote_is_what_is_paid(
+  shelf: Shelf,
+  order: Int,
+  allowance: Int,
+  limit: Int,
+  total: Int,
+  cost: i128,
+  later_limit: Int,
+) {
+  require shelf.pack(order, allowance, limit) returns answer and is_quoted(answer, total, cost)
+
+  claim if shelf.pack(total, 0, later_limit) returns later {
+    later is :packed(shipment) and shipment.total == total and shipment.cost == cost
+  }
+
+  claim if shelf.pack(total, 0, later_limit) fails problem {
+    problem is :too_much_work(_) or (problem is :cost_too_large and cost > Int.max_value())
+  }
+}
+
+// A quote never pays the customer, and is never undercut by packs from a single line. This uses
+// none of the terms in packings.stet, so it would catch a slip in those.
+pub proof fn one_line_never_undercuts_a_quote(
+  shelf: Shelf,
+  order: Int,
+  allowance: Int,
+  limit: Int,
+  cost: i128,
+  place: Int,
+  count: Int,
+) {
+  require 0 <= place < shelf.lines.size
+
+  line = shelf.lines[place]
+
+  require line.size > 0, 0 <= count <= (line.stock else count)
+
+  claim if shelf.pack(order, allowance, limit) returns answer {
+    if is_quoted(answer, count * line.size, cost) { 0 <= cost <= count * line.price }
+  }
+
+  empty = shelf.lines.map(_ => 0)
+  no_packs_make_zero(shelf.lines, empty)
+  adding_packs(shelf.lines, empty, place, count)
+  rival = Rival { counts: with_more(empty, place, count) }
+  prove makes(shelf.lines, rival.counts, count * line.size)
+  prove every other: Rival {
+    if makes(shelf.lines, other.counts, count * line.size) {
+      cost_of(shelf.lines, other.counts) >= 0
+    }
+  } by {
+    sums_are_not_negative(shelf.lines, other.counts)
   }
 }
 
