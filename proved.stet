@@ -3,10 +3,7 @@
 import ./essential { lists_every_essential }
 import ./fillable { size_is_fillable }
 import ./needs { fits_if_product_does, is_over_limit }
-import ./packings {
-  Rival, adding_packs, cost_of, makes, no_packs_make_zero, qualifies, sums_are_not_negative,
-  with_more,
-}
+import ./packings { Rival, adding_packs, cost_of, makes, no_packs_make_zero, qualifies, with_more }
 import ./totals { Answer, Shelf, Totals, default_limit, no_limit }
 
 // However two sets were made, they report the same essential sizes if they have the same totals.
@@ -203,8 +200,6 @@ pub proof fn one_line_never_undercuts_a_quote(
     if makes(shelf.lines, other.counts, count * line.size) {
       cost_of(shelf.lines, other.counts) >= 0
     }
-  } by {
-    sums_are_not_negative(shelf.lines, other.counts)
   }
 }
 

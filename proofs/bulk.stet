@@ -149,7 +149,6 @@ proof fn cost_carries_over(
     better = traded_up(lines, units, best, rival.counts, count)
     smaller = rest_of(lines, units, best, count, order, rival.counts)
     adding_packs(lines, better, best, -count)
-    prove makes(lines, smaller.counts, total)
     prove cost_of(lines, smaller.counts) >= cost
   }
 }

@@ -84,7 +84,4 @@ proof fn gap_is_real(plan: Plan, lines: [Line], units: Units, order: Int, below:
 proof fn score_is_lowest_cost(plan: Plan, lines: [Line], factor: Int, total: Int) {
   require plan.is_for(lines, factor), 0 <= total < plan.scores.size, plan.scores[total].is_filled()
   claim is_lowest_cost(lines, total * factor, plan.scores[total].cost)
-
-  prove is_best_of_total(lines, total * factor, plan.scores[total], plan.packing(total))
-  prove makes(lines, Rival { counts: plan.packing(total) }.counts, total * factor)
 }

@@ -8,6 +8,8 @@ proof fn whole_stock_is_nearest(lines: [Line], order: Int) {
   everything = lines.map(line => if line.size == 0 { 0 } else { line.stock else 0 })
   places = range_list(0, lines.size)
   packing_fills(lines, Rival { counts: everything }, limited_stock(lines))
+
+  // No packing holds more, since none takes more from any line.
   prove every rival: Rival {
     if is_in_stock(lines, rival.counts) { total_of(lines, rival.counts) <= limited_stock(lines) }
   } by {
@@ -23,7 +25,6 @@ proof fn whole_stock_has_one_cost(lines: [Line], order: Int) {
   everything = lines.map(line => if line.size == 0 { 0 } else { line.stock else 0 })
   places = range_list(0, lines.size)
   prove makes(lines, Rival { counts: everything }.counts, limited_stock(lines))
-  prove cost_of(lines, everything) == limited_stock_cost(lines)
   prove every rival: Rival {
     if makes(lines, rival.counts, limited_stock(lines)) {
       cost_of(lines, rival.counts) >= limited_stock_cost(lines)
@@ -36,7 +37,5 @@ proof fn whole_stock_has_one_cost(lines: [Line], order: Int) {
         sum_le(places, at => more[at] * lines[at].size, at => everything[at] * lines[at].size)
       }
     }
-
-    prove rival.counts == everything
   }
 }
