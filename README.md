@@ -172,6 +172,8 @@ These hold for every shelf, order, allowance and limit, unless memory runs out f
 - What's packed and what's left add up to what was there. Every line keeps its place, size and price, and unlimited stock stays unlimited.
 - No qualifying packing is better, by any of the four rules.
 - You're told that nothing qualifies only when that's so. The stock can fill the nearest totals, and nothing between them. If there's none above, it fills no larger Int.
+- Something in stock fills each nearest total at the cost that's quoted, and nothing fills exactly that total for less. There's a cost above exactly when there's a total above.
+- Packing a quoted total from the same shelf, with no allowance, costs just what was quoted. It can only be refused for its work, or because the quote doesn't fit in an Int.
 - An order is refused exactly for the reasons under Shelves, in that order, with the number or limit at fault. When the limit refuses, the function that allocates the search's tables hasn't been called, and finding the work has allocated nothing.
 - Every call ends, and none overflows or panics.
 
@@ -179,7 +181,7 @@ These hold for every shelf, order, allowance and limit, unless memory runs out f
 - The wording of messages.
 - That nothing else takes a table's worth of memory before the limit refuses.
 - That a set of 10,000,000 remainders fits in memory. test/largest.stet makes one with each call that has a limit.
-- That an order at the default limit fits in memory. test/largest_order.stet packs each one in the table above.
+- That an order at the default limit fits in memory. test/largest_order.stet packs each one in the table above, and gets quotes for two that can't be filled.
 - That with `no_limit`, vast sizes which don't fit are refused before memory is taken for them, if there are two with any sums of them, if they rise in equal steps, or if they're close together. Others may not be.
 
 The tests also compare the package with slow models in model.tests and shelf_model.tests, and with known formulas for large sets. The times in the table of calls aren't proved, and the times and memory under Limits were measured by hand.

@@ -1,5 +1,6 @@
-// Packs orders of several shapes whose work is just the default limit, as an importer would.
-import totals { Line, Shelf, default_limit }
+// Packs or quotes orders of several shapes whose work is just the default limit, as an importer
+// would.
+import totals { Line, Nearest, Shelf, default_limit }
 
 fn check(name: Str, shelf: Shelf, order: Int, cost: Int) {
   allowance = Int.max_value()
@@ -10,7 +11,23 @@ fn check(name: Str, shelf: Shelf, order: Int, cost: Int) {
   panic("{name}: the order isn't at the limit")
 }
 
+// The sizes are even and the order is odd, so the nearest totals are just beside it.
+fn check_quotes(name: Str, shelf: Shelf, order: Int, below_cost: Int, above_cost: Int) {
+  nearest = Nearest { below: order - 1, below_cost, above: order + 1, above_cost }
+  if shelf.pack(order) != :nothing_qualifies(nearest) { panic("{name}: the quotes are wrong") }
+
+  _ = shelf.pack(order, 0, default_limit - 1) catch :too_much_work(_) { return }
+  panic("{name}: the order isn't at the limit")
+}
+
 fn main() {
+  pairs = Shelf.of([Line { size: 2, price: 3, stock: Int.max_value() }])
+  check_quotes("pairs", pairs, order: 19_999_997, below_cost: 29_999_994, above_cost: 29_999_997)
+
+  evens = Shelf.of(List.filled_by(10, at => Line { size: 2 * (991 + at), price: 1 }))
+  packs = 1_000_000_000_000_000
+  check_quotes("vast", evens, order: 2000 * packs + 1, below_cost: packs, above_cost: packs + 1)
+
   one = Shelf.of([Line { size: 1, price: 3, stock: Int.max_value() }])
   check("one line", one, order: 9_999_999, cost: 29_999_997)
 
