@@ -149,36 +149,43 @@ Time and memory go by the work and the number of lines, however large the stocks
 If you raise `max_work`, you take on the risk of running out of memory, as you do for a set.
 
 ## What's proved
-These hold for every set that a call returns, and every total that fits in an Int. fillable.stet defines what it means for sizes to fill a total.
+Every call ends, and none overflows or panics. That and all the rules below assume that memory doesn't run out.
+
+### A set's answers
+These hold for every set, and every total that fits in an Int. fillable.stet defines what it means for sizes to fill a total.
 - A total is called fillable exactly when some packs add up to it.
-- Every fillable total gets a packing, and no other does. It has a positive count of each size that it uses, uses only essential sizes, and adds up to exactly that total. It lists each size once, largest first, and takes as many of each as leaves a fillable rest.
+- Every fillable total gets a packing that adds up to exactly that total, and no other total gets one.
+- A packing uses only essential sizes, and lists each that it uses once, largest first, with a positive count. It takes as many of the largest as it can, then of the next, and so on.
 - The nearest totals can be filled, and nothing nearer can.
-- Sets with the same totals report the same essential sizes, however they were made. Those sizes fill every total in the set, and dropping the redundant sizes leaves just one of each. The redundant sizes come in the order that they were given.
+- Sets with the same totals report the same essential sizes, however they were made. Those sizes fill every total in the set.
+- Dropping the redundant sizes leaves just one of each essential size. The redundant sizes come in the order that you gave them.
 - If the sizes share a factor, the gaps are reported as endless, with the greatest such factor. If a largest gap is reported, it can't be filled, everything above it can, and the count of gaps is right. `gaps_between` lists just the gaps in its range.
 - A sum, an intersection or a scaled set has just the totals that it should, and `==` and `has_all` go by the totals alone.
-- Every call ends, and none overflows or panics. That leaves out running out of memory.
 
-When a set is made or refused is proved too, unless memory runs out first. needs.stet defines, from the sizes alone, how many remainders a set needs and whether it fits in an Int.
-- A set is made exactly when no size or scale is negative, it's within `max_remainders`, and it fits. That covers `of`, `redundant_sizes`, `plus`, `intersection` and `scaled`, which has no limit. No limit refuses to make the set with no packs, add it or intersect with it.
+### When a set is refused
+needs.stet defines, from the sizes alone, how many remainders a set needs and whether it fits in an Int.
+- A set is made exactly when no size or scale is negative, it's within `max_remainders`, and it fits. That covers `of`, `redundant_sizes`, `plus`, `intersection` and `scaled`, which has no limit. Whatever the limit, you can make the set with no packs, add it or intersect with it.
 - A refusal names the first of those reasons that applies, with the size, scale or limit at fault. The exception is an intersection that's over the limit and whose smallest size doesn't fit, which may give either reason.
 - So `of` accepts any sizes that aren't negative, if the smallest positive one is within the limit, and its product with the largest fits in an Int.
-- A call that gives no limit answers just as one that gives 10,000,000 does. `no_limit` never refuses a set that a lower limit allows.
-- No set is built with more than `max_remainders` remainders, except that the set with no packs has one, and adding it returns the other set as it is. So by default, none is built with more than 10,000,000. Scaling a set adds no remainders.
-- When the limit refuses, the function that allocates the table hasn't been called, and an intersection has tried at most `max_remainders` totals.
+- If you leave out `max_remainders`, then `of`, `redundant_sizes`, `plus` and `intersection` use 10,000,000. `no_limit` never refuses a set that a lower limit allows.
+- A call never returns a set of more than `max_remainders` remainders, with two exceptions: the set with no packs always has one, and adding it returns the other set as it is. Scaling a set adds no remainders.
+- `of`, `redundant_sizes`, `plus` and `intersection` refuse a set that's over the limit before they allocate its table. By then, an intersection has tried at most `max_remainders` totals.
 
-These hold for every shelf, order, allowance and limit, unless memory runs out first. packings.stet defines which packings qualify and which is better, and work.stet defines an order's work. The proofs take the standard library's sort on trust.
-- A shelf is refused exactly when a line has a negative number, naming the first. Otherwise it has the lines that it was given. Its set has just the totals of its usable sizes, and is refused as any set is.
-- A packing from a shelf has the total and cost that it states, is never short or beyond the allowance, and never exceeds the stock. It lists each line that it uses once, in order, with its true size and a positive count.
+### Shelves and orders
+These hold for every shelf, order, allowance and limit. packings.stet defines which packings qualify and which is better, and work.stet defines an order's work. The proofs take the standard library's sort on trust.
+- A shelf is refused exactly when a line has a negative number, naming the first. Otherwise it has the lines that it was given. Its set has just the totals of its usable sizes, and is refused for the same reasons as any set.
+- A packing from a shelf has the total and cost that it states, is never short or beyond the allowance, and never exceeds the stock. It lists each line that it uses once, largest size first, with its true size and a positive count.
 - What's packed and what's left add up to what was there. Every line keeps its place, size and price, and unlimited stock stays unlimited.
-- No qualifying packing is better, by any of the four rules.
-- You're told that nothing qualifies only when that's so. The stock can fill the nearest totals, and nothing between them. If there's none above, it fills no larger Int.
+- No qualifying packing is better than the one you get, going by the four rules under Shelves, in order.
+- You're told that nothing qualifies only when that's so. The stock can fill the nearest totals, and nothing between them. If no total is given above, the stock fills no larger total that fits in an Int.
 - Something in stock fills each nearest total at the cost that's quoted, and nothing fills exactly that total for less. There's a cost above exactly when there's a total above.
 - Packing a quoted total from the same shelf, with no allowance, costs just what was quoted. It can only be refused for its work, or because the quote doesn't fit in an Int.
-- An order is refused exactly for the reasons under Shelves, in that order, with the number or limit at fault. When the limit refuses, the function that allocates the search's tables hasn't been called, and finding the work has allocated nothing.
-- Every call ends, and none overflows or panics.
+- An order is refused exactly for the reasons under Shelves, in that order, with the number or limit at fault.
+- An order that's over the limit is refused before the search's tables are allocated. Counting its work allocates nothing.
 
 ## What's only tested
 - The wording of messages.
+- That a shelf's `totals()` uses a limit of 10,000,000 if you give none.
 - That nothing else takes a table's worth of memory before the limit refuses.
 - That a set of 10,000,000 remainders fits in memory. test/largest.stet makes one with each call that has a limit.
 - That an order at the default limit fits in memory. test/largest_order.stet packs each one in the table above, and gets quotes for two that can't be filled.
