@@ -245,6 +245,16 @@ test "the gaps are the model's" (sample: Sample) {
   expect Totals.of(sizes).gaps_between(0, horizon) == gaps
 }
 
+fn is_refused<E>(list: fn() -> List<Int> fails E) -> Bool {
+  _ = list() catch _ { return true }
+  false
+}
+
+test "endless gaps are refused when no limit is given" {
+  set = Totals.of([6, 9])
+  expect is_refused(() => set.gaps_between(1, largest))
+}
+
 test "two sizes with no shared factor follow Sylvester's formulas" {
   (a, b) = each((2, 3), (10_007, 10_009), (1009, 1_000_000_000_000_000))
   expected = FiniteGaps { largest: a * b - a - b, count: (a - 1) * (b - 1) / 2 }
