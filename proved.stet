@@ -95,6 +95,11 @@ pub proof fn no_vast_set_is_built_unasked(sizes: [Int], a: Totals, b: Totals, sc
   claim if a.scaled(scale) returns scaled { scaled.remainder_count() <= a.remainder_count() }
 }
 
+// Nor is such a caller ever given a list of more than ten million gaps.
+pub proof fn no_vast_list_is_built_unasked(set: Totals, low: Int, high: Int) {
+  claim if set.gaps_between(low, high) returns gaps { gaps.size <= 10_000_000 }
+}
+
 // If some packs from a single line would do, the order is never turned away, and never costs more
 // than they do. This uses none of the terms in packings.stet, so it would catch a slip in those.
 pub proof fn one_line_is_never_cheaper(
