@@ -37,7 +37,7 @@ A set is stored as the smallest total for each remainder of its smallest size. B
 | `essential_sizes` | The sizes that can't be spared, in ascending order | a field |
 | `totals.redundant_sizes(sizes)` | The sizes that can be dropped, including repeats and 0 | m × k |
 | `gaps()` | `:finite` with the largest gap and their count, `:endless` with the shared factor, `:no_gaps` or `:no_packs` | m |
-| `gaps_between(low, high)` | The gaps in a range that includes both ends | the range, up to the largest gap |
+| `gaps_between(low, high, max_gaps = default_limit)` | The gaps in a range that includes both ends, in ascending order | the range, up to the largest gap |
 | `a.plus(b)` | Every sum of a total from each, which pools their packs | at most m × k |
 | `a.intersection(b)` | The totals that both have | m × (k + log total), for the result's m and k |
 | `a.scaled(n)` | Every total multiplied by n | m |
@@ -105,7 +105,7 @@ Refusals are a `ShelfProblem`. `Shelf.of` fails with `:negative_size`, `:negativ
 ## Limits
 A call that makes a set can fail with a `Problem`: a negative size or scale, `:too_many_remainders` if the set needs more than `max_remainders`, or `:too_large` if an essential size or the smallest total for some remainder doesn't fit in an Int.
 
-`of`, `redundant_sizes`, `plus` and `intersection` take `max_remainders`, which defaults to `totals.default_limit`, or 10,000,000. Exactly that many are allowed, and a set that needs more is refused before anything is built. An intersection first tries up to that many totals, to find its smallest. The limit belongs to the call, and a set doesn't remember it. `scaled` and the queries have none.
+`of`, `redundant_sizes`, `plus` and `intersection` take `max_remainders`, which defaults to `totals.default_limit`, or 10,000,000. Exactly that many are allowed, and a set that needs more is refused before anything is built. An intersection first tries up to that many totals, to find its smallest. The limit belongs to the call, and a set doesn't remember it. `scaled` has none, and nor does any query but `gaps_between`.
 
 ### Memory
 A set takes 8 bytes for each remainder and for each essential size. At the default limit, that's 80 MB if it has few essential sizes, and 160 MB if it has one for every remainder. Making it takes more for a while. With few essential sizes, `of` and `plus` take 90 MB, and `intersection` takes 330 MB. With ten million, `plus` takes 570 MB. Those figures leave out the sets that you pass in, and the copies that `of` and `redundant_sizes` make of your list of sizes.
@@ -124,14 +124,27 @@ test "a larger set has to be asked for" {
 
 **If you raise the limit, you take on the risk.** A set that doesn't fit in memory stops your program, with no `Problem` to catch. So can one that's `:too_large`, if it has billions of remainders, because it sometimes takes the table to find that out.
 
-No limit covers `gaps_between`, so keep its range small. A set with two remainders can have more gaps than fit in memory.
-
 ### Time
 Five sizes of about a million take about 10 ms. Three of a hundred million need a limit of at least the smallest of them, and take 3 s and 900 MB.
 
 Sets with very many essential sizes are slow, even within the default limit. An intersection can be far larger than its parts: that of [1000, 1001] and [1002, 1003] has 335,000 remainders and 167,833 essential sizes, and takes 7 s to make. With sizes twice as large, it takes minutes. Both are within the default, but that of [10_000, 10_001] and [10_002, 10_003] needs a limit of 33,350,000. A sum builds on the set with the smallest size, so adding a larger size to the first of those intersections takes 2 s, but adding one just below its smallest takes minutes.
 
 If the sizes come from someone you don't trust, pass a lower limit. Since k is at most m, that limits the time, but only to the square of the limit: sizes that are chosen to be slow take 0.2 s at a limit of 10,000, and 20 s at 100,000. At that rate, the default allows days.
+
+### Lists of gaps
+A set with two remainders can have more gaps than fit in memory. So `gaps_between` takes `max_gaps`, which defaults to 10,000,000, and exactly that many are allowed. A range with more is refused before its list is built, with a `GapsProblem` that names the limit. The range's width doesn't count, and one with no gaps is never refused.
+
+```stet
+import local/totals { Totals }
+
+test "endless gaps can't all be listed" {
+  expect Totals.of([6, 9, 20]).gaps_between(1, Int.max_value()).size == 22
+  expect Totals.of([6, 9]).gaps_between(1, Int.max_value()) fails :too_many_gaps(10_000_000)
+  expect Totals.of([6, 9]).gaps_between(1, 12, max_gaps: 8) fails :too_many_gaps(8)
+}
+```
+
+Each gap takes 8 bytes. If you raise `max_gaps`, you take on the risk of running out of memory, as you do for a set.
 
 ### Orders from a shelf
 To find an order's work, take only the usable lines, and count in units of the greatest factor that their sizes share, rounding the order up. The span is the order plus the largest size. If all those lines are unlimited, it's at most the square of the largest size, so vast orders stay cheap. The work is the span times the number of those lines.
@@ -159,7 +172,8 @@ These hold for every set, and every total that fits in an Int. fillable.stet def
 - The nearest totals can be filled, and nothing nearer can.
 - Sets with the same totals report the same essential sizes, however they were made. Those sizes fill every total in the set.
 - Dropping the redundant sizes leaves just one of each essential size. The redundant sizes come in the order that you gave them.
-- If the sizes share a factor, the gaps are reported as endless, with the greatest such factor. If a largest gap is reported, it can't be filled, everything above it can, and the count of gaps is right. `gaps_between` lists just the gaps in its range.
+- If the sizes share a factor, the gaps are reported as endless, with the greatest such factor. If a largest gap is reported, it can't be filled, everything above it can, and the count of gaps is right.
+- `gaps_between` lists just the gaps in its range, in order. It's refused exactly when there are some, and more than `max_gaps`, which is 10,000,000 if you leave it out. The refusal names the limit, and comes before the list is started. Counting the gaps allocates nothing.
 - A sum, an intersection or a scaled set has just the totals that it should, and `==` and `has_all` go by the totals alone.
 
 ### When a set is refused
@@ -188,6 +202,7 @@ These hold for every shelf, order, allowance and limit. packings.stet defines wh
 - That a shelf's `totals()` uses a limit of 10,000,000 if you give none.
 - That nothing else takes a table's worth of memory before the limit refuses.
 - That a set of 10,000,000 remainders fits in memory. test/largest.stet makes one with each call that has a limit.
+- That a list of 10,000,000 gaps fits in memory. test/largest_gaps.stet makes one.
 - That an order at the default limit fits in memory. test/largest_order.stet packs each one in the table above, and gets quotes for two that can't be filled.
 - That with `no_limit`, vast sizes which don't fit are refused before memory is taken for them, if there are two with any sums of them, if they rise in equal steps, or if they're close together. Others may not be.
 

@@ -11,9 +11,9 @@ pub spec fn can_fill(sizes: [Int], total: Int) -> Bool {
   can_fill(sizes[..sizes.size - 1], total) or (0 < size <= total and can_fill(sizes, total - size))
 }
 
-// Counts the totals from 1 to `last` that can't be filled.
-pub spec fn gaps_up_to(sizes: [Int], last: Int) -> Int {
-  range_list(1, last + 1).count(total => not can_fill(sizes, total))
+// Counts the totals from `first` to `last` that can't be filled.
+pub spec fn gap_count(sizes: [Int], first: Int, last: Int) -> Int {
+  range_list(first, last + 1).count(total => not can_fill(sizes, total))
 }
 
 pub proof fn sums_are_fillable(sizes: [Int], a: Int, b: Int) {

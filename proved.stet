@@ -100,6 +100,26 @@ pub proof fn no_vast_list_is_built_unasked(set: Totals, low: Int, high: Int) {
   claim if set.gaps_between(low, high) returns gaps { gaps.size <= 10_000_000 }
 }
 
+// Listing gaps with no limit given answers as it does with ten million.
+pub proof fn gaps_default(set: Totals, low: Int, high: Int) {
+  claim if set.gaps_between(low, high, 10_000_000) returns gaps {
+    set.gaps_between(low, high) == gaps
+  }
+
+  claim if set.gaps_between(low, high, 10_000_000) fails problem {
+    set.gaps_between(low, high) fails same and same == problem
+  }
+}
+
+// A range with no gaps is never refused, and nor is any range under `no_limit`.
+pub proof fn no_gaps_are_never_too_many(set: Totals, low: Int, high: Int, limit: Int) {
+  claim if every total in max(low, 1)..high + 1 { set.has(total) } {
+    set.gaps_between(low, high, limit) succeeds
+  }
+
+  claim set.gaps_between(low, high, no_limit) succeeds
+}
+
 // If some packs from a single line would do, the order is never turned away, and never costs more
 // than they do. This uses none of the terms in packings.stet, so it would catch a slip in those.
 pub proof fn one_line_is_never_cheaper(

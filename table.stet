@@ -3,9 +3,9 @@
 
 part proofs/table
 
-import ./essential { is_essential, splits }
+import ./essential { is_ascending, is_essential, splits }
 import ./fillable {
-  can_fill, gaps_up_to, lcm_divides, some_pack, is_scaled, multiples_are_fillable, one_more_size,
+  can_fill, gap_count, lcm_divides, some_pack, is_scaled, multiples_are_fillable, one_more_size,
   scaling, shares_factor, size_is_fillable, sums_are_fillable,
 }
 import ./mixes {
@@ -364,6 +364,46 @@ pub fn Table.missing_count(self) -> Int {
   }
 
   count
+}
+
+// Counts the gaps in a range that includes both ends. It takes a step for each remainder that the
+// range has, however wide that is.
+pub fn Table.count_gaps(self, first: Int, last: Int, sizes: ProofOnly<List<Int>>) -> Int {
+  proved require @is_for(sizes), 0 < first <= last
+  claim result == gap_count(sizes, first, last)
+  claim never allocates
+
+  proof totals_by_remainder(self, sizes, first, last)
+  var count = last - first + 1
+  if @factor == 0 { return count }
+
+  // Take away each remainder's totals, which are evenly spaced from its first in the range.
+  (low, high) = (first.ceil_div(@factor), last / @factor)
+  for step in 0..min(@least.size, high - low + 1) {
+    invariant count
+      == gap_count(sizes, first, last) + reached_in(@least, low + step, low + @least.size, high)
+
+    start = max(low + step, Int(@least[(low + step) % @least.size]))
+    if start <= high { count -= (high - start) / @least.size + 1 }
+  }
+
+  count
+}
+
+// Lists the gaps in a range that includes both ends.
+pub fn Table.list_gaps(self, first: Int, last: Int) -> List<Int> {
+  proved require 0 < first <= last
+  claim is_ascending(result)
+  claim every total: Int {
+    result.has(total) == (first <= total <= last and not @has(total))
+  }
+
+  var gaps = List<Int>()
+  for total in first..=last {
+    if not @has(total) { gaps.push(total) }
+  }
+
+  gaps
 }
 
 // It's 0 if there are no sizes.

@@ -15,7 +15,7 @@ import ./essential {
   redundant_among, scaled_is_essential, splits,
 }
 import ./fillable {
-  can_fill, covers, gaps_up_to, is_scaled, is_sum, pooling, multiples_are_fillable, some_pack,
+  can_fill, covers, gap_count, is_scaled, is_sum, pooling, multiples_are_fillable, some_pack,
   scaling, shares_factor, size_is_fillable, sums_are_fillable,
 }
 import ./line
@@ -31,7 +31,8 @@ import ./table {
 }
 
 // The default for `max_remainders`. A set takes eight bytes for each remainder of its smallest
-// size, so this allows a table of 80 MB. It's also the default for an order's `max_work`.
+// size, so this allows a table of 80 MB. It's also the default for `max_gaps`, and for an order's
+// `max_work`.
 pub const default_limit: Int = 10_000_000
 
 // Pass this as `max_remainders` to allow any set. One that doesn't fit in memory stops the program.
@@ -371,7 +372,7 @@ pub fn Totals.gaps(self) -> Gaps {
     }
   }
 
-  claim if result is :finite(gaps) { gaps.count == gaps_up_to(@essential_sizes, gaps.largest) }
+  claim if result is :finite(gaps) { gaps.count == gap_count(@essential_sizes, 1, gaps.largest) }
 
   claim if result is :endless(factor) {
     factor > 1 and every total: Int {
@@ -400,21 +401,54 @@ pub fn Totals.gaps(self) -> Gaps {
   }
 }
 
-// Lists the gaps from `low` to `high`, including both, in ascending order.
-pub fn Totals.gaps_between(self, low: Int, high: Int) -> List<Int> {
+// Why gaps weren't listed.
+pub type GapsProblem =
+  // The range has more gaps than this limit allows.
+  | too_many_gaps(Int)
+
+pub GapsProblem is Shown {
+  fn text(self) -> Text {
+    :too_many_gaps(limit) = self
+    "the range has more gaps than max_gaps ({limit})"
+  }
+}
+
+// Lists the gaps from `low` to `high`, including both, in ascending order. It's refused if there
+// are some, and more than `max_gaps`.
+pub fn Totals.gaps_between(self, low: Int, high: Int, max_gaps: Int = default_limit) -> List<Int>
+    fails GapsProblem {
   claim terminates
-  claim is_ascending(result)
-  claim every total: Int {
-    result.has(total) == (max(low, 1) <= total <= high and not @has(total))
+  claim if succeeds {
+    is_ascending(result) and every total: Int {
+      result.has(total) == (max(low, 1) <= total <= high and not @has(total))
+    }
   }
 
-  // Where the gaps end, a caller can ask for them all without waiting for the rest of the range.
+  spec count = gap_count(@essential_sizes, max(low, 1), high)
+  claim if count > 0 and count > max_gaps {
+    fails :too_many_gaps(limit) and limit == max_gaps
+  } else {
+    succeeds and result.size == count
+  }
+
+  // The limit refuses before a list is made.
+  claim if fails { Table.list_gaps never called }
+
+  // Where the gaps end, the rest of the range needs no work.
+  first = max(low, 1)
   last = if @table.factor == 1 { min(high, @table.last_missing()) } else { high }
-  var gaps = List<Int>()
-  for total in max(low, 1)..=last {
-    if not @has(total) { gaps.push(total) }
+  proof no_more_gaps(@essential_sizes, first, last, high)
+  if first > last { return [] }
+
+  // A range that's no wider than the limit needs no count.
+  allowed = max(max_gaps, 0)
+  if last - first >= allowed
+      and @table.count_gaps(first, last, proof_only(@essential_sizes)) > allowed {
+    fail :too_many_gaps(max_gaps)
   }
 
+  gaps = @table.list_gaps(first, last)
+  proof gaps_are_counted(@essential_sizes, gaps, first, last)
   gaps
 }
 

@@ -245,14 +245,60 @@ test "the gaps are the model's" (sample: Sample) {
   expect Totals.of(sizes).gaps_between(0, horizon) == gaps
 }
 
-fn is_refused<E>(list: fn() -> List<Int> fails E) -> Bool {
-  _ = list() catch _ { return true }
-  false
-}
-
 test "endless gaps are refused when no limit is given" {
   set = Totals.of([6, 9])
-  expect is_refused(() => set.gaps_between(1, largest))
+  expect set.gaps_between(1, each(14_999_999, largest)) fails :too_many_gaps(10_000_000)
+  expect Totals.of([]).gaps_between(1, largest) fails :too_many_gaps(10_000_000)
+}
+
+// Expects a limit of just these gaps to list them, and any lower one to be refused.
+fn expect_gaps(set: Totals, low: Int, high: Int, gaps: [Int]) {
+  expect set.gaps_between(low, high, max_gaps: gaps.size) == gaps
+  expect set.gaps_between(low, high, no_limit) == gaps
+  for limit in [gaps.size - 1, 0, -1, Int.min_value()] {
+    if gaps.is_empty() {
+      expect set.gaps_between(low, high, limit).is_empty()
+    } else {
+      expect set.gaps_between(low, high, limit) fails :too_many_gaps(named) and named == limit
+    }
+  }
+}
+
+test "the limit counts the gaps in a range, and not its width" {
+  expect_gaps(Totals.of([6, 9]), 1, 12, [1, 2, 3, 4, 5, 7, 8, 10, 11])
+  expect_gaps(Totals.of([6, 9]), largest - 4, largest, [largest - 3, largest - 2, largest])
+  expect_gaps(Totals.of([]), -5, 3, [1, 2, 3])
+
+  all = model.gaps(model.fillable([6, 9, 20]))
+  expect all.size == 22
+  expect_gaps(boxes(), Int.min_value(), largest, all)
+}
+
+test "no limit refuses a range with no gaps" {
+  expect_gaps(boxes(), 44, largest, [])
+  expect_gaps(boxes(), 38, 42, [])
+  expect_gaps(Totals.of([6, 9]), 6, 6, [])
+  expect_gaps(Totals.of([]), Int.min_value(), 0, [])
+  expect_gaps(Totals.of([]), largest, Int.min_value(), [])
+}
+
+test "any range allows just the gaps that the model has" (sample: Sample, low: i8, width: u8) {
+  high = Int(low) + width
+  gaps = model.gaps(model.fillable(sample.sizes())).filter(gap => low <= gap <= high)
+  expect_gaps(Totals.of(sample.sizes()), low, high, gaps)
+}
+
+test "so does a range that ends at the largest Int" (sample: Sample, huge: HugeSize, width: u8) {
+  set = Totals.of(sample.sizes() + [huge.size()]) catch :too_large { Totals.of(sample.sizes()) }
+  totals = List.filled_by(Int(width) + 1, at => largest - width + at)
+  expect_gaps(set, largest - width, largest, totals.filter(total => not set.has(total)))
+}
+
+test "a vast count of gaps is refused at once, whatever the limit" {
+  size = 1_000_000_000_000_000
+  count = largest - largest / size
+  expect Totals.of([size]).gaps_between(1, largest, count - 1) fails :too_many_gaps(_)
+  expect Totals.of([2, largest]).gaps_between(1, largest, largest / 2 - 1) fails :too_many_gaps(_)
 }
 
 test "two sizes with no shared factor follow Sylvester's formulas" {
@@ -553,4 +599,5 @@ test "problems say what was wrong" {
   expect "{Problem.too_large}" == "the set needs totals that don't fit in an Int"
   expect "{Problem.too_many_remainders(5)}"
     == "the set needs more remainders than max_remainders (5)"
+  expect "{GapsProblem.too_many_gaps(8)}" == "the range has more gaps than max_gaps (8)"
 }

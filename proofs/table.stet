@@ -364,7 +364,7 @@ spec fn missing_at(least: [Entry], remainder: Int, last: Int) -> Int {
 proof fn gaps_by_remainder(table: Table, sizes: [Int], last: Int) {
   require table.is_for(sizes), table.factor == 1, 0 <= last <= Int.max_value()
   decreases last
-  claim gaps_up_to(sizes, last)
+  claim gap_count(sizes, 1, last)
     == range_list(0, table.least.size).sum(r => missing_at(table.least, r, last))
 
   least = table.least
@@ -385,12 +385,68 @@ proof fn gaps_by_remainder(table: Table, sizes: [Int], last: Int) {
 
 pub proof fn missing_are_gaps(table: Table, sizes: [Int]) {
   require table.is_for(sizes), table.factor == 1, table.last_missing() >= 0
-  claim table.missing_count() == gaps_up_to(sizes, table.last_missing())
+  claim table.missing_count() == gap_count(sizes, 1, table.last_missing())
 
   least = table.least
   last = table.last_missing()
   gaps_by_remainder(table, sizes, last)
   prove every r in 0..least.size { missing_at(least, r, last) == least[r] / least.size }
+}
+
+// Counts the totals from `units` to `last` that are reached, and have the remainder of `units`.
+spec fn reached_from(least: [Entry], units: Int, last: Int) -> Int {
+  claim result >= 0
+
+  if least.is_empty() or units < 0 { return 0 }
+  start = max(units, Int(least[units % least.size]))
+  if start <= last { (last - start) / least.size + 1 } else { 0 }
+}
+
+// Adds up those counts, for each number of units from `low` to just below `end`.
+spec fn reached_in(least: [Entry], low: Int, end: Int, last: Int) -> Int {
+  claim result >= 0
+  claim if low > last { result == 0 }
+
+  range_list(low, end).sum(units => reached_from(least, units, last))
+}
+
+// Each total in a range is a gap, or is counted under just one remainder.
+proof fn totals_by_remainder(table: Table, sizes: [Int], first: Int, last: Int) {
+  require table.is_for(sizes), 0 < first <= last + 1, last <= Int.max_value()
+  decreases last + 1 - first
+
+  factor = max(table.factor, 1)
+  (least, low, high) = (table.least, first.ceil_div(factor), last / factor)
+
+  claim last - first + 1 - gap_count(sizes, first, last)
+    == if table.factor == 0 { 0 } else { reached_in(least, low, low + least.size, high) }
+
+  if first <= last {
+    totals_by_remainder(table, sizes, first + 1, last)
+    prove gap_count(sizes, first, last)
+      == gap_count(sizes, first + 1, last) + if table.has(first) { 0 } else { 1 }
+    prove (first + 1).ceil_div(factor) == low + if first % factor == 0 { 1 } else { 0 }
+    if table.factor > 0 and first % factor == 0 {
+      prove low == first / factor and low <= high
+      one_lap_on(least, low, high)
+      prove reached_in(least, low, low + least.size, high)
+          + reached_from(least, low + least.size, high)
+        == reached_in(least, low + 1, low + 1 + least.size, high) + reached_from(least, low, high)
+    }
+  } else {
+    prove low > high
+  }
+}
+
+// Starting one smallest pack later leaves out just the first total.
+proof fn one_lap_on(least: [Entry], units: Int, last: Int) {
+  require is_well_formed(least), every entry in least { entry < unreached }, 0 <= units <= last
+  claim reached_from(least, units, last) - reached_from(least, units + least.size, last)
+    == if is_reached(least, units) { 1 } else { 0 }
+
+  entry = least[units % least.size]
+  prove (units + least.size) % least.size == units % least.size
+  prove entry <= units or entry >= units + least.size
 }
 
 // A table's unit and smallest size are the ones that needs.stet defines.

@@ -94,3 +94,26 @@ proof fn nothing_more_comes_out(sizes: [Int], total: Int, size: Int, count: Int)
     sums_are_fillable(sizes, total - count * size - other, count * size)
   }
 }
+
+// The totals that can be filled at the end of a range don't change its count of gaps.
+proof fn no_more_gaps(sizes: [Int], first: Int, last: Int, high: Int) {
+  require last <= high, every total in max(first, last + 1)..high + 1 { can_fill(sizes, total) }
+  decreases high - last
+  claim gap_count(sizes, first, high) == gap_count(sizes, first, last)
+
+  if high > last { no_more_gaps(sizes, first, last, high - 1) }
+}
+
+// A list that has each gap in a range once, and nothing else, is as long as their count.
+proof fn gaps_are_counted(sizes: [Int], gaps: [Int], first: Int, last: Int) {
+  require is_ascending(gaps),
+    every gap in gaps { first <= gap <= last and not can_fill(sizes, gap) }
+  require every total in first..last + 1 { can_fill(sizes, total) or gaps.has(total) }
+  decreases max(last + 1 - first, 0)
+  claim gaps.size == gap_count(sizes, first, last)
+
+  if first <= last {
+    earlier = if can_fill(sizes, last) { gaps } else { gaps[..gaps.size - 1] }
+    gaps_are_counted(sizes, earlier, first, last - 1)
+  }
+}
