@@ -254,6 +254,19 @@ test "the default limit allows ten million units of work" {
   expect shelf.pack(3_333_281) fails :too_much_work(10_000_000)
 }
 
+fn five_large_packs(price: Int = 1000) -> Shelf {
+  Shelf.of([
+    Line { size: 250, price: 300 },
+    Line { size: 500, price: 550 },
+    Line { size: 1000, price, stock: 5 },
+  ])
+}
+
+test "a line with limited stock doesn't get a vast order refused" {
+  expect five_large_packs().pack(1_000_000_000).summary()
+    == "5 x 1000 + 1999990 x 500 for 1099999500"
+}
+
 test "no limit refuses an order of 0, or of more than the shelf holds" {
   max_work = each(0, -1)
   expect boxes().pack(0, 0, max_work).shipment().picks.is_empty()
