@@ -267,6 +267,18 @@ test "a line with limited stock doesn't get a vast order refused" {
     == "5 x 1000 + 1999990 x 500 for 1099999500"
 }
 
+test "any mix of stock needs just the model's work" (sample: SmallShelf, near: u8, far: Int) {
+  lines = sample.lines()
+  held = lines.sum(line => (line.stock else 0) * line.size)
+  never_runs_out = lines.any(line => line.size > 0 and line.stock is none)
+  for order in [Int(near), far, largest] {
+    if order > 0 and (never_runs_out or order <= held) {
+      shelf = Shelf.of(lines.map(line => Line { ..line, price: 0 }))
+      expect_work(shelf, order, shelf_model.work(lines, order))
+    }
+  }
+}
+
 test "no limit refuses an order of 0, or of more than the shelf holds" {
   max_work = each(0, -1)
   expect boxes().pack(0, 0, max_work).shipment().picks.is_empty()

@@ -66,3 +66,17 @@ fn lowest_cost(all: [Packing], total: Int) -> i128 {
   costs = all.filter(packing => packing.total == total).map(packing => packing.cost)
   costs.min() else panic("the total is filled")
 }
+
+// An order's work, for a shelf that has a usable line.
+pub fn work(lines: [Line], order: Int) -> Int {
+  usable = lines.filter(line => line.size > 0 and line.stock != 0)
+  factor = model.shared_factor(usable.map(line => line.size))
+  largest = usable.map(line => line.size / factor).max() else panic("no line is usable")
+  var span = i128(order.ceil_div(factor)) + largest
+  if usable.any(line => line.stock is none) {
+    span =
+      min(span, largest * largest + usable.sum(line => (line.stock else 0) * (line.size / factor)))
+  }
+
+  Int(span * usable.size)
+}

@@ -3,15 +3,17 @@
 
 import ./line { Line }
 import ./needs { shared_factor }
-import ./packings { has_no_limits }
 
 pub spec fn usable_sizes(lines: [Line]) -> [Int] {
   lines.filter(line => line.is_usable()).map(line => line.size)
 }
 
+pub spec fn never_runs_out(lines: [Line]) -> Bool {
+  any line in lines { line.is_usable() and line.stock is none }
+}
+
 pub spec fn holds_less_than(lines: [Line], order: Int) -> Bool {
-  (every line in lines { not line.is_usable() or line.stock is not none })
-    and limited_stock(lines) < order
+  not never_runs_out(lines) and limited_stock(lines) < order
 }
 
 // How much the lines with a limited stock hold.
@@ -30,7 +32,8 @@ pub spec fn work_of(lines: [Line], order: Int) -> Int {
   if factor == 0 { return 0 }
   largest = (sizes.max() else 0) / factor
   span = (order + factor - 1) / factor + largest
-  sizes.size * if has_no_limits(lines) { min(span, largest * largest) } else { span }
+  cap = largest * largest + limited_stock(lines) / factor
+  sizes.size * if never_runs_out(lines) { min(span, cap) } else { span }
 }
 
 pub spec fn is_too_much_work(lines: [Line], order: Int, limit: Int) -> Bool {
