@@ -24,6 +24,7 @@
 18. A cost that I'm quoted is what I pay when that total is then packed, with no allowance, from the same shelf.
 19. Nothing in stock fills exactly that total for less than I'm quoted.
 20. Listing gaps gives just the gaps in my range, in order. It's refused only when there are some, and more than `max_gaps`, which is 10,000,000 unless given. The refusal names that limit, and comes before the list is built.
+21. However the stock is mixed, I get the best packing or the true nearest totals, or a refusal with a true reason. If any usable line is unlimited, an order's span is at most the square of the largest size, plus all that the limited lines hold.
 
 ## Other rules
 - When nothing qualifies, each nearest total is quoted at the cost of its own best packing, which may use the whole stock. A total of 0 costs 0, and with no total above there's no cost above.

@@ -147,7 +147,7 @@ test "endless gaps can't all be listed" {
 Each gap takes 8 bytes. If you raise `max_gaps`, you take on the risk of running out of memory, as you do for a set.
 
 ### Orders from a shelf
-To find an order's work, take only the usable lines, and count in units of the greatest factor that their sizes share, rounding the order up. The span is the order plus the largest size. If all those lines are unlimited, it's at most the square of the largest size, so vast orders stay cheap. The work is the span times the number of those lines.
+To find an order's work, take only the usable lines, and count in units of the greatest factor that their sizes share, rounding the order up. The span is the order plus the largest size. If any of those lines is unlimited, it's at most the square of the largest size, plus all that the limited lines hold, so vast orders stay cheap. The work is the span times the number of those lines.
 
 Time and memory go by the work and the number of lines, however large the stocks or the allowance. These orders are just at the default `max_work` of 10,000,000. The figures are for a whole built program, including its shelf.
 

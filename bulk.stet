@@ -1,38 +1,40 @@
-// Keeps vast orders cheap when every usable line is unlimited. Nearly all of such an order is sure
-// to come from the line that's the best value, so only the rest needs a search.
+// Keeps vast orders cheap when some line is unlimited. Nearly all of such an order is sure to come
+// from the unlimited line that's the best value, so only the rest needs a search.
 //
-// Say that its size is n units. Among any n packs from other lines, some add up to a multiple of n,
-// and trading those for its packs gives a better packing. So the best has fewer than n other packs.
+// Say that its size is n units. Among any n packs from other unlimited lines, some add up to a
+// multiple of n, and trading those for its packs gives a better packing. So the best has fewer than
+// n of those, and at most all that the limited lines hold.
 
 part proofs/bulk
 
 import ./line { Line }
 import ./packings {
   Rival, adding_keeps_rank, adding_packs, are_neighbors, are_valid, better_is_transitive, cost_of,
-  count_is_within_total, has_no_limits, is_best, is_better, is_in_stock, is_lowest_cost, makes,
-  qualifies, stock_fills, total_of, with_more,
+  count_is_within_total, is_best, is_better, is_in_stock, is_lowest_cost, makes, qualifies,
+  stock_fills, total_of, with_more,
 }
 import ./search { Found, Nearest }
 import ./trades { can_trade, is_best_value, most_untraded, traded_up }
 import ./units { Units }
+import ./work { limited_stock, never_runs_out }
 
-pub fn is_unlimited(lines: [Line]) -> Bool {
-  claim result == has_no_limits(lines)
-
-  lines.all(line => line.stock is none or not line.is_usable())
+// The most of an order that's left for the search, in units.
+pub spec fn most_searched(units: Units, held: Int) -> Int {
+  units.largest * units.largest + held / units.factor
 }
 
-// Finds the best packing whose total is from a positive order to `most`.
-pub fn find(lines: [Line], units: Units, order: Int, most: Int) -> Found {
-  proved require are_valid(lines), has_no_limits(lines), any line in lines { line.is_usable() }
-  proved require units.are_for(lines), 0 < order <= most
-  proved require min(order.ceil_div(units.factor) + units.largest, units.largest * units.largest)
+// Finds the best packing whose total is from a positive order to `most`. `held` is what the limited
+// lines hold.
+pub fn find(lines: [Line], units: Units, held: Int, order: Int, most: Int) -> Found {
+  proved require are_valid(lines), never_runs_out(lines), units.are_for(lines)
+  proved require 0 <= held < order <= most, held == limited_stock(lines), held % units.factor == 0
+  proved require min(order.ceil_div(units.factor), most_searched(units, held)) + units.largest
     <= Int.max_value()
   claim result.is_right(lines, order, most)
 
   place = best_value(lines)
   size = lines[place].size
-  sure_count = max(order.ceil_div(size) - units.largest, 0)
+  sure_count = max((order - held).ceil_div(size) - units.largest, 0)
   set_aside = sure_count * size
   prove 0 <= set_aside < order
   prove is_sure(lines, units, place, sure_count, order) by {
@@ -40,11 +42,11 @@ pub fn find(lines: [Line], units: Units, order: Int, most: Int) -> Found {
   }
 
   prove (order - set_aside).ceil_div(units.factor) <= order.ceil_div(units.factor)
-  prove order - set_aside <= size * units.largest <= units.largest * units.largest * units.factor
-  prove (order - set_aside).ceil_div(units.factor) <= units.largest * units.largest
-
-  // If the square of the largest size fits in an Int, there's room for one more of that size.
-  prove units.largest <= 3_037_000_499 or units.largest * units.largest > Int.max_value()
+  prove order - held - set_aside
+    <= size * units.largest
+    <= units.largest * units.largest * units.factor
+  prove order - set_aside <= most_searched(units, held) * units.factor
+  prove (order - set_aside).ceil_div(units.factor) <= most_searched(units, held)
   match search.find(lines, units, order - set_aside, most - set_aside) {
     :best(rest) => {
       proof best_carries_over(lines, units, place, sure_count, order, most, rest)
@@ -78,17 +80,17 @@ pub fn find(lines: [Line], units: Units, order: Int, most: Int) -> Found {
   }
 }
 
-// Returns the place of the first usable line that no other is better value than.
+// Returns the place of the first unlimited line that no other such line is better value than.
 fn best_value(lines: [Line]) -> Int {
-  proved require are_valid(lines), any line in lines { line.is_usable() }
+  proved require are_valid(lines), never_runs_out(lines)
   claim is_best_value(lines, result)
 
   var best = 0
   for place, line in lines {
     invariant 0 <= best < lines.size and best <= place
     invariant every seen in 0..place {
-      if lines[seen].is_usable() {
-        lines[best].is_usable()
+      if lines[seen].is_unlimited() {
+        lines[best].is_unlimited()
           and if seen < best {
             is_better_value(lines[best], lines[seen])
           } else {
@@ -97,7 +99,8 @@ fn best_value(lines: [Line]) -> Int {
       }
     }
 
-    if line.is_usable() and (not lines[best].is_usable() or is_better_value(line, lines[best])) {
+    if line.is_unlimited()
+        and (not lines[best].is_unlimited() or is_better_value(line, lines[best])) {
       best = place
     }
   }

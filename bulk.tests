@@ -1,17 +1,21 @@
 import ./shelf_model { Few, SmallShelf }
 
-fn expect_same_as_search(lines: [Line], allowance: Int, last_order: Int) {
+// Tries each order that's up to this far beyond what the limited lines hold.
+fn expect_same_as_search(lines: [Line], allowance: Int, furthest: Int) {
   units = Units.of(lines)
-  for order in 1..=last_order {
+  held = lines.sum(line => (line.stock else 0) * line.size)
+  for order in held + 1..=held + furthest {
     most = order + allowance
-    expect find(lines, units, order, most) == search.find(lines, units, order, most)
+    expect find(lines, units, held, order, most) == search.find(lines, units, order, most)
   }
 }
 
 test "setting packs aside doesn't change what a search finds" (sample: SmallShelf, allowance: Few) {
-  lines =
-    sample.lines().map(line => if line.is_usable() { Line { ..line, stock: none } } else { line })
-  if lines.any(line => line.is_usable()) { expect_same_as_search(lines, allowance, 150) }
+  mixed = sample.lines()
+  unlimited = mixed.map(line => if line.is_usable() { Line { ..line, stock: none } } else { line })
+  for lines in [mixed, unlimited] {
+    if lines.any(line => line.is_unlimited()) { expect_same_as_search(lines, allowance, 150) }
+  }
 }
 
 test "nor does it for any three small sizes that are equally good value, or nearly so" {
@@ -24,6 +28,20 @@ test "nor does it for any three small sizes that are equally good value, or near
             1,
             90,
           )
+        }
+      }
+    }
+  }
+}
+
+test "nor if one of three is limited, whether it's worse value, as good or better" {
+  for a in 1..=5 {
+    for b in a..=5 {
+      for c in 1..=6 {
+        for extra in -1..=1 {
+          limited = Line { size: c, price: 3 * c + extra, stock: 4 }
+          lines = [a, b].map(size => Line { size, price: 3 * size }) + [limited]
+          expect_same_as_search(lines, 1, 50)
         }
       }
     }

@@ -14,6 +14,13 @@ pub fn Line.is_usable(self) -> Bool {
   @size != 0 and @stock != 0
 }
 
+// Whether it's usable, and can't run out.
+internal fn Line.is_unlimited(self) -> Bool {
+  claim result == (@size != 0 and @stock is none)
+
+  @is_usable() and @stock is none
+}
+
 // Returns the line that's left when some of its packs are taken.
 internal fn Line.less(self, count: Int) -> Line {
   proved require 0 <= count <= (@stock else count)

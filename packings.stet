@@ -13,12 +13,6 @@ pub spec fn are_valid(lines: [Line]) -> Bool {
   every line in lines { is_valid(line) }
 }
 
-pub spec fn has_no_limits(lines: [Line]) -> Bool {
-  every line in lines {
-    if line.is_usable() { line.stock is none }
-  }
-}
-
 // Any packing at all. `every counts: List<Int>` would stop at counts that fit in an Int.
 pub spec data Rival { counts: List<Int> }
 

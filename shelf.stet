@@ -2,21 +2,21 @@
 
 part proofs/shelf
 
-import ./bulk { is_unlimited }
+import ./bulk
 import ./fillable { can_fill }
 import ./line { Line }
 import ./needs { fits, is_over_limit, shared_factor }
 import ./packings {
-  Rival, adding_packs, are_neighbors, are_valid, comes_before, cost_of, has_no_limits, is_best,
-  is_in_stock, is_lowest_cost, is_valid, makes, no_packs_are_best, packing_fills, total_of,
-  with_more,
+  Rival, adding_packs, are_neighbors, are_valid, comes_before, cost_of, is_best, is_in_stock,
+  is_lowest_cost, is_valid, makes, no_packs_are_best, packing_fills, total_of, with_more,
 }
 import ./plan { Plan }
 import ./search { Nearest }
 import ./totals { Problem, Totals, default_limit }
 import ./units { Units }
 import ./work {
-  holds_less_than, is_too_much_work, limited_stock, limited_stock_cost, usable_sizes, work_of,
+  holds_less_than, is_too_much_work, limited_stock, limited_stock_cost, never_runs_out,
+  usable_sizes, work_of,
 }
 
 // Why a shelf couldn't be made, or an order was refused.
@@ -203,20 +203,23 @@ pub fn Shelf.pack(self, order: Int, allowance: Int = 0, max_work: Int = default_
     return :packed(@ship(counts))
   }
 
-  if whole_stock_below(@lines, order) is some((below, below_cost)) {
+  limited = limited_stock_below(@lines, order)
+  if limited is some((below, below_cost)) and not @lines.any(line => line.is_unlimited()) {
     proof whole_stock_is_nearest(@lines, order)
     proof whole_stock_has_one_cost(@lines, order)
     return :nothing_qualifies(Nearest { below, below_cost, above: none, above_cost: none })
   }
 
+  // If the limited lines fall short of the order, unlimited ones have to fill the rest.
+  held = limited.map(((total, _)) => total)
   units = Units.of(@lines)
-  if work_for(@lines, units, order) > max_work { fail :too_much_work(max_work) }
+  if work_for(@lines, units, held, order) > max_work { fail :too_much_work(max_work) }
 
+  proof limited_stock_is_in_units(@lines, units)
   most = order.saturating_add(allowance)
-  found = if is_unlimited(@lines) {
-    bulk.find(@lines, units, order, most)
-  } else {
-    search.find(@lines, units, order, most)
+  found = match held {
+    some(total) => bulk.find(@lines, units, total, order, most)
+    none => search.find(@lines, units, order, most)
   }
 
   match found {
@@ -228,10 +231,10 @@ pub fn Shelf.pack(self, order: Int, allowance: Int = 0, max_work: Int = default_
   }
 }
 
-// Returns how much the whole shelf holds, and its cost, if it holds less than a positive order.
-fn whole_stock_below(lines: [Line], order: Int) -> (Int, i128)? {
+// Returns how much the limited lines hold, and its cost, if that's less than a positive order.
+fn limited_stock_below(lines: [Line], order: Int) -> (Int, i128)? {
   proved require are_valid(lines), order > 0
-  claim (result is not none) == holds_less_than(lines, order)
+  claim (result is not none) == (limited_stock(lines) < order)
   claim if result is some((held, cost)) {
     held == limited_stock(lines) and cost == limited_stock_cost(lines)
   } else {
@@ -246,7 +249,7 @@ fn whole_stock_below(lines: [Line], order: Int) -> (Int, i128)? {
     invariant 0 <= cost <= held * Int.max_value() and cost == limited_stock_cost(lines[..at])
 
     if not line.is_usable() { continue }
-    stock = i128(try line.stock)
+    stock = i128(line.stock else continue)
     with_line = held + stock * line.size
     if with_line >= order { return none }
     prove stock <= stock * line.size and 0 <= stock * line.price <= stock * Int.max_value()
@@ -257,21 +260,38 @@ fn whole_stock_below(lines: [Line], order: Int) -> (Int, i128)? {
   (held, cost)
 }
 
-// The span of totals that an order's search covers, times the lines that it tries on each.
-fn work_for(lines: [Line], units: Units, order: Int) -> i128 {
+// The span of totals that an order's search covers, times the lines that it tries on each. `held`
+// is what the limited lines hold, if that's less than the order. Otherwise it can't cap the span.
+fn work_for(lines: [Line], units: Units, held: Int?, order: Int) -> i128 {
+  proved require are_valid(lines), units.are_for(lines), any line in lines { line.is_usable() }
   proved require order > 0, units.factor == shared_factor(usable_sizes(lines))
   proved require units.largest == (usable_sizes(lines).max() else 0) / units.factor
+  proved require match held {
+    some(total) => 0 <= total == limited_stock(lines) and never_runs_out(lines)
+    none => limited_stock(lines) >= order
+  }
+
   claim result == work_of(lines, order)
-  claim if any line in lines { line.is_usable() } {
-    result >= units.largest + order.ceil_div(units.factor)
-      or (has_no_limits(lines) and result >= units.largest * units.largest)
+
+  // If the work fits in an Int, so does the end of the search.
+  claim if result <= Int.max_value() {
+    order.ceil_div(units.factor) + units.largest <= Int.max_value()
+      or (held is some(total)
+        and bulk.most_searched(units, total) + units.largest <= Int.max_value())
   }
 
   claim never allocates
 
   largest = i128(units.largest)
-  whole_span = largest + order.ceil_div(units.factor)
-  span = if is_unlimited(lines) { min(whole_span, largest * largest) } else { whole_span }
+  var span = largest + order.ceil_div(units.factor)
+  if held is some(total) { span = min(span, largest * largest + total / units.factor) }
+
+  proof limited_stock_is_in_units(lines, units)
+  proof mixed_stock_takes_two_lines(lines)
+
+  // If the square of the largest size fits in an Int, there's room for one more of that size.
+  prove units.largest <= 3_037_000_499 or units.largest * units.largest > Int.max_value()
+  prove units.largest * units.largest >= units.largest
 
   // The span is below 2^64, so this can't overflow.
   span * lines.count(line => line.is_usable())

@@ -231,8 +231,12 @@ fn expect_work(shelf: Shelf, order: Int, work: Int) {
   expect shelf.pack(order, max_work: work - 1) fails :too_much_work(limit) and limit == work - 1
 }
 
-fn few_large_packs() -> Shelf {
-  Shelf.of([Line { size: 23 }, Line { size: 31 }, Line { size: 53, stock: 100 }])
+fn few_large_packs(small_stock: Int? = none) -> Shelf {
+  Shelf.of([
+    Line { size: 23, stock: small_stock },
+    Line { size: 31, stock: small_stock },
+    Line { size: 53, stock: 100 },
+  ])
 }
 
 test "with unlimited lines, the span stops at the square of the largest size" {
@@ -243,12 +247,14 @@ test "with unlimited lines, the span stops at the square of the largest size" {
 
 test "work counts usable lines alone, in their units, with the order rounded up" {
   unusable = [Line { size: 0, stock: 3 }, Line { size: 1001, stock: 0 }]
-  expect_work(Shelf.of([Line { size: 20 }, Line { size: 30, stock: 1 }] + unusable), 101, 2 * 14)
+  limited = Line { size: 30, stock: 1 }
+  expect_work(Shelf.of([Line { size: 20, stock: 9 }, limited] + unusable), 101, 2 * 14)
+  expect_work(Shelf.of([Line { size: 20 }, limited] + unusable), 101, 2 * 12)
   expect_work(Shelf.of([Line { size: 20 }, Line { size: 30 }] + unusable), 101, 2 * 9)
 }
 
 test "the default limit allows ten million units of work" {
-  shelf = few_large_packs()
+  shelf = few_large_packs(small_stock: 200_000)
   expect shelf.pack(500_000).summary() == "98 x 53 + 15960 x 31 + 2 x 23 for 0"
   expect shelf.pack(3_333_280).summary() == "100 x 53 + 107349 x 31 + 7 x 23 for 0"
   expect shelf.pack(3_333_281) fails :too_much_work(10_000_000)
@@ -265,6 +271,25 @@ fn five_large_packs(price: Int = 1000) -> Shelf {
 test "a line with limited stock doesn't get a vast order refused" {
   expect five_large_packs().pack(1_000_000_000).summary()
     == "5 x 1000 + 1999990 x 500 for 1099999500"
+  expect five_large_packs(price: 1200).pack(1_000_000_000).summary()
+    == "2000000 x 500 for 1100000000"
+  expect five_large_packs().pack(1_000_000_001).quotes()
+    == "1000000000 for 1099999500 and 1000000250 for 1099999800"
+
+  expect few_large_packs().pack(3_333_281).summary() == "100 x 53 + 107352 x 31 + 3 x 23 for 0"
+  expect few_large_packs().pack(1_000_000_000_000_000_000).summary()
+    == "99 x 53 + 32258064516128863 x 31 for 0"
+}
+
+test "with mixed stock, the span stops at that square plus what the limited lines hold" {
+  expect_work(five_large_packs(), 1_000_000_000, 108)
+  expect_work(few_large_packs(), 1_000_000_000_000_000_000, 24_327)
+  expect_work(few_large_packs(), 6000, 3 * 6053)
+
+  vast_stock = Line { size: largest, stock: largest }
+  expect Shelf.of([Line { size: 1 }, vast_stock, vast_stock, vast_stock])
+    .pack(5) fails :too_much_work(_)
+  expect_work(Shelf.of([Line { size: 1 }, Line { size: 2, stock: largest }]), 5, 2 * 7)
 }
 
 test "any mix of stock needs just the model's work" (sample: SmallShelf, near: u8, far: Int) {
@@ -293,7 +318,9 @@ test "the limit comes after a negative number, and before the cost" {
 }
 
 test "work that doesn't fit in an Int is over every limit" {
-  expect few_large_packs().pack(largest, max_work: largest) fails :too_much_work(largest)
+  expect few_large_packs(largest).pack(largest, max_work: largest) fails :too_much_work(largest)
+  mixed = Shelf.of([Line { size: 2 }, Line { size: 3, stock: each(largest / 4, largest) }])
+  expect mixed.pack(largest, max_work: largest) fails :too_much_work(largest)
   expect sized([1, largest]).pack(largest, max_work: largest) fails :too_much_work(largest)
 }
 

@@ -1,17 +1,19 @@
-// Why a large packing from unlimited lines can trade most of its packs for those that are the best
+// Why a large packing can trade most of its packs for those of the unlimited line that's the best
 // value, and only get better. Nothing here is compiled.
 
 import ./line { Line }
 import ./packings {
-  Rival, adding_packs, are_valid, comes_before, cost_of, has_no_limits, is_better, is_in_stock,
-  makes, some_place, sums_are_not_negative, total_is_in_units, total_of, wins_tie, with_more,
+  Rival, adding_packs, are_valid, comes_before, cost_of, is_better, is_in_stock, makes, some_place,
+  sums_are_not_negative, total_is_in_units, total_of, wins_tie, with_more,
 }
 import ./units { Units }
+import ./work { limited_stock }
 
-// Every other usable line costs more for its size, or costs the same and loses ties.
+// The line is unlimited, and every other that is costs more for its size, or costs the same and
+// loses ties.
 pub spec fn is_best_value(lines: [Line], best: Int) -> Bool {
-  0 <= best < lines.size and lines[best].is_usable() and every place, line in lines {
-    if line.is_usable() and place != best {
+  0 <= best < lines.size and lines[best].is_unlimited() and every place, line in lines {
+    if line.is_unlimited() and place != best {
       markup(line, lines[best]) > 0
         or (markup(line, lines[best]) == 0 and comes_before(lines, best, place))
     }
@@ -24,7 +26,7 @@ pub spec fn markup(line: Line, other: Line) -> Int {
 }
 
 pub spec fn can_trade(lines: [Line], units: Units, best: Int) -> Bool {
-  are_valid(lines) and has_no_limits(lines) and units.are_for(lines) and is_best_value(lines, best)
+  are_valid(lines) and units.are_for(lines) and is_best_value(lines, best)
 }
 
 spec fn is_part(part: [Int], whole: [Int]) -> Bool {
@@ -125,9 +127,38 @@ proof fn packs_hold_at_most(lines: [Line], counts: [Int], size: Int) {
   sum_le(places, at => counts[at] * lines[at].size, at => size * counts[at])
 }
 
+// These packs all come from unlimited lines, other than the best value.
+spec fn are_others(lines: [Line], best: Int, counts: [Int]) -> Bool {
+  is_in_stock(lines, counts) and every place, count in counts {
+    count == 0 or (place != best and lines[place].is_unlimited())
+  }
+}
+
+// Returns those of a packing's packs. The rest are the best value, or within the limited stock.
+spec fn others_in(lines: [Line], best: Int, counts: [Int]) -> [Int] {
+  opaque
+
+  require are_valid(lines), is_best_value(lines, best), is_in_stock(lines, counts)
+  claim are_others(lines, best, result) and is_part(result, counts)
+  claim total_of(lines, counts)
+    <= total_of(lines, result) + counts[best] * lines[best].size + limited_stock(lines)
+
+  places = range_list(0, lines.size)
+  unlimited = places.map(at => if lines[at].is_unlimited() { counts[at] } else { 0 })
+  limited = without_part(lines, counts, unlimited)
+  proof sum_le(
+    places,
+    at => limited[at] * lines[at].size,
+    at => (lines[at].stock else 0) * lines[at].size,
+  )
+  prove total_of(lines, limited) <= limited_stock(lines)
+  proof adding_packs(lines, unlimited, best, -counts[best])
+  with_more(unlimited, best, -counts[best])
+}
+
 // Other packs cost at least what the best value does, and only as little if they all lose ties.
 proof fn other_packs_cost_more(lines: [Line], best: Int, counts: [Int]) {
-  require is_best_value(lines, best), is_in_stock(lines, counts), counts[best] == 0
+  require is_best_value(lines, best), are_others(lines, best, counts)
   decreases counts.sum()
 
   extra = cost_of(lines, counts) * lines[best].size - total_of(lines, counts) * lines[best].price
@@ -147,14 +178,9 @@ proof fn other_packs_cost_more(lines: [Line], best: Int, counts: [Int]) {
 spec fn traded(lines: [Line], best: Int, counts: [Int], part: [Int], count: Int) -> [Int] {
   opaque
 
-  require are_valid(lines),
-    has_no_limits(lines),
-    is_best_value(lines, best),
-    is_in_stock(lines, counts)
-  require is_part(part, counts),
-    part[best] == 0,
-    count > 0,
-    total_of(lines, part) == count * lines[best].size
+  require are_valid(lines), is_best_value(lines, best), is_in_stock(lines, counts)
+  require is_part(part, counts), are_others(lines, best, part)
+  require count > 0, total_of(lines, part) == count * lines[best].size
   claim makes(lines, result, total_of(lines, counts)) and result[best] > counts[best]
   claim is_better(lines, result, counts)
 
@@ -171,11 +197,12 @@ spec fn traded(lines: [Line], best: Int, counts: [Int], part: [Int], count: Int)
   with_more(kept, best, count)
 }
 
-// The most that a packing's other packs can hold, if there are too few to be sure of a trade.
+// The most that a packing can hold beside the best value, if it has too few other packs to be sure
+// of a trade.
 pub spec fn most_untraded(lines: [Line], units: Units, best: Int) -> Int {
   require 0 <= best < lines.size
 
-  (lines[best].size - units.factor) * units.largest
+  (lines[best].size - units.factor) * units.largest + limited_stock(lines)
 }
 
 // Trades until a packing has at least this count of the best value.
@@ -193,8 +220,7 @@ pub spec fn traded_up(lines: [Line], units: Units, best: Int, counts: [Int], cou
   size = lines[best].size
   n = size / units.factor
   prove n * units.factor == size
-  others = with_more(counts, best, -counts[best])
-  proof adding_packs(lines, counts, best, -counts[best])
+  others = others_in(lines, best, counts)
   proof packs_hold_at_most(lines, others, units.largest * units.factor)
   prove total_of(lines, others) > (n - 1) * (units.largest * units.factor)
   proof scaling_keeps_order(others.sum(), n, units.largest * units.factor)

@@ -64,7 +64,7 @@ proof fn best_carries_over(
 }
 
 proof fn more_packs_fill(lines: [Line], place: Int, count: Int, total: Int) {
-  require has_no_limits(lines), 0 <= place < lines.size, lines[place].is_usable(), are_valid(lines)
+  require 0 <= place < lines.size, lines[place].is_unlimited(), are_valid(lines)
   require count >= 0, stock_fills(lines, total)
   claim stock_fills(lines, total + count * lines[place].size)
 

@@ -39,3 +39,24 @@ proof fn whole_stock_has_one_cost(lines: [Line], order: Int) {
     }
   }
 }
+
+proof fn limited_stock_is_in_units(lines: [Line], units: Units) {
+  require are_valid(lines), units.are_for(lines)
+  claim limited_stock(lines) % units.factor == 0
+
+  sum_scaled(
+    lines,
+    units.factor,
+    line => (line.stock else 0) * (line.size / units.factor),
+    line => (line.stock else 0) * line.size,
+  )
+}
+
+proof fn mixed_stock_takes_two_lines(lines: [Line]) {
+  require are_valid(lines)
+  decreases lines.size
+  claim lines.count(line => line.is_usable())
+    >= (if never_runs_out(lines) { 1 } else { 0 }) + (if limited_stock(lines) > 0 { 1 } else { 0 })
+
+  if lines.size > 0 { mixed_stock_takes_two_lines(lines[..lines.size - 1]) }
+}

@@ -40,6 +40,9 @@ fn main() {
   unlimited = Shelf.of(List.filled_by(10, at => Line { size: 991 + at, price: 1 }))
   check("a vast order", unlimited, order: 1_000_000_000_000_000_001, cost: 1_000_000_000_000_001)
 
+  mixed = Shelf.of([Line { size: 1, price: 3 }, Line { size: 2, price: 1, stock: 2_499_998 }])
+  check("mixed stock", mixed, order: 1_000_000_000, cost: 2_987_500_010)
+
   repeats = Shelf.of(List.filled_by(default_limit, at => Line { size: 1, price: 9 - at % 7 }))
   check("ten million lines", repeats, order: 1_000_000_000, cost: 3_000_000_000)
 }
