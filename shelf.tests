@@ -1,3 +1,4 @@
+import json
 import ./shelf_model { Few, SmallOrder, SmallShelf }
 
 const largest = Int.max_value()
@@ -386,6 +387,13 @@ test "a quote needs no more work than its order" {
   shelf = boxes([5, 2, 2])
   expect shelf.pack(60, max_work: 240).quotes() == "59 for 3550 and 61 for 3350"
   expect shelf.pack(61, max_work: 240) fails :too_much_work(240)
+}
+
+test "a quote is written as a cost is" {
+  shelf = Shelf.of([Line { size: 6, price: 4000 }])
+  :nothing_qualifies(nearest) = shelf.pack(7) else panic("7 can't be filled")
+  expect json.encode(shelf.pack(6).shipment().cost) == "4000"
+  expect json.encode(nearest.below_cost) == "4000" and json.encode(nearest.above_cost) == "8000"
 }
 
 test "a cost that doesn't fit in an Int is quoted exactly" {
