@@ -421,3 +421,26 @@ test "a quote is what's paid for that total" (sample: SmallShelf, under: SmallOr
     expect nearest.above.map(total => i128(shelf.pack(total).shipment().cost)) == nearest.above_cost
   }
 }
+
+// What's paid for exactly this total, or none if it's too dear to pack.
+fn paid_for(shelf: Shelf, total: Int) -> Int? {
+  answer = shelf.pack(total) catch :cost_too_large { return none }
+  answer.shipment().cost
+}
+
+test "at any price, a quote is written just as what's paid is" (
+  sample: SmallShelf,
+  under: SmallOrder,
+  far: Few,
+) {
+  order = under + 100 * far
+  for scale in [1, largest / 200, largest / 20, largest / 5] {
+    shelf = Shelf.of(sample.lines().map(line => Line { ..line, price: line.price * scale }))
+    answer = shelf.pack(order) catch :cost_too_large { continue }
+    :nothing_qualifies(nearest) = answer else continue
+    expect json.encode(nearest.below_cost) == json.encode(paid_for(shelf, nearest.below))
+    if nearest.above is some(above) {
+      expect json.encode(nearest.above_cost) == json.encode(paid_for(shelf, above))
+    }
+  }
+}
