@@ -93,9 +93,11 @@ A packing qualifies if it's within every line's stock, and its total is from the
 
 A `Shipment` has a `Pick` for each line that it uses, in that order, whose `place` counts from 0. It also has the `total`, the `cost` and the shelf that's `left`, where every line keeps its place and unlimited stock stays unlimited.
 
-`Nearest` has the nearest total `below` the order that the stock can fill, which may be 0, and the nearest `above`, or none. `below_cost` and `above_cost` are the costs of the best packings of exactly those totals. They're alternatives, so each may use the whole stock, and nothing is taken from the shelf. With no total above, `above_cost` is none.
+`Nearest` has the nearest total `below` the order that the stock can fill, which may be 0, and the nearest `above`, or none. `below_cost` and `above_cost` are the costs of the best packings of exactly those totals. They're alternatives, so each may use the whole stock, and nothing is taken from the shelf.
 
-A quote adds nothing to an order's work, and never gets it refused. The costs are i128s, so they're exact even if they don't fit in an Int. Packing a quoted total is an order of its own, and can be refused for such a cost, or for its work.
+A quote is an `Int?`, whose figure is an Int just as a shipment's `cost` is. If a total's cost doesn't fit in an Int, it's too dear to pack: its quote is none, and `is_below_too_dear()` or `is_above_too_dear()` is true. It's still the nearest total, and the other quote stands. With no total above, `above` and `above_cost` are both none, and `is_above_too_dear()` is false.
+
+A quote adds nothing to an order's work, and never gets it refused. Packing a quoted total is an order of its own, and can be refused for its work.
 
 Refusals are a `ShelfProblem`. `Shelf.of` fails with `:negative_size`, `:negative_price` or `:negative_stock`, checked in that order, for the first line at fault. `pack` fails with the first of these that applies:
 - `:negative_order`, or else `:negative_allowance`.
@@ -192,13 +194,13 @@ These hold for every shelf, order, allowance and limit. packings.stet defines wh
 - What's packed and what's left add up to what was there. Every line keeps its place, size and price, and unlimited stock stays unlimited.
 - No qualifying packing is better than the one you get, going by the four rules under Shelves, in order.
 - You're told that nothing qualifies only when that's so. The stock can fill the nearest totals, and nothing between them. If no total is given above, the stock fills no larger total that fits in an Int.
-- Something in stock fills each nearest total at the cost that's quoted, and nothing fills exactly that total for less. There's a cost above exactly when there's a total above.
-- Packing a quoted total from the same shelf, with no allowance, costs just what was quoted. It can only be refused for its work, or because the quote doesn't fit in an Int.
+- If a nearest total is quoted a figure, something in stock fills it at that cost, and nothing fills exactly that total for less. It has no figure, and is called too dear, exactly when its lowest cost doesn't fit in an Int. With no total above, there's no figure above, and nothing above is called too dear.
+- Packing a quoted total from the same shelf, with no allowance, costs just what was quoted, and can only be refused for its work. A total that's too dear is always refused, for its cost or its work.
 - An order is refused exactly for the reasons under Shelves, in that order, with the number or limit at fault.
 - An order that's over the limit is refused before the search's tables are allocated. Counting its work allocates nothing.
 
 ## What's only tested
-- The wording of messages.
+- The wording of messages, and that a quote goes into JSON as a cost does.
 - That a shelf's `totals()` uses a limit of 10,000,000 if you give none.
 - That nothing else takes a table's worth of memory before the limit refuses.
 - That a set of 10,000,000 remainders fits in memory. test/largest.stet makes one with each call that has a limit.

@@ -10,8 +10,8 @@ part proofs/bulk
 import ./line { Line }
 import ./packings {
   Rival, adding_keeps_rank, adding_packs, are_neighbors, are_valid, better_is_transitive, cost_of,
-  count_is_within_total, is_best, is_better, is_in_stock, is_lowest_cost, makes, qualifies,
-  stock_fills, total_of, with_more,
+  count_is_within_total, is_best, is_better, is_in_stock, is_lowest_cost, is_true_quote, makes,
+  qualifies, stock_fills, sums_are_not_negative, total_of, with_more,
 }
 import ./search { Found, Nearest }
 import ./trades { can_trade, is_best_value, most_untraded, traded_up }
@@ -56,28 +56,33 @@ pub fn find(lines: [Line], units: Units, held: Int, order: Int, most: Int) -> Fo
       :best(counts)
     }
     :nearest(rest) => {
-      sure_cost = i128(sure_count) * lines[place].price
+      price = lines[place].price
       above = rest.above?.checked_add(set_aside)
       nearest = Nearest {
         below: rest.below + set_aside,
-        below_cost: rest.below_cost + sure_cost,
+        below_cost: with_packs(rest.below_cost, sure_count, price),
         above,
         above_cost: if above is none {
           none
         } else {
-          rest.above_cost.map(cost => cost + sure_cost)
+          with_packs(rest.above_cost, sure_count, price)
         },
       }
 
       proof neighbors_carry_over(lines, units, place, sure_count, order, rest, nearest)
-      proof cost_carries_over(lines, units, place, sure_count, order, rest.below, rest.below_cost)
-      proof if rest.above is some(total) and rest.above_cost is some(cost) {
-        cost_carries_over(lines, units, place, sure_count, order, total, cost)
+      proof quote_carries_over(lines, units, place, sure_count, order, rest.below, rest.below_cost)
+      proof if rest.above is some(total) {
+        quote_carries_over(lines, units, place, sure_count, order, total, rest.above_cost)
       }
 
       :nearest(nearest)
     }
   }
+}
+
+// Adds some packs to a quote. It's none if that's too dear, as it is if the quote already was.
+fn with_packs(quote: Int?, count: Int, price: Int) -> Int? {
+  Int.of(i128(count) * price + try quote)
 }
 
 // Returns the place of the first unlimited line that no other such line is better value than.

@@ -101,3 +101,13 @@ pub spec fn is_lowest_cost(lines: [Line], total: Int, cost: Int) -> Bool {
       if makes(lines, rival.counts, total) { cost_of(lines, rival.counts) >= cost }
     }
 }
+
+// The quote is this total's lowest cost. With no figure, nothing fills it for a cost that fits.
+pub spec fn is_true_quote(lines: [Line], total: Int, quote: Int?) -> Bool {
+  match quote {
+    some(cost) => is_lowest_cost(lines, total, cost)
+    none => every rival: Rival {
+      if makes(lines, rival.counts, total) { cost_of(lines, rival.counts) > Int.max_value() }
+    }
+  }
+}

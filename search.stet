@@ -4,17 +4,22 @@ part proofs/search
 
 import ./line { Line }
 import ./packings {
-  Rival, are_neighbors, are_valid, cost_of, is_best, is_better, is_in_stock, is_lowest_cost, makes,
-  qualifies, sums_are_not_negative, total_is_in_units, total_of, trimmed,
+  Rival, are_neighbors, are_valid, cost_of, is_best, is_better, is_in_stock, is_lowest_cost,
+  is_true_quote, makes, qualifies, sums_are_not_negative, total_is_in_units, total_of, trimmed,
 }
 import ./plan { Plan, is_best_of_total }
-import ./scores { Score, unfilled }
+import ./scores { Score }
 import ./units { Units }
 
 // The nearest totals on each side of an order that the stock can fill. There may be no Int above.
-// Each cost is that of the best packing of exactly that total. It's exact, even if it doesn't fit
-// in an Int, since a total that's too dear to pack is still the nearest.
-pub data Nearest { below: Int, below_cost: i128, above: Int?, above_cost: i128? }
+// Each cost is that of the best packing of exactly that total. A total whose cost doesn't fit in an
+// Int is still the nearest, but it's too dear to pack, and its cost is none.
+pub data Nearest { below: Int, below_cost: Int?, above: Int?, above_cost: Int? }
+
+pub fn Nearest.is_below_too_dear(self) -> Bool { @below_cost is none }
+
+// It's false if there's no total above.
+pub fn Nearest.is_above_too_dear(self) -> Bool { @above is not none and @above_cost is none }
 
 // The best packing has a count for each line of the shelf.
 pub type Found = best(List<Int>) | nearest(Nearest)
@@ -24,10 +29,11 @@ pub spec fn Nearest.is_right(self, lines: [Line], order: Int, most: Int) -> Bool
   @below < order and (@above else (most + 1)) > most and are_neighbors(lines, @below, @above)
 }
 
-// Each total has its lowest cost, and there's only a cost above if there's a total above.
+// Each total has its lowest cost if that fits, and there's only a cost above if there's a total
+// above.
 pub spec fn Nearest.has_true_costs(self, lines: [Line]) -> Bool {
-  is_lowest_cost(lines, @below, @below_cost) and match @above {
-    some(above) => @above_cost is some(cost) and is_lowest_cost(lines, above, cost)
+  is_true_quote(lines, @below, @below_cost) and match @above {
+    some(above) => is_true_quote(lines, above, @above_cost)
     none => @above_cost is none
   }
 }
@@ -45,11 +51,6 @@ pub fn find(lines: [Line], units: Units, order: Int, most: Int) -> Found {
   proved require order.ceil_div(units.factor) + units.largest <= Int.max_value()
   claim result.is_right(lines, order, most)
 
-  // This leaves room to add the cost of more packs.
-  claim if result is :nearest(nearest) {
-    nearest.below_cost < unfilled and (nearest.above_cost else 0) < unfilled
-  }
-
   first = order.ceil_div(units.factor)
 
   // A packing that's a whole pack over the order would be better without that pack.
@@ -64,14 +65,18 @@ pub fn find(lines: [Line], units: Units, order: Int, most: Int) -> Found {
     else panic("0 is always filled")
   next = first_filled(plan.scores, first)
   proof gap_is_real(plan, lines, units, order, below, next else end)
-  proof score_is_lowest_cost(plan, lines, units.factor, below)
-  proof if next is some(total) { score_is_lowest_cost(plan, lines, units.factor, total) }
+  proof score_is_true_quote(plan, lines, units.factor, below)
+  proof if next is some(total) { score_is_true_quote(plan, lines, units.factor, total) }
   above = next?.checked_mul(units.factor)
   :nearest(Nearest {
     below: below * units.factor,
-    below_cost: plan.scores[below].cost,
+    below_cost: Int.of(plan.scores[below].cost),
     above,
-    above_cost: above.map(total => plan.scores[total / units.factor].cost),
+    above_cost: if above is some(total) {
+      Int.of(plan.scores[total / units.factor].cost)
+    } else {
+      none
+    },
   })
 }
 

@@ -174,7 +174,7 @@ pub fn Shelf.pack(self, order: Int, allowance: Int = 0, max_work: Int = default_
     nearest.is_right(@lines, order, highest)
   }
 
-  // Each is quoted at the lowest cost of exactly that total.
+  // Each is quoted at the lowest cost of exactly that total, unless that doesn't fit in an Int.
   claim if succeeds and result is :nothing_qualifies(nearest) { nearest.has_true_costs(@lines) }
 
   // These are the only reasons for a refusal, in this order.
@@ -204,10 +204,15 @@ pub fn Shelf.pack(self, order: Int, allowance: Int = 0, max_work: Int = default_
   }
 
   limited = limited_stock_below(@lines, order)
-  if limited is some((below, below_cost)) and not @lines.any(line => line.is_unlimited()) {
+  if limited is some((below, cost)) and not @lines.any(line => line.is_unlimited()) {
     proof whole_stock_is_nearest(@lines, order)
     proof whole_stock_has_one_cost(@lines, order)
-    return :nothing_qualifies(Nearest { below, below_cost, above: none, above_cost: none })
+    return :nothing_qualifies(Nearest {
+      below,
+      below_cost: Int.of(cost),
+      above: none,
+      above_cost: none,
+    })
   }
 
   // If the limited lines fall short of the order, unlimited ones have to fill the rest.

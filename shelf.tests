@@ -328,12 +328,18 @@ test "work that doesn't fit in an Int is over every limit" {
 // The nearest totals and their costs, in the ticket's words.
 fn Answer.quotes(self) -> Text {
   :nothing_qualifies(nearest) = self else panic("it was packed")
-  below = "{nearest.below} for {nearest.below_cost}"
-  match (nearest.above, nearest.above_cost) {
-    (some(above), some(cost)) => "{below} and {above} for {cost}"
-    (none, none) => below
-    else => panic("a total above and its cost go together")
+  below = quoted(nearest.below, nearest.below_cost, nearest.is_below_too_dear())
+  if nearest.above is some(above) {
+    return "{below} and {quoted(above, nearest.above_cost, nearest.is_above_too_dear())}"
   }
+
+  expect nearest.above_cost is none and not nearest.is_above_too_dear()
+  below
+}
+
+fn quoted(total: Int, cost: Int?, is_too_dear: Bool) -> Text {
+  expect is_too_dear == (cost is none)
+  if cost is some(figure) { "{total} for {figure}" } else { "{total} too dear" }
 }
 
 test "each nearest total is quoted at the cost of its best packing" {
@@ -394,21 +400,39 @@ test "a quote is written as a cost is" {
   :nothing_qualifies(nearest) = shelf.pack(7) else panic("7 can't be filled")
   expect json.encode(shelf.pack(6).shipment().cost) == "4000"
   expect json.encode(nearest.below_cost) == "4000" and json.encode(nearest.above_cost) == "8000"
+  expect nearest.below == 6 and nearest.above == 12 and nearest.below_cost?.with_commas() == "4,000"
 }
 
-test "a cost that doesn't fit in an Int is quoted exactly" {
-  dear = i128(largest)
+test "a total whose cost doesn't fit in an Int is too dear, and the other quote stands" {
   shelf = Shelf.of([Line { size: 2, price: largest, stock: each(none, 9) }])
-  expect shelf.pack(3).quotes() == "2 for {dear} and 4 for {2 * dear}"
+  expect shelf.pack(3).quotes() == "2 for {largest} and 4 too dear"
+  expect shelf.pack(5).quotes() == "4 too dear and 6 too dear"
   expect shelf.pack(4) fails :cost_too_large
 
+  cheaper_above = Shelf.of(shelf.lines + [Line { size: 6, price: 7 }])
+  expect cheaper_above.pack(5).quotes() == "4 too dear and 6 for 7"
+}
+
+test "the whole stock can be too dear, with no total above" {
+  expect Shelf.of([Line { size: 2, price: largest, stock: 2 }]).pack(5).quotes() == "4 too dear"
+  expect Shelf.of([Line { size: 2, price: largest, stock: 1 }]).pack(5).quotes()
+    == "2 for {largest}"
+
   dearest = Shelf.of([Line { size: 1, price: largest, stock: largest - 1 }])
-  expect dearest.pack(largest).quotes() == "{largest - 1} for {(dear - 1) * dear}"
+  expect dearest.pack(largest).quotes() == "{largest - 1} too dear"
+}
+
+test "a vast order's quote can reach the largest Int" {
+  packs = largest / 7
+  expect Shelf.of([Line { size: 2, price: 7 }]).pack(2 * packs + 1).quotes()
+    == "{2 * packs} for {largest} and {2 * packs + 2} too dear"
 }
 
 test "a total beyond the largest Int isn't quoted" {
   expect Shelf.of([Line { size: 2, price: largest }]).pack(largest).quotes()
-    == "{largest - 1} for {i128(largest / 2) * largest}"
+    == "{largest - 1} too dear"
+  expect Shelf.of([Line { size: 2, price: 1 }]).pack(largest).quotes()
+    == "{largest - 1} for {largest / 2}"
 
   size = 1 << 62
   expect Shelf.of([Line { size, price: 5, stock: 2 }]).pack(size + 1).quotes() == "{size} for 5"
@@ -418,7 +442,7 @@ test "a quote is what's paid for that total" (sample: SmallShelf, under: SmallOr
   shelf = Shelf.of(sample.lines())
   if shelf.pack(under + 100 * far) is :nothing_qualifies(nearest) {
     expect shelf.pack(nearest.below).shipment().cost == nearest.below_cost
-    expect nearest.above.map(total => i128(shelf.pack(total).shipment().cost)) == nearest.above_cost
+    expect nearest.above.map(total => shelf.pack(total).shipment().cost) == nearest.above_cost
   }
 }
 

@@ -58,13 +58,14 @@ pub fn answer(lines: [Line], order: Int, allowance: Int) -> Found {
     below,
     below_cost: lowest_cost(all, below),
     above,
-    above_cost: above.map(total => lowest_cost(all, total)),
+    above_cost: if above is some(total) { lowest_cost(all, total) } else { none },
   })
 }
 
-fn lowest_cost(all: [Packing], total: Int) -> i128 {
+// It's none if that doesn't fit in an Int.
+fn lowest_cost(all: [Packing], total: Int) -> Int? {
   costs = all.filter(packing => packing.total == total).map(packing => packing.cost)
-  costs.min() else panic("the total is filled")
+  Int.of(costs.min() else panic("the total is filled"))
 }
 
 // An order's work, for a shelf that has a usable line.

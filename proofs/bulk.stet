@@ -114,41 +114,51 @@ proof fn neighbors_carry_over(
 }
 
 // Any packing of the whole total trades up to one with the sure packs, and costs no more for it.
-proof fn cost_carries_over(
+proof fn quote_carries_over(
   lines: [Line],
   units: Units,
   best: Int,
   count: Int,
   order: Int,
   total: Int,
-  cost: Int,
+  quote: Int?,
 ) {
-  require is_sure(lines, units, best, count, order), is_lowest_cost(lines, total, cost)
+  require is_sure(lines, units, best, count, order), is_true_quote(lines, total, quote)
 
   whole_total = total + count * lines[best].size
-  whole_cost = cost + count * lines[best].price
+  sure_cost = count * lines[best].price
 
   require whole_total >= order - lines[best].size
 
-  claim is_lowest_cost(lines, whole_total, whole_cost)
+  claim if quote is some(cost) {
+    cost >= 0 and is_lowest_cost(lines, whole_total, cost + sure_cost)
+  } else {
+    is_true_quote(lines, whole_total, none)
+  }
 
   prove every rival: Rival {
-    if makes(lines, rival.counts, total) and cost_of(lines, rival.counts) == cost {
-      any whole: Rival {
-        makes(lines, whole.counts, whole_total) and cost_of(lines, whole.counts) == whole_cost
+    if makes(lines, rival.counts, total) {
+      cost_of(lines, rival.counts) >= 0 and any whole: Rival {
+        makes(lines, whole.counts, whole_total)
+          and cost_of(lines, whole.counts) == cost_of(lines, rival.counts) + sure_cost
       }
     }
   } by {
+    sums_are_not_negative(lines, rival.counts)
     adding_packs(lines, rival.counts, best, count)
     prove makes(lines, Rival { counts: with_more(rival.counts, best, count) }.counts, whole_total)
   }
 
+  lowest = quote else (Int.max_value() + 1)
+  prove sure_cost >= 0
   prove every rival: Rival {
-    if makes(lines, rival.counts, whole_total) { cost_of(lines, rival.counts) >= whole_cost }
+    if makes(lines, rival.counts, whole_total) {
+      cost_of(lines, rival.counts) >= lowest + sure_cost
+    }
   } by {
     better = traded_up(lines, units, best, rival.counts, count)
     smaller = rest_of(lines, units, best, count, order, rival.counts)
     adding_packs(lines, better, best, -count)
-    prove cost_of(lines, smaller.counts) >= cost
+    prove cost_of(lines, smaller.counts) >= lowest
   }
 }

@@ -81,7 +81,12 @@ proof fn gap_is_real(plan: Plan, lines: [Line], units: Units, order: Int, below:
   }
 }
 
-proof fn score_is_lowest_cost(plan: Plan, lines: [Line], factor: Int, total: Int) {
-  require plan.is_for(lines, factor), 0 <= total < plan.scores.size, plan.scores[total].is_filled()
-  claim is_lowest_cost(lines, total * factor, plan.scores[total].cost)
+proof fn score_is_true_quote(plan: Plan, lines: [Line], factor: Int, total: Int) {
+  require are_valid(lines), plan.is_for(lines, factor)
+  require 0 <= total < plan.scores.size, plan.scores[total].is_filled()
+  claim is_true_quote(lines, total * factor, Int.of(plan.scores[total].cost))
+
+  prove is_lowest_cost(lines, total * factor, plan.scores[total].cost)
+
+  sums_are_not_negative(lines, plan.packing(total))
 }
