@@ -301,6 +301,16 @@ test "a vast count of gaps is refused at once, whatever the limit" {
   expect Totals.of([2, largest]).gaps_between(1, largest, largest / 2 - 1) fails :too_many_gaps(_)
 }
 
+test "a large set's last gaps are listed without a long wait" {
+  set = Totals.of([10_000_000, 10_000_001])
+  gaps = set.gaps_between(100_000_000_000_000 - 1_000_000_000, largest)
+  expect gaps.size == 4950
+  expect gaps.first() == 99_999_009_999_901 and gaps.last() == 99_999_989_999_999
+
+  more = set.gaps_between(100_000_000_000_000 - 10_000_000_000, largest)
+  expect more.size == 499_500 and more.first() == 99_990_009_999_001
+}
+
 test "two sizes with no shared factor follow Sylvester's formulas" {
   (a, b) = each((2, 3), (10_007, 10_009), (1009, 1_000_000_000_000_000))
   expected = FiniteGaps { largest: a * b - a - b, count: (a - 1) * (b - 1) / 2 }
