@@ -26,6 +26,7 @@ None.
 20. Listing gaps gives just the gaps in my range, in order. It's refused only when there are some, and more than `max_gaps`, which is 10,000,000 unless given. The refusal names that limit, and comes before the list is built.
 21. However the stock is mixed, I get the best packing or the true nearest totals, or a refusal with a true reason. If any usable line is unlimited, an order's span is at most the square of the largest size, plus all that the limited lines hold.
 22. A figure that I'm quoted is that total's lowest cost, and is an Int, as a packing's cost is. I'm told that a total is too dear only when that cost doesn't fit, and I can tell that apart from there being no total above. The nearest totals and the other quote stand.
+23. The time to list gaps goes by the set's remainders and the gaps listed, however wide the range, so by default it's seconds at most. A narrow range doesn't wait for all the remainders.
 
 ## Other rules
 - When nothing qualifies, each nearest total is quoted at the cost of its own best packing, which may use the whole stock. A total of 0 costs 0, and with no total above there's no cost above.

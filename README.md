@@ -37,7 +37,7 @@ A set is stored as the smallest total for each remainder of its smallest size. B
 | `essential_sizes` | The sizes that can't be spared, in ascending order | a field |
 | `totals.redundant_sizes(sizes)` | The sizes that can be dropped, including repeats and 0 | m × k |
 | `gaps()` | `:finite` with the largest gap and their count, `:endless` with the shared factor, `:no_gaps` or `:no_packs` | m |
-| `gaps_between(low, high, max_gaps = default_limit)` | The gaps in a range that includes both ends, in ascending order | the range, up to the largest gap |
+| `gaps_between(low, high, max_gaps = default_limit)` | The gaps in a range that includes both ends, in ascending order | the gaps listed, plus m or the range's width, whichever is less |
 | `a.plus(b)` | Every sum of a total from each, which pools their packs | at most m × k |
 | `a.intersection(b)` | The totals that both have | m × (k + log total), for the result's m and k |
 | `a.scaled(n)` | Every total multiplied by n | m |
@@ -146,7 +146,7 @@ test "endless gaps can't all be listed" {
 }
 ```
 
-Each gap takes 8 bytes. If you raise `max_gaps`, you take on the risk of running out of memory, as you do for a set.
+Each gap takes 8 bytes, so a list at the default limit takes 80 MB. For a set of 10,000,000 remainders, listing its last ten million gaps takes 0.3 s, and a refusal takes 0.1 s. If you raise `max_gaps`, you take on the risk of running out of memory, as you do for a set.
 
 ### Orders from a shelf
 To find an order's work, take only the usable lines, and count in units of the greatest factor that their sizes share, rounding the order up. The span is the order plus the largest size. If any of those lines is unlimited, it's at most the square of the largest size, plus all that the limited lines hold, so vast orders stay cheap. The work is the span times the number of those lines.
@@ -176,6 +176,7 @@ These hold for every set, and every total that fits in an Int. fillable.stet def
 - Dropping the redundant sizes leaves just one of each essential size. The redundant sizes come in the order that you gave them.
 - If the sizes share a factor, the gaps are reported as endless, with the greatest such factor. If a largest gap is reported, it can't be filled, everything above it can, and the count of gaps is right.
 - `gaps_between` lists just the gaps in its range, in order. It's refused exactly when there are some, and more than `max_gaps`, which is 10,000,000 if you leave it out. The refusal names the limit, and comes before the list is started. Counting the gaps allocates nothing.
+- However wide its range, `gaps_between` takes at most 10 × (m + the gaps listed + 1) of Stet's steps, which are roughly turns of a loop. For a range that's narrower than m, its width takes m's place.
 - A sum, an intersection or a scaled set has just the totals that it should, and `==` and `has_all` go by the totals alone.
 
 ### When a set is refused
@@ -204,8 +205,8 @@ These hold for every shelf, order, allowance and limit. packings.stet defines wh
 - That a shelf's `totals()` uses a limit of 10,000,000 if you give none.
 - That nothing else takes a table's worth of memory before the limit refuses.
 - That a set of 10,000,000 remainders fits in memory. test/largest.stet makes one with each call that has a limit.
-- That a list of 10,000,000 gaps fits in memory. test/largest_gaps.stet makes one.
+- That a list of 10,000,000 gaps fits in memory. test/largest_gaps.stet lists that many of a small set, and nearly that many of a large one.
 - That an order at the default limit fits in memory. test/largest_order.stet packs each one in the table above, and gets quotes for two that can't be filled.
 - That with `no_limit`, vast sizes which don't fit are refused before memory is taken for them, if there are two with any sums of them, if they rise in equal steps, or if they're close together. Others may not be.
 
-The tests also compare the package with slow models in model.tests and shelf_model.tests, and with known formulas for large sets. The times in the table of calls aren't proved, and the times and memory under Limits were measured by hand.
+The tests also compare the package with slow models in model.tests and shelf_model.tests, and with known formulas for large sets. Apart from `gaps_between`'s, the times in the table of calls aren't proved, and the times and memory under Limits were measured by hand.

@@ -3,6 +3,7 @@
 
 part proofs/table
 
+import cost
 import ./essential { is_ascending, is_essential, splits }
 import ./fillable {
   can_fill, gap_count, lcm_divides, some_pack, is_scaled, multiples_are_fillable, one_more_size,
@@ -371,6 +372,7 @@ pub fn Table.missing_count(self) -> Int {
 pub fn Table.count_gaps(self, first: Int, last: Int, sizes: ProofOnly<List<Int>>) -> Int {
   proved require @is_for(sizes), 0 < first <= last
   claim result == gap_count(sizes, first, last)
+  claim cost.steps() <= min(@remainder_count(), last - first + 1) + 1
   claim never allocates
 
   proof totals_by_remainder(self, sizes, first, last)
@@ -391,6 +393,9 @@ pub fn Table.count_gaps(self, first: Int, last: Int, sizes: ProofOnly<List<Int>>
 }
 
 // Lists the gaps in a range that includes both ends.
+//
+// Adding a smallest pack to a total gives another. So after one lap of that size, a gap can only be
+// a lap above an earlier gap, and the list itself says which totals are worth trying.
 pub fn Table.list_gaps(self, first: Int, last: Int) -> List<Int> {
   proved require 0 < first <= last
   claim is_ascending(result)
@@ -398,8 +403,44 @@ pub fn Table.list_gaps(self, first: Int, last: Int) -> List<Int> {
     result.has(total) == (first <= total <= last and not @has(total))
   }
 
+  claim cost.steps() <= 8 * (min(@remainder_count(), last - first + 1) + result.size + 1)
+
+  lap = max(@smallest_size(), 1)
+  lap_end = first + min(lap - 1, last - first)
+  var gaps = @try_each(first, lap_end)
+
+  // This says how far the list is complete.
+  spec var done = lap_end
+  var at = 0
+  while at < gaps.size and gaps[at] <= last - lap {
+    invariant 0 <= at <= gaps.size and lists_gaps(self, gaps, first, done) and done <= last
+    invariant done == if at == 0 { lap_end } else { gaps[at - 1] + lap }
+    decreases last - done
+
+    next = gaps[at] + lap
+    proof no_gaps_are_skipped(self, gaps, first, done, at, next - 1)
+    if not @has(next) { gaps.push(next) }
+    spec done = next
+    at += 1
+  }
+
+  proof if done < last { no_gaps_are_skipped(self, gaps, first, done, at, last) }
+  gaps
+}
+
+// Lists the gaps in at most one lap, by trying each total.
+fn Table.try_each(self, first: Int, last: Int) -> List<Int> {
+  proved require 0 < first <= last, last - first < max(@smallest_size(), 1)
+  claim lists_gaps(self, result, first, last)
+  claim cost.steps() <= 4 * (min(@remainder_count(), last - first + 1) + result.size + 1)
+
   var gaps = List<Int>()
   for total in first..=last {
+    invariant lists_gaps(self, gaps, first, total - 1)
+
+    // A lap is only longer than the remainders if there's a factor, and then half of it is gaps.
+    invariant @factor == 1 or total - first <= 2 * gaps.size + if @has(total) { 0 } else { 1 }
+
     if not @has(total) { gaps.push(total) }
   }
 

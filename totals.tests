@@ -311,6 +311,14 @@ test "a large set's last gaps are listed without a long wait" {
   expect more.size == 499_500 and more.first() == 99_990_009_999_001
 }
 
+test "a narrow range doesn't wait for all of a large set's remainders" {
+  set = Totals.of([1_000_000, 1_000_001])
+  for packs in 1..10_000 {
+    total = packs * 1_000_000
+    expect set.gaps_between(total - 1, total + 1, max_gaps: 1) == [total - 1]
+  }
+}
+
 test "two sizes with no shared factor follow Sylvester's formulas" {
   (a, b) = each((2, 3), (10_007, 10_009), (1009, 1_000_000_000_000_000))
   expected = FiniteGaps { largest: a * b - a - b, count: (a - 1) * (b - 1) / 2 }

@@ -449,6 +449,41 @@ proof fn one_lap_on(least: [Entry], units: Int, last: Int) {
   prove entry <= units or entry >= units + least.size
 }
 
+spec fn lists_gaps(table: Table, gaps: [Int], first: Int, last: Int) -> Bool {
+  is_ascending(gaps) and every total: Int {
+    gaps.has(total) == (first <= total <= last and not table.has(total))
+  }
+}
+
+// Beyond a list of gaps, there's none until a lap above the first that hasn't been followed.
+proof fn no_gaps_are_skipped(table: Table, gaps: [Int], first: Int, done: Int, at: Int, last: Int) {
+  lap = max(table.smallest_size(), 1)
+
+  require first > 0, first + lap - 1 <= done, last <= Int.max_value()
+  require lists_gaps(table, gaps, first, done), 0 <= at <= gaps.size
+  require at == 0 or gaps[at - 1] + lap <= done
+  require at == gaps.size or last < gaps[at] + lap
+  decreases max(last - done, 0)
+
+  claim every total in done + 1..last + 1 { table.has(total) }
+
+  if done < last {
+    no_gaps_are_skipped(table, gaps, first, done, at, last - 1)
+    prove not gaps.has(last - lap)
+    prove table.has(last - lap)
+    has_one_more_pack(table, last - lap)
+  }
+}
+
+proof fn has_one_more_pack(table: Table, total: Int) {
+  require 0 < total, total + table.smallest_size() <= Int.max_value(), table.has(total)
+  claim table.factor > 0 and table.has(total + table.smallest_size())
+
+  units = total / table.factor
+  prove total + table.smallest_size() == (units + table.least.size) * table.factor
+  has_in_units(table, units + table.least.size)
+}
+
 // A table's unit and smallest size are the ones that needs.stet defines.
 pub proof fn table_needs(table: Table, sizes: [Int]) {
   require table.is_for(sizes), every size in sizes { 0 < size <= Int.max_value() }

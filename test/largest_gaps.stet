@@ -23,6 +23,19 @@ fn main() {
   check("endless", Totals.of([6, 9]), 1, 14_999_998, count: 10_000_000, first: 1, last: 14_999_998)
 
   large = Totals.of([10_000_000, 10_000_001])
-  check_refused("49,995,000", large, 100_000_000_000_000 - 100_000_000_000, Int.max_value())
-  check_refused("all of a large set's", large, 1, Int.max_value())
+  (end, largest) = (100_000_000_000_000, Int.max_value())
+  check_refused("49,995,000", large, end - 100_000_000_000, largest)
+  check_refused("all of a large set's", large, 1, largest)
+
+  // Its last n laps of ten million have n x (n - 1) / 2 gaps.
+  low = end - 4472 * 10_000_000
+  check(
+    "the last",
+    large,
+    low,
+    largest,
+    count: 9_997_156,
+    first: low + 9_995_529,
+    last: end - 10_000_001,
+  )
 }
