@@ -126,6 +126,8 @@ test "a larger set has to be asked for" {
 
 **If you raise the limit, you take on the risk.** A set that doesn't fit in memory stops your program, with no `Problem` to catch. So can one that's `:too_large`, if it has billions of remainders, because it sometimes takes the table to find that out.
 
+With a raised limit, an intersection may also search for a very long time before it answers, because it tries up to that many totals to find its smallest. That of [10_000_000, 10_000_001] and [9_999_998, 9_999_999] is refused in 0.1 s by default, and in 9 s at a limit of 10^9. With `no_limit`, it would search for days.
+
 ### Time
 Five sizes of about a million take about 10 ms. Three of a hundred million need a limit of at least the smallest of them, and take 3 s and 900 MB.
 
@@ -158,6 +160,7 @@ Time and memory go by the work and the number of lines, however large the stocks
 | A thousand sizes, with one pack of each | 9,000 | 0.1 s | 80 MB |
 | Ten unlimited sizes, from 991 to 1,000 | 10^18 + 1 | 0.3 s | 110 MB |
 | Unlimited sizes of 1 and 2,000,000 | 3,000,000 | 0.2 s | 200 MB |
+| Unlimited packs of 1, and 2,499,998 packs of 2 | 10^9 | 0.3 s | 240 MB |
 | One line of size 1, with a vast stock | 9,999,999 | 0.3 s | 320 MB |
 | Ten million unlimited lines of size 1 | 10^9 | 1.5 s | 900 MB |
 
