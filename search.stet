@@ -66,6 +66,8 @@ pub fn find(lines: [Line], units: Units, order: Int, most: Int) -> Found {
   next = first_filled(plan.scores, first)
   proof gap_is_real(plan, lines, units, order, below, next else end)
   proof score_is_true_quote(plan, lines, units.factor, below)
+
+  // The same goes for the total above.
   proof if next is some(total) { score_is_true_quote(plan, lines, units.factor, total) }
   above = next?.checked_mul(units.factor)
   :nearest(Nearest {

@@ -144,21 +144,16 @@ proof fn quote_carries_over(
       }
     }
   } by {
-    sums_are_not_negative(lines, rival.counts)
     adding_packs(lines, rival.counts, best, count)
-    prove makes(lines, Rival { counts: with_more(rival.counts, best, count) }.counts, whole_total)
   }
 
   lowest = quote else (Int.max_value() + 1)
-  prove sure_cost >= 0
   prove every rival: Rival {
     if makes(lines, rival.counts, whole_total) {
       cost_of(lines, rival.counts) >= lowest + sure_cost
     }
   } by {
     better = traded_up(lines, units, best, rival.counts, count)
-    smaller = rest_of(lines, units, best, count, order, rival.counts)
     adding_packs(lines, better, best, -count)
-    prove cost_of(lines, smaller.counts) >= lowest
   }
 }

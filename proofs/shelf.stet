@@ -6,14 +6,11 @@ proof fn whole_stock_is_nearest(lines: [Line], order: Int) {
   claim are_neighbors(lines, limited_stock(lines), none)
 
   everything = lines.map(line => if line.size == 0 { 0 } else { line.stock else 0 })
-  places = range_list(0, lines.size)
   packing_fills(lines, Rival { counts: everything }, limited_stock(lines))
 
   // No packing holds more, since none takes more from any line.
   prove every rival: Rival {
     if is_in_stock(lines, rival.counts) { total_of(lines, rival.counts) <= limited_stock(lines) }
-  } by {
-    sum_le(places, at => rival.counts[at] * lines[at].size, at => everything[at] * lines[at].size)
   }
 }
 
@@ -43,13 +40,6 @@ proof fn whole_stock_has_one_cost(lines: [Line], order: Int) {
 proof fn limited_stock_is_in_units(lines: [Line], units: Units) {
   require are_valid(lines), units.are_for(lines)
   claim limited_stock(lines) % units.factor == 0
-
-  sum_scaled(
-    lines,
-    units.factor,
-    line => (line.stock else 0) * (line.size / units.factor),
-    line => (line.stock else 0) * line.size,
-  )
 }
 
 proof fn mixed_stock_takes_two_lines(lines: [Line]) {

@@ -427,14 +427,11 @@ proof fn totals_by_remainder(table: Table, sizes: [Int], first: Int, last: Int) 
       == gap_count(sizes, first + 1, last) + if table.has(first) { 0 } else { 1 }
     prove (first + 1).ceil_div(factor) == low + if first % factor == 0 { 1 } else { 0 }
     if table.factor > 0 and first % factor == 0 {
-      prove low == first / factor and low <= high
       one_lap_on(least, low, high)
       prove reached_in(least, low, low + least.size, high)
           + reached_from(least, low + least.size, high)
         == reached_in(least, low + 1, low + 1 + least.size, high) + reached_from(least, low, high)
     }
-  } else {
-    prove low > high
   }
 }
 
@@ -443,10 +440,6 @@ proof fn one_lap_on(least: [Entry], units: Int, last: Int) {
   require is_well_formed(least), every entry in least { entry < unreached }, 0 <= units <= last
   claim reached_from(least, units, last) - reached_from(least, units + least.size, last)
     == if is_reached(least, units) { 1 } else { 0 }
-
-  entry = least[units % least.size]
-  prove (units + least.size) % least.size == units % least.size
-  prove entry <= units or entry >= units + least.size
 }
 
 spec fn lists_gaps(table: Table, gaps: [Int], first: Int, last: Int) -> Bool {
@@ -469,8 +462,6 @@ proof fn no_gaps_are_skipped(table: Table, gaps: [Int], first: Int, done: Int, a
 
   if done < last {
     no_gaps_are_skipped(table, gaps, first, done, at, last - 1)
-    prove not gaps.has(last - lap)
-    prove table.has(last - lap)
     has_one_more_pack(table, last - lap)
   }
 }
@@ -480,7 +471,6 @@ proof fn has_one_more_pack(table: Table, total: Int) {
   claim table.factor > 0 and table.has(total + table.smallest_size())
 
   units = total / table.factor
-  prove total + table.smallest_size() == (units + table.least.size) * table.factor
   has_in_units(table, units + table.least.size)
 }
 
