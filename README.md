@@ -179,7 +179,7 @@ These hold for every set, and every total that fits in an Int. fillable.stet def
 - Dropping the redundant sizes leaves just one of each essential size. The redundant sizes come in the order that you gave them.
 - If the sizes share a factor, the gaps are reported as endless, with the greatest such factor. If a largest gap is reported, it can't be filled, everything above it can, and the count of gaps is right.
 - `gaps_between` lists just the gaps in its range, in order. It's refused exactly when there are some, and more than `max_gaps`, which is 10,000,000 if you leave it out. The refusal names the limit, and comes before the list is started. Counting the gaps allocates nothing.
-- However wide its range, `gaps_between` takes at most 10 × (m + the gaps listed + 1) of Stet's steps, which are roughly turns of a loop. For a range that's narrower than m, its width takes m's place.
+- However wide its range, `gaps_between` counts under at most m remainders. To list the gaps, it tries at most m totals, plus three for each gap. For a range that's narrower than m, its width takes m's place.
 - A sum, an intersection or a scaled set has just the totals that it should, and `==` and `has_all` go by the totals alone.
 
 ### When a set is refused
@@ -212,4 +212,4 @@ These hold for every shelf, order, allowance and limit. packings.stet defines wh
 - That an order at the default limit fits in memory. test/largest_order.stet packs each one in the table above, and gets quotes for two that can't be filled.
 - That with `no_limit`, vast sizes which don't fit are refused before memory is taken for them, if there are two with any sums of them, if they rise in equal steps, or if they're close together. Others may not be.
 
-The tests also compare the package with slow models in model.tests and shelf_model.tests, and with known formulas for large sets. Apart from `gaps_between`'s, the times in the table of calls aren't proved, and the times and memory under Limits were measured by hand.
+The tests also compare the package with slow models in model.tests and shelf_model.tests, and with known formulas for large sets. The times in the table of calls aren't proved, and the times and memory under Limits were measured by hand.

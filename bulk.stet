@@ -11,7 +11,7 @@ import ./line { Line }
 import ./packings {
   Rival, adding_keeps_rank, adding_packs, are_neighbors, are_valid, better_is_transitive, cost_of,
   count_is_within_total, is_best, is_better, is_in_stock, is_lowest_cost, is_true_quote, makes,
-  qualifies, stock_fills, sums_are_not_negative, total_of, with_more,
+  qualifies, stock_fills, total_of, with_more,
 }
 import ./search { Found, Nearest }
 import ./trades { can_trade, is_best_value, most_untraded, traded_up }

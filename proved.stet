@@ -229,8 +229,8 @@ pub proof fn too_dear_is_told_apart(shelf: Shelf, order: Int, allowance: Int, li
 }
 
 // A quote never pays the customer, and is never undercut by packs from a single line. Nor is a
-// total called too dear if those packs aren't. This uses
-// none of the terms in packings.stet, so it would catch a slip in those.
+// total called too dear if those packs aren't. This uses none of the terms in packings.stet, so it
+// would catch a slip in those.
 pub proof fn one_line_never_undercuts_a_quote(
   shelf: Shelf,
   order: Int,

@@ -3,7 +3,6 @@
 
 part proofs/table
 
-import cost
 import ./essential { is_ascending, is_essential, splits }
 import ./fillable {
   can_fill, gap_count, lcm_divides, some_pack, is_scaled, multiples_are_fillable, one_more_size,
@@ -372,24 +371,31 @@ pub fn Table.missing_count(self) -> Int {
 pub fn Table.count_gaps(self, first: Int, last: Int, sizes: ProofOnly<List<Int>>) -> Int {
   proved require @is_for(sizes), 0 < first <= last
   claim result == gap_count(sizes, first, last)
-  claim cost.steps() <= min(@remainder_count(), last - first + 1) + 1
+  claim Table.count_from.calls.size <= min(@remainder_count(), last - first + 1)
   claim never allocates
 
   proof totals_by_remainder(self, sizes, first, last)
   var count = last - first + 1
   if @factor == 0 { return count }
 
-  // Take away each remainder's totals, which are evenly spaced from its first in the range.
+  // Take away the totals that can be filled, one remainder at a time.
   (low, high) = (first.ceil_div(@factor), last / @factor)
   for step in 0..min(@least.size, high - low + 1) {
     invariant count
-      == gap_count(sizes, first, last) + reached_in(@least, low + step, low + @least.size, high)
+      == gap_count(sizes, first, last) + reached_in(self, low + step, low + @least.size, high)
 
-    start = max(low + step, Int(@least[(low + step) % @least.size]))
-    if start <= high { count -= (high - start) / @least.size + 1 }
+    count -= @count_from(low + step, high)
   }
 
   count
+}
+
+// Counts the table's totals from `low` to `high` units that have the same remainder as `low`.
+fn Table.count_from(self, low: Int, high: Int) -> Int {
+  proved require 0 < low <= high
+
+  start = max(low, Int(@least[low % @least.size]))
+  if start <= high { (high - start) / @least.size + 1 } else { 0 }
 }
 
 // Lists the gaps in a range that includes both ends.
@@ -403,7 +409,7 @@ pub fn Table.list_gaps(self, first: Int, last: Int) -> List<Int> {
     result.has(total) == (first <= total <= last and not @has(total))
   }
 
-  claim cost.steps() <= 8 * (min(@remainder_count(), last - first + 1) + result.size + 1)
+  claim Table.has.calls.size <= min(@remainder_count(), last - first + 1) + 3 * result.size
 
   lap = max(@smallest_size(), 1)
   lap_end = first + min(lap - 1, last - first)
@@ -432,7 +438,7 @@ pub fn Table.list_gaps(self, first: Int, last: Int) -> List<Int> {
 fn Table.try_each(self, first: Int, last: Int) -> List<Int> {
   proved require 0 < first <= last, last - first < max(@smallest_size(), 1)
   claim lists_gaps(self, result, first, last)
-  claim cost.steps() <= 4 * (min(@remainder_count(), last - first + 1) + result.size + 1)
+  claim Table.has.calls.size <= min(@remainder_count(), last - first + 1) + 2 * result.size
 
   var gaps = List<Int>()
   for total in first..=last {

@@ -10,7 +10,6 @@ must not panic
 
 part proofs/totals
 
-import cost
 import ./essential {
   essential_pack, fill_alike, is_ascending, is_essential, keeping_essential, lists_every_essential,
   redundant_among, scaled_is_essential, splits,
@@ -432,9 +431,10 @@ pub fn Totals.gaps_between(self, low: Int, high: Int, max_gaps: Int = default_li
     succeeds and result.size == count
   }
 
-  // Its time goes by the gaps listed and the remainders, or by the range if that's narrower.
-  spec tried = min(@remainder_count(), max(high - max(low, 1) + 1, 0))
-  claim cost.steps() <= 10 * (tried + (if succeeds { result.size } else { 0 }) + 1)
+  // Its work goes by the gaps listed and the remainders, or by the range if that's narrower.
+  spec remainders = min(@remainder_count(), max(high - max(low, 1) + 1, 0))
+  claim Table.count_from.calls.size <= remainders
+  claim if succeeds { Table.has.calls.size <= remainders + 3 * result.size }
 
   // The limit refuses before a list is made.
   claim if fails { Table.list_gaps never called }

@@ -393,21 +393,19 @@ pub proof fn missing_are_gaps(table: Table, sizes: [Int]) {
   prove every r in 0..least.size { missing_at(least, r, last) == least[r] / least.size }
 }
 
-// Counts the totals from `units` to `last` that are reached, and have the remainder of `units`.
-spec fn reached_from(least: [Entry], units: Int, last: Int) -> Int {
+// Extends `count_from` to empty ranges, which may start beyond the largest Int.
+spec fn reached_from(table: Table, low: Int, high: Int) -> Int {
   claim result >= 0
 
-  if least.is_empty() or units < 0 { return 0 }
-  start = max(units, Int(least[units % least.size]))
-  if start <= last { (last - start) / least.size + 1 } else { 0 }
+  if 0 < low <= high <= Int.max_value() { table.count_from(low, high) } else { 0 }
 }
 
-// Adds up those counts, for each number of units from `low` to just below `end`.
-spec fn reached_in(least: [Entry], low: Int, end: Int, last: Int) -> Int {
+// Adds up those counts, for each start from `low` to just below `end`.
+spec fn reached_in(table: Table, low: Int, end: Int, high: Int) -> Int {
   claim result >= 0
-  claim if low > last { result == 0 }
+  claim if low > high { result == 0 }
 
-  range_list(low, end).sum(units => reached_from(least, units, last))
+  range_list(low, end).sum(start => reached_from(table, start, high))
 }
 
 // Each total in a range is a gap, or is counted under just one remainder.
@@ -419,7 +417,7 @@ proof fn totals_by_remainder(table: Table, sizes: [Int], first: Int, last: Int) 
   (least, low, high) = (table.least, first.ceil_div(factor), last / factor)
 
   claim last - first + 1 - gap_count(sizes, first, last)
-    == if table.factor == 0 { 0 } else { reached_in(least, low, low + least.size, high) }
+    == if table.factor == 0 { 0 } else { reached_in(table, low, low + least.size, high) }
 
   if first <= last {
     totals_by_remainder(table, sizes, first + 1, last)
@@ -427,19 +425,19 @@ proof fn totals_by_remainder(table: Table, sizes: [Int], first: Int, last: Int) 
       == gap_count(sizes, first + 1, last) + if table.has(first) { 0 } else { 1 }
     prove (first + 1).ceil_div(factor) == low + if first % factor == 0 { 1 } else { 0 }
     if table.factor > 0 and first % factor == 0 {
-      one_lap_on(least, low, high)
-      prove reached_in(least, low, low + least.size, high)
-          + reached_from(least, low + least.size, high)
-        == reached_in(least, low + 1, low + 1 + least.size, high) + reached_from(least, low, high)
+      one_lap_on(table, low, high)
+      prove reached_in(table, low, low + least.size, high)
+          + reached_from(table, low + least.size, high)
+        == reached_in(table, low + 1, low + 1 + least.size, high) + reached_from(table, low, high)
     }
   }
 }
 
 // Starting one smallest pack later leaves out just the first total.
-proof fn one_lap_on(least: [Entry], units: Int, last: Int) {
-  require is_well_formed(least), every entry in least { entry < unreached }, 0 <= units <= last
-  claim reached_from(least, units, last) - reached_from(least, units + least.size, last)
-    == if is_reached(least, units) { 1 } else { 0 }
+proof fn one_lap_on(table: Table, low: Int, high: Int) {
+  require 0 < low <= high <= Int.max_value()
+  claim reached_from(table, low, high) - reached_from(table, low + table.least.size, high)
+    == if is_reached(table.least, low) { 1 } else { 0 }
 }
 
 spec fn lists_gaps(table: Table, gaps: [Int], first: Int, last: Int) -> Bool {
