@@ -467,9 +467,6 @@ proof fn no_gaps_are_skipped(table: Table, gaps: [Int], first: Int, done: Int, a
 proof fn has_one_more_pack(table: Table, total: Int) {
   require 0 < total, total + table.smallest_size() <= Int.max_value(), table.has(total)
   claim table.factor > 0 and table.has(total + table.smallest_size())
-
-  units = total / table.factor
-  has_in_units(table, units + table.least.size)
 }
 
 // A table's unit and smallest size are the ones that needs.stet defines.
