@@ -1,10 +1,59 @@
 import ./model { Sample, horizon }
 
+// ## Helpers
+
 const largest = Int.max_value()
 
 fn boxes() -> Totals { Totals.of([6, 9, 20]) }
 
 fn members(set: Totals) -> List<Bool> { List.filled_by(horizon + 1, total => set.has(total)) }
+
+// A table for a smallest size in this range would take at least 800 GB. With any of the sizes that
+// these tests put beside it, some remainder needs billions of packs, so the set doesn't fit.
+type Vast = Int where 100_000_000_000 <= it <= 1_000_000_000_000_000
+type Step = Int where 1 <= it <= 1_000_000_000_000_000
+
+// The first step, from this one up, that shares no factor with the size.
+fn coprime_step(size: Vast, from: Step) -> Int {
+  var step: Int = from
+  while step.gcd(size) > 1 { step += 1 }
+  step
+}
+
+// A size near a whole fraction of the largest Int, so that a few packs of it just fit, or just
+// don't.
+data HugeSize { fraction: model.SmallSize, below: model.SmallSize }
+
+fn HugeSize.size(self) -> Int { largest / (@fraction % 6 + 1) - @below }
+
+// Expects a limit of just these gaps to list them, and any lower one to be refused.
+fn expect_gaps(set: Totals, low: Int, high: Int, gaps: [Int]) {
+  expect set.gaps_between(low, high, max_gaps: gaps.size) == gaps
+  expect set.gaps_between(low, high, no_limit) == gaps
+  for limit in [gaps.size - 1, 0, -1, Int.min_value()] {
+    if gaps.is_empty() {
+      expect set.gaps_between(low, high, limit).is_empty()
+    } else {
+      expect set.gaps_between(low, high, limit) fails :too_many_gaps(named) and named == limit
+    }
+  }
+}
+
+// Expects a limit of just what's needed to change nothing, and any lower one to be refused.
+fn expect_to_need<T: Equal>(needed: Int, make: fn(Int) -> T fails Problem) {
+  expect make(needed) == make(no_limit)
+  for limit in [needed - 1, 0, Int.min_value()] {
+    expect make(limit) fails :too_many_remainders(named) and named == limit
+  }
+}
+
+fn expect_too_large(sizes: [Int], factor: model.SmallFactor) {
+  scaled = sizes.map(size => size * factor)
+  expect Totals.of(scaled, no_limit) fails :too_large
+  expect redundant_sizes(scaled, no_limit) fails :too_large
+}
+
+// ## Which totals can be filled
 
 test "boxes of 6, 9 and 20 fill some orders and not others" {
   expect boxes().has(each(0, 6, 15, 42, 44, largest))
@@ -35,95 +84,7 @@ test "with no packs, or only empty ones, just 0 can be filled" {
 
 test "a negative size is refused" { expect Totals.of([6, -9]) fails :negative_size(-9) }
 
-test "a shared factor costs no remainders" {
-  set = Totals.of([6_000_000_000_000, 9_000_000_000_000], max_remainders: 2)
-  expect set.has(15_000_000_000_000) and not set.has(3_000_000_000_000)
-}
-
-test "a set that needs too many remainders is refused" {
-  expect Totals.of([6, 9, 20], max_remainders: 6).has(44)
-  expect Totals.of([6, 9, 20], max_remainders: 5) fails :too_many_remainders(5)
-}
-
-test "sizes can reach the largest Int" {
-  set = Totals.of([2, largest])
-  expect set.has(largest) and not set.has(largest - 2)
-  expect Totals.of([largest]).has(largest)
-}
-
-test "sizes that plainly can't fit are refused before any memory is taken" {
-  size = each(4_000_000_000, 1_000_000_000_000_000)
-  expect Totals.of([size, size + 1], no_limit) fails :too_large
-}
-
-test "a third size doesn't stop sizes that plainly can't fit from being refused" {
-  size = 1_000_000_000_000
-  sizes = [size, size + 1, each(size + 2, 2 * size, 2 * size + 2)]
-  expect Totals.of(sizes, no_limit) fails :too_large
-  expect redundant_sizes(sizes, no_limit) fails :too_large
-}
-
-// A table for a smallest size in this range would take at least 800 GB. With any of the sizes that
-// the next tests put beside it, some remainder needs billions of packs, so the set doesn't fit.
-type Vast = Int where 100_000_000_000 <= it <= 1_000_000_000_000_000
-type Step = Int where 1 <= it <= 1_000_000_000_000_000
-
-// The first step, from this one up, that shares no factor with the size.
-fn coprime_step(size: Vast, from: Step) -> Int {
-  var step: Int = from
-  while step.gcd(size) > 1 { step += 1 }
-  step
-}
-
-fn expect_too_large(sizes: [Int], factor: model.SmallFactor) {
-  scaled = sizes.map(size => size * factor)
-  expect Totals.of(scaled, no_limit) fails :too_large
-  expect redundant_sizes(scaled, no_limit) fails :too_large
-}
-
-test "two vast sizes are refused, whatever sums of them are listed too" (
-  small: Vast,
-  step: Step,
-  counts: List<(model.SmallSize, model.SmallSize)>,
-  factor: model.SmallFactor,
-) {
-  large = small + coprime_step(small, step)
-  sums = counts.map(((of_small, of_large)) => of_small * small + of_large * large)
-  expect_too_large(sums + [large, small], factor)
-}
-
-test "vast sizes in equal steps are refused" (
-  first: Vast,
-  step: Step,
-  more: model.SmallSize,
-  factor: model.SmallFactor,
-) {
-  expect_too_large(List.filled_by(more + 2, i => first + i * coprime_step(first, step)), factor)
-}
-
-test "vast sizes that are close together are refused" (
-  first: Vast,
-  near: model.SmallSize,
-  others: List<model.SmallSize>,
-  factor: model.SmallFactor,
-) {
-  second = first + near + 1
-  expect_too_large([first, second] + others.map(above => first + above), factor)
-
-  // Each of these fits, and their sum doesn't.
-  (a, b) = (Totals.of([first]), Totals.of([2 * second, 3 * second]))
-  expect a.plus(b, no_limit) fails :too_large
-  expect b.plus(a, no_limit) fails :too_large
-}
-
-test "a set is refused only if a smallest total doesn't fit" {
-  huge = (1 << 62) + 1
-  expect Totals.of([3, huge]) fails :too_large
-  expect Totals.of([6, (1 << 62) + 4]) fails :too_large
-
-  // Two of the first huge size would overflow, but the next one has that remainder.
-  expect Totals.of([3, huge, huge + 2]).has(huge + 2)
-}
+// ## Essential and redundant sizes
 
 test "sizes that smaller packs add up to are redundant" {
   sizes = [20, 12, 6, 0, 9, 6, 29]
@@ -149,6 +110,8 @@ test "sizes that add no totals don't change the essential ones" (sample: Sample,
   expect Totals.of(padded).essential_sizes == set.essential_sizes
 }
 
+// ## The nearest totals
+
 test "an order that can't be filled has a nearest total on each side" {
   expect boxes().at_most(43) == 42 and boxes().at_least(43) == 44
   expect boxes().at_most(5) == 0 and boxes().at_least(1) == 6
@@ -171,6 +134,8 @@ test "there's no nearest total below 0, or beyond the largest Int" {
   expect evens.at_most(largest) == largest - 1 and evens.at_least(largest) is none
   expect Totals.of([]).at_most(largest) == 0 and Totals.of([]).at_least(1) is none
 }
+
+// ## Packings
 
 test "a packing takes the largest boxes that leave a fillable rest" {
   expect boxes().packing(44)
@@ -205,6 +170,8 @@ test "a packing leaves no room for one more of a larger size" (sample: Sample, t
 test "the largest Int can be packed in ones" {
   expect Totals.of([1]).packing(largest) == [Packs { size: 1, count: largest }]
 }
+
+// ## Gaps
 
 test "the largest order that the boxes can't fill is 43" {
   expect boxes().gaps() == :finite(FiniteGaps { largest: 43, count: 22 })
@@ -245,60 +212,19 @@ test "the gaps are the model's" (sample: Sample) {
   expect Totals.of(sizes).gaps_between(0, horizon) == gaps
 }
 
-test "endless gaps are refused when no limit is given" {
-  set = Totals.of([6, 9])
-  expect set.gaps_between(1, each(14_999_999, largest)) fails :too_many_gaps(10_000_000)
-  expect Totals.of([]).gaps_between(1, largest) fails :too_many_gaps(10_000_000)
+test "two sizes with no shared factor follow Sylvester's formulas" {
+  (a, b) = each((2, 3), (10_007, 10_009), (1009, 1_000_000_000_000_000))
+  expected = FiniteGaps { largest: a * b - a - b, count: (a - 1) * (b - 1) / 2 }
+  expect Totals.of([a, b]).gaps() == :finite(expected)
 }
 
-// Expects a limit of just these gaps to list them, and any lower one to be refused.
-fn expect_gaps(set: Totals, low: Int, high: Int, gaps: [Int]) {
-  expect set.gaps_between(low, high, max_gaps: gaps.size) == gaps
-  expect set.gaps_between(low, high, no_limit) == gaps
-  for limit in [gaps.size - 1, 0, -1, Int.min_value()] {
-    if gaps.is_empty() {
-      expect set.gaps_between(low, high, limit).is_empty()
-    } else {
-      expect set.gaps_between(low, high, limit) fails :too_many_gaps(named) and named == limit
-    }
-  }
-}
-
-test "the limit counts the gaps in a range, and not its width" {
-  expect_gaps(Totals.of([6, 9]), 1, 12, [1, 2, 3, 4, 5, 7, 8, 10, 11])
-  expect_gaps(Totals.of([6, 9]), largest - 4, largest, [largest - 3, largest - 2, largest])
-  expect_gaps(Totals.of([]), -5, 3, [1, 2, 3])
-
-  all = model.gaps(model.fillable([6, 9, 20]))
-  expect all.size == 22
-  expect_gaps(boxes(), Int.min_value(), largest, all)
-}
-
-test "no limit refuses a range with no gaps" {
-  expect_gaps(boxes(), 44, largest, [])
-  expect_gaps(boxes(), 38, 42, [])
-  expect_gaps(Totals.of([6, 9]), 6, 6, [])
-  expect_gaps(Totals.of([]), Int.min_value(), 0, [])
-  expect_gaps(Totals.of([]), largest, Int.min_value(), [])
-}
-
-test "any range allows just the gaps that the model has" (sample: Sample, low: i8, width: u8) {
-  high = Int(low) + width
-  gaps = model.gaps(model.fillable(sample.sizes())).filter(gap => low <= gap <= high)
-  expect_gaps(Totals.of(sample.sizes()), low, high, gaps)
-}
-
-test "so does a range that ends at the largest Int" (sample: Sample, huge: HugeSize, width: u8) {
-  set = Totals.of(sample.sizes() + [huge.size()]) catch :too_large { Totals.of(sample.sizes()) }
-  totals = List.filled_by(Int(width) + 1, at => largest - width + at)
-  expect_gaps(set, largest - width, largest, totals.filter(total => not set.has(total)))
-}
-
-test "a vast count of gaps is refused at once, whatever the limit" {
-  size = 1_000_000_000_000_000
-  count = largest - largest / size
-  expect Totals.of([size]).gaps_between(1, largest, count - 1) fails :too_many_gaps(_)
-  expect Totals.of([2, largest]).gaps_between(1, largest, largest / 2 - 1) fails :too_many_gaps(_)
+test "a smallest size of a million is handled" {
+  // Roberts's formula gives the largest gap of sizes that rise in equal steps.
+  (first, step, steps) = (1_000_003, 7919, 4)
+  set = Totals.of(List.filled_by(steps + 1, i => first + i * step))
+  gap = ((first - 2) / steps + 1) * first + (step - 1) * (first - 1) - 1
+  expect set.gaps() is :finite(gaps) and gaps.largest == gap
+  expect set.packing(gap) is none and set.packing(gap + 1) is not none
 }
 
 test "a large set's last gaps are listed without a long wait" {
@@ -319,11 +245,7 @@ test "a narrow range doesn't wait for all of a large set's remainders" {
   }
 }
 
-test "two sizes with no shared factor follow Sylvester's formulas" {
-  (a, b) = each((2, 3), (10_007, 10_009), (1009, 1_000_000_000_000_000))
-  expected = FiniteGaps { largest: a * b - a - b, count: (a - 1) * (b - 1) / 2 }
-  expect Totals.of([a, b]).gaps() == :finite(expected)
-}
+// ## Comparing, adding, scaling and intersecting sets
 
 test "sets are compared by their totals, and not by how they were made" {
   expect Totals.of([20, 9, 6, 12, 6]) == boxes()
@@ -345,24 +267,6 @@ test "adding two sets pools their packs" {
   expect boxes().plus(Totals.of([])) == boxes()
 }
 
-test "a sum can need more remainders than either of its parts" {
-  (a, b) = each((100, 101), (101, 100))
-  expect Totals.of([a]).plus(Totals.of([b]), max_remainders: 100) == Totals.of([100, 101])
-  expect Totals.of([a]).plus(Totals.of([b]), max_remainders: 99) fails :too_many_remainders(99)
-}
-
-test "no limit refuses to make the set with no packs, add it or intersect with it" {
-  limit = each(Int.min_value(), -1, 0, 1)
-  no_packs = Totals.of([])
-  expect Totals.of([], limit) == no_packs and Totals.of([0, 0], limit) == no_packs
-  expect redundant_sizes([0, 0], limit) == [0, 0]
-  for set in [boxes(), no_packs] {
-    expect set.plus(no_packs, limit) == set and no_packs.plus(set, limit) == set
-    expect set.intersection(no_packs, limit) == no_packs
-    expect no_packs.intersection(set, limit) == no_packs
-  }
-}
-
 test "a sum has the sums of the model's totals" (a: Sample, b: Sample) {
   expected = model.sums(model.fillable(a.sizes()), model.fillable(b.sizes()))
   expect members(Totals.of(a.sizes()).plus(Totals.of(b.sizes()))) == expected
@@ -372,11 +276,6 @@ test "a sum is the set of the pooled sizes, in either order" (a: Sample, b: Samp
   pooled = Totals.of(a.sizes() + b.sizes())
   expect Totals.of(a.sizes()).plus(Totals.of(b.sizes())) == pooled
   expect Totals.of(b.sizes()).plus(Totals.of(a.sizes())) == pooled
-}
-
-test "a sum that plainly can't fit is refused before any memory is taken" {
-  size = each(4_000_000_000, 1_000_000_000_000_000)
-  expect Totals.of([size + 1]).plus(Totals.of([size]), no_limit) fails :too_large
 }
 
 test "a size can be added to a set that has thousands" {
@@ -421,18 +320,77 @@ test "an intersection has the totals that both models fill" (a: Sample, b: Sampl
   expect common == Totals.of(common.essential_sizes)
 }
 
+// ## The limit on a list of gaps, `max_gaps`
+
+test "endless gaps are refused when no limit is given" {
+  set = Totals.of([6, 9])
+  expect set.gaps_between(1, each(14_999_999, largest)) fails :too_many_gaps(10_000_000)
+  expect Totals.of([]).gaps_between(1, largest) fails :too_many_gaps(10_000_000)
+}
+
+test "the limit counts the gaps in a range, and not its width" {
+  expect_gaps(Totals.of([6, 9]), 1, 12, [1, 2, 3, 4, 5, 7, 8, 10, 11])
+  expect_gaps(Totals.of([6, 9]), largest - 4, largest, [largest - 3, largest - 2, largest])
+  expect_gaps(Totals.of([]), -5, 3, [1, 2, 3])
+
+  all = model.gaps(model.fillable([6, 9, 20]))
+  expect all.size == 22
+  expect_gaps(boxes(), Int.min_value(), largest, all)
+}
+
+test "no limit refuses a range with no gaps" {
+  expect_gaps(boxes(), 44, largest, [])
+  expect_gaps(boxes(), 38, 42, [])
+  expect_gaps(Totals.of([6, 9]), 6, 6, [])
+  expect_gaps(Totals.of([]), Int.min_value(), 0, [])
+  expect_gaps(Totals.of([]), largest, Int.min_value(), [])
+}
+
+test "any range allows just the gaps that the model has" (sample: Sample, low: i8, width: u8) {
+  high = Int(low) + width
+  gaps = model.gaps(model.fillable(sample.sizes())).filter(gap => low <= gap <= high)
+  expect_gaps(Totals.of(sample.sizes()), low, high, gaps)
+}
+
+test "a range that ends at the largest Int allows just the gaps that it has" (
+  sample: Sample,
+  huge: HugeSize,
+  width: u8,
+) {
+  set = Totals.of(sample.sizes() + [huge.size()]) catch :too_large { Totals.of(sample.sizes()) }
+  totals = List.filled_by(Int(width) + 1, at => largest - width + at)
+  expect_gaps(set, largest - width, largest, totals.filter(total => not set.has(total)))
+}
+
+test "a vast count of gaps is refused at once, whatever the limit" {
+  size = 1_000_000_000_000_000
+  count = largest - largest / size
+  expect Totals.of([size]).gaps_between(1, largest, count - 1) fails :too_many_gaps(_)
+  expect Totals.of([2, largest]).gaps_between(1, largest, largest / 2 - 1) fails :too_many_gaps(_)
+}
+
+// ## The limit on a set, `max_remainders`
+
+test "a set that needs too many remainders is refused" {
+  expect Totals.of([6, 9, 20], max_remainders: 6).has(44)
+  expect Totals.of([6, 9, 20], max_remainders: 5) fails :too_many_remainders(5)
+}
+
+test "a shared factor costs no remainders" {
+  set = Totals.of([6_000_000_000_000, 9_000_000_000_000], max_remainders: 2)
+  expect set.has(15_000_000_000_000) and not set.has(3_000_000_000_000)
+}
+
+test "a sum can need more remainders than either of its parts" {
+  (a, b) = each((100, 101), (101, 100))
+  expect Totals.of([a]).plus(Totals.of([b]), max_remainders: 100) == Totals.of([100, 101])
+  expect Totals.of([a]).plus(Totals.of([b]), max_remainders: 99) fails :too_many_remainders(99)
+}
+
 test "an intersection that needs too many remainders is refused" {
   (a, b) = (Totals.of([3, 5]), Totals.of([2, 7]))
   expect a.intersection(b, max_remainders: 6).has(6)
   expect a.intersection(b, max_remainders: 5) fails :too_many_remainders(5)
-}
-
-// Expects a limit of just what's needed to change nothing, and any lower one to be refused.
-fn expect_to_need<T: Equal>(needed: Int, make: fn(Int) -> T fails Problem) {
-  expect make(needed) == make(no_limit)
-  for limit in [needed - 1, 0, Int.min_value()] {
-    expect make(limit) fails :too_many_remainders(named) and named == limit
-  }
 }
 
 test "every call allows just the remainders that the model needs" (a: Sample, b: Sample) {
@@ -452,6 +410,18 @@ test "every call allows just the remainders that the model needs" (a: Sample, b:
   expect_to_need(for_both, limit => set_b.intersection(set_a, limit))
 }
 
+test "no limit refuses to make the set with no packs, add it or intersect with it" {
+  limit = each(Int.min_value(), -1, 0, 1)
+  no_packs = Totals.of([])
+  expect Totals.of([], limit) == no_packs and Totals.of([0, 0], limit) == no_packs
+  expect redundant_sizes([0, 0], limit) == [0, 0]
+  for set in [boxes(), no_packs] {
+    expect set.plus(no_packs, limit) == set and no_packs.plus(set, limit) == set
+    expect set.intersection(no_packs, limit) == no_packs
+    expect no_packs.intersection(set, limit) == no_packs
+  }
+}
+
 test "the limit refuses a set before any memory is taken for it" {
   // These sizes have every remainder within 40 packs, so the set fits, but it would take 8 TB.
   smallest = 1 << 40
@@ -464,6 +434,43 @@ test "the limit refuses a set before any memory is taken for it" {
   b = Totals.of([1 << 18, (1 << 18) + 1]).scaled((1 << 22) + 1)
   expect a.plus(b, max_remainders: 1000) fails :too_many_remainders(1000)
   expect b.plus(a, max_remainders: 1000) fails :too_many_remainders(1000)
+}
+
+test "the limit stops the search for an intersection's smallest size" {
+  // The first total that they share is 300,000 x 300,001, which is too far for a test to reach.
+  a = Totals.of([300_000, 300_000_000_001])
+  b = Totals.of([300_001, 300_001_000_001])
+  expect a.intersection(b, max_remainders: 1000) fails :too_many_remainders(1000)
+}
+
+test "a set doesn't remember its limit" {
+  set = Totals.of([10_000_001, 10_000_002], no_limit)
+  expect set.scaled(2).essential_sizes == [20_000_002, 20_000_004]
+  expect set.plus(Totals.of([])) == set
+  expect set.plus(Totals.of([6])).essential_sizes == [6, 10_000_001]
+  expect set.intersection(Totals.of([1])) fails :too_many_remainders(10_000_000)
+}
+
+test "sizes that are over the limit and too large name the limit" {
+  sizes = [1_000_000_000_000, 1_000_000_000_001]
+  expect Totals.of(sizes) fails :too_many_remainders(10_000_000)
+  expect Totals.of(sizes, no_limit) fails :too_large
+  expect Totals.of(sizes + [-1]) fails :negative_size(-1)
+}
+
+// ## The default for `max_remainders`, and raising it
+
+test "the default allows exactly ten million remainders" {
+  expect default_limit == 10_000_000
+  expect Totals.of([10_000_000, 10_000_001]).gaps()
+    == :finite(FiniteGaps { largest: 99_999_989_999_999, count: 49_999_995_000_000 })
+  expect Totals.of([10_000_001, 10_000_002]) fails :too_many_remainders(10_000_000)
+  expect redundant_sizes([10_000_001, 10_000_002]) fails :too_many_remainders(10_000_000)
+}
+
+test "the default limits the remainders, and not the sizes" {
+  factor = 1_000_000_000_000
+  expect Totals.of([6 * factor, 9 * factor, 20 * factor]).gaps() == :endless(factor)
 }
 
 test "vast sizes are refused when no limit is given" {
@@ -493,24 +500,6 @@ test "any vast sizes are refused when no limit is given" (
   expect b.plus(a) fails :too_many_remainders(10_000_000)
 }
 
-test "the default allows exactly ten million remainders" {
-  expect default_limit == 10_000_000
-  expect Totals.of([10_000_000, 10_000_001]).gaps()
-    == :finite(FiniteGaps { largest: 99_999_989_999_999, count: 49_999_995_000_000 })
-  expect Totals.of([10_000_001, 10_000_002]) fails :too_many_remainders(10_000_000)
-  expect redundant_sizes([10_000_001, 10_000_002]) fails :too_many_remainders(10_000_000)
-}
-
-test "a call can raise the limit" {
-  set = Totals.of([10_000_001, 10_000_002], each(10_000_001, no_limit))
-  expect set.gaps() is :finite(gaps) and gaps.largest == 100_000_009_999_999
-}
-
-test "the default limits the remainders, and not the sizes" {
-  factor = 1_000_000_000_000
-  expect Totals.of([6 * factor, 9 * factor, 20 * factor]).gaps() == :endless(factor)
-}
-
 test "a sum over the default has to be asked for" {
   (a, b) = (Totals.of([10_000_001]), Totals.of([10_000_002]))
   expect a.plus(b) fails :too_many_remainders(10_000_000)
@@ -524,26 +513,26 @@ test "an intersection over the default is refused" {
   expect a.intersection(b) fails :too_many_remainders(10_000_000)
 }
 
-test "a set doesn't remember its limit" {
-  set = Totals.of([10_000_001, 10_000_002], no_limit)
-  expect set.scaled(2).essential_sizes == [20_000_002, 20_000_004]
-  expect set.plus(Totals.of([])) == set
-  expect set.plus(Totals.of([6])).essential_sizes == [6, 10_000_001]
-  expect set.intersection(Totals.of([1])) fails :too_many_remainders(10_000_000)
+test "a call can raise the limit" {
+  set = Totals.of([10_000_001, 10_000_002], each(10_000_001, no_limit))
+  expect set.gaps() is :finite(gaps) and gaps.largest == 100_000_009_999_999
 }
 
-test "sizes that are over the limit and too large name the limit" {
-  sizes = [1_000_000_000_000, 1_000_000_000_001]
-  expect Totals.of(sizes) fails :too_many_remainders(10_000_000)
-  expect Totals.of(sizes, no_limit) fails :too_large
-  expect Totals.of(sizes + [-1]) fails :negative_size(-1)
+// ## Sets that only just fit in an Int, or only just don't
+
+test "sizes can reach the largest Int" {
+  set = Totals.of([2, largest])
+  expect set.has(largest) and not set.has(largest - 2)
+  expect Totals.of([largest]).has(largest)
 }
 
-test "the limit stops the search for an intersection's smallest size" {
-  // The first total that they share is 300,000 x 300,001, which is too far for a test to reach.
-  a = Totals.of([300_000, 300_000_000_001])
-  b = Totals.of([300_001, 300_001_000_001])
-  expect a.intersection(b, max_remainders: 1000) fails :too_many_remainders(1000)
+test "a set is refused only if a smallest total doesn't fit" {
+  huge = (1 << 62) + 1
+  expect Totals.of([3, huge]) fails :too_large
+  expect Totals.of([6, (1 << 62) + 4]) fails :too_large
+
+  // Two of the first huge size would overflow, but the next one has that remainder.
+  expect Totals.of([3, huge, huge + 2]).has(huge + 2)
 }
 
 test "an intersection is refused only if its totals don't fit" {
@@ -554,12 +543,6 @@ test "an intersection is refused only if its totals don't fit" {
   expect Totals.of([largest]).intersection(Totals.of([3, 4])) == Totals.of([largest])
   expect Totals.of([largest - 2]).intersection(edge) fails :too_large
 }
-
-// A size near a whole fraction of the largest Int, so that a few packs of it just fit, or just
-// don't.
-data HugeSize { fraction: model.SmallSize, below: model.SmallSize }
-
-fn HugeSize.size(self) -> Int { largest / (@fraction % 6 + 1) - @below }
 
 test "huge sizes are refused exactly when a total doesn't fit" (
   small: model.SmallSize,
@@ -593,14 +576,61 @@ test "a huge sum is refused exactly when a total doesn't fit" (sample: Sample, h
   }
 }
 
-test "a smallest size of a million is handled" {
-  // Roberts's formula gives the largest gap of sizes that rise in equal steps.
-  (first, step, steps) = (1_000_003, 7919, 4)
-  set = Totals.of(List.filled_by(steps + 1, i => first + i * step))
-  gap = ((first - 2) / steps + 1) * first + (step - 1) * (first - 1) - 1
-  expect set.gaps() is :finite(gaps) and gaps.largest == gap
-  expect set.packing(gap) is none and set.packing(gap + 1) is not none
+// ## Vast sizes that don't fit, which are refused without a table even under `no_limit`
+
+test "sizes that plainly can't fit are refused before any memory is taken" {
+  size = each(4_000_000_000, 1_000_000_000_000_000)
+  expect Totals.of([size, size + 1], no_limit) fails :too_large
 }
+
+test "a third size doesn't stop sizes that plainly can't fit from being refused" {
+  size = 1_000_000_000_000
+  sizes = [size, size + 1, each(size + 2, 2 * size, 2 * size + 2)]
+  expect Totals.of(sizes, no_limit) fails :too_large
+  expect redundant_sizes(sizes, no_limit) fails :too_large
+}
+
+test "a sum that plainly can't fit is refused before any memory is taken" {
+  size = each(4_000_000_000, 1_000_000_000_000_000)
+  expect Totals.of([size + 1]).plus(Totals.of([size]), no_limit) fails :too_large
+}
+
+test "two vast sizes are refused, whatever sums of them are listed too" (
+  small: Vast,
+  step: Step,
+  counts: List<(model.SmallSize, model.SmallSize)>,
+  factor: model.SmallFactor,
+) {
+  large = small + coprime_step(small, step)
+  sums = counts.map(((of_small, of_large)) => of_small * small + of_large * large)
+  expect_too_large(sums + [large, small], factor)
+}
+
+test "vast sizes in equal steps are refused" (
+  first: Vast,
+  step: Step,
+  more: model.SmallSize,
+  factor: model.SmallFactor,
+) {
+  expect_too_large(List.filled_by(more + 2, i => first + i * coprime_step(first, step)), factor)
+}
+
+test "vast sizes that are close together are refused" (
+  first: Vast,
+  near: model.SmallSize,
+  others: List<model.SmallSize>,
+  factor: model.SmallFactor,
+) {
+  second = first + near + 1
+  expect_too_large([first, second] + others.map(above => first + above), factor)
+
+  // Each of these fits, and their sum doesn't.
+  (a, b) = (Totals.of([first]), Totals.of([2 * second, 3 * second]))
+  expect a.plus(b, no_limit) fails :too_large
+  expect b.plus(a, no_limit) fails :too_large
+}
+
+// ## Messages
 
 test "each kind of gaps has its own words" {
   expect "{Totals.of([1]).gaps()}" == "there are no gaps"
