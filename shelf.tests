@@ -53,16 +53,28 @@ test "a shelf's refusal says which number is at fault" {
   expect "{ShelfProblem.negative_stock(-1)}" == "a line can't have a stock of -1"
 }
 
-// An answer in the ticket's words.
+// Words an answer as "2 x 20 + 2 x 9 for 3100", or as "nearest 4 too dear and 6 for 7".
 fn Answer.summary(self) -> Text {
   match self {
     :packed(shipment) => {
       packs = shipment.picks.map(pick => "{pick.count} x {pick.size}").join(" + ")
       "{packs} for {shipment.cost}"
     }
-    :nothing_qualifies(Nearest { below, above: some(above), .. }) => "nearest {below} and {above}"
-    :nothing_qualifies(Nearest { below, above: none, .. }) => "nearest {below}"
+    :nothing_qualifies(nearest) => {
+      below = quoted(nearest.below, nearest.below_cost, nearest.is_below_too_dear())
+      if nearest.above is some(above) {
+        "nearest {below} and {quoted(above, nearest.above_cost, nearest.is_above_too_dear())}"
+      } else {
+        expect nearest.above_cost is none and not nearest.is_above_too_dear()
+        "nearest {below}"
+      }
+    }
   }
+}
+
+fn quoted(total: Int, cost: Int?, is_too_dear: Bool) -> Text {
+  expect is_too_dear == (cost is none)
+  if cost is some(figure) { "{total} for {figure}" } else { "{total} too dear" }
 }
 
 fn Answer.shipment(self) -> Shipment {
@@ -82,7 +94,7 @@ test "free packs ship the least that they can, in the fewest packs" {
   shelf = sized([250, 500, 1000, 2000, 5000])
   expect shelf.pack(251, largest).summary() == "1 x 500 for 0"
   expect shelf.pack(12_001, each(249, largest)).summary() == "2 x 5000 + 1 x 2000 + 1 x 250 for 0"
-  expect shelf.pack(12_001, 248).summary() == "nearest 12000 and 12250"
+  expect shelf.pack(12_001, 248).summary() == "nearest 12000 for 0 and 12250 for 0"
 }
 
 test "a lower cost beats a smaller total" {
@@ -90,7 +102,7 @@ test "a lower cost beats a smaller total" {
   expect shelf.pack(12_001, largest).summary() == "3 x 5000 for 3"
   expect boxes().pack(18, each(0, 1)).summary() == "2 x 9 for 1100"
   expect boxes().pack(18, 2).summary() == "1 x 20 for 1000"
-  expect boxes().pack(43).summary() == "nearest 42 and 44"
+  expect boxes().pack(43).summary() == "nearest 42 for 2600 and 44 for 2500"
 }
 
 test "an order of 0 gets no packs" {
@@ -100,7 +112,8 @@ test "an order of 0 gets no packs" {
 
 test "the stock limits what can be filled" {
   shelf = boxes([5, 2, 2])
-  expect shelf.pack(60).summary() == "nearest 59 and 61" and shelf.totals().has(60)
+  expect shelf.pack(60).summary() == "nearest 59 for 3550 and 61 for 3350"
+  expect shelf.totals().has(60)
   expect shelf.pack(60, 1).summary() == "2 x 20 + 1 x 9 + 2 x 6 for 3350"
 }
 
@@ -110,8 +123,8 @@ test "a day's orders are packed in turn" {
   left = first.shipment().left
   expect left == boxes([5, 0, 0]) and left.totals() == Totals.of([6])
   expect left.pack(18).summary() == "3 x 6 for 1200"
-  expect left.pack(20).summary() == "nearest 18 and 24"
-  expect left.pack(1_000_000_000_000_000_000).summary() == "nearest 30"
+  expect left.pack(20).summary() == "nearest 18 for 1200 and 24 for 1600"
+  expect left.pack(1_000_000_000_000_000_000).summary() == "nearest 30 for 2000"
 }
 
 test "ties go to the fewest packs, and then to the largest" {
@@ -121,7 +134,7 @@ test "ties go to the fewest packs, and then to the largest" {
 
 test "a shelf with no usable lines only fills 0" {
   shelf = Shelf.of([Line { size: 0 }, Line { size: 1, stock: 0 }][..each(0, 1, 2)])
-  expect shelf.pack(1, each(0, largest)).summary() == "nearest 0"
+  expect shelf.pack(1, each(0, largest)).summary() == "nearest 0 for 0"
   expect shelf.pack(0).shipment().left == shelf
 }
 
@@ -142,15 +155,15 @@ test "only the best packing's cost has to fit" {
 
   dearest = Shelf.of([Line { size: 2, price: largest }])
   expect dearest.pack(2, largest).shipment().cost == largest
-  expect dearest.pack(5).summary() == "nearest 4 and 6"
+  expect dearest.pack(5).summary() == "nearest 4 too dear and 6 too dear"
 }
 
 test "totals beyond the largest Int never count" {
   size = 1 << 62
   shelf = Shelf.of([Line { size, stock: each(2, largest) }])
-  expect shelf.pack(size + 1, largest).summary() == "nearest {size}"
+  expect shelf.pack(size + 1, largest).summary() == "nearest {size} for 0"
   expect sized([largest]).pack(1, largest).summary() == "1 x {largest} for 0"
-  expect sized([largest]).pack(1).summary() == "nearest 0 and {largest}"
+  expect sized([largest]).pack(1).summary() == "nearest 0 for 0 and {largest} for 0"
 }
 
 test "a negative order is refused, or else a negative allowance" {
@@ -221,8 +234,9 @@ test "vast orders are packed from unlimited lines" {
 }
 
 test "an order and its cost can reach the largest Int" {
-  expect sized([2]).pack(largest, largest).summary() == "nearest {largest - 1}"
-  expect sized([6, 10]).pack(largest - 2).summary() == "nearest {largest - 3} and {largest - 1}"
+  expect sized([2]).pack(largest, largest).summary() == "nearest {largest - 1} for 0"
+  expect sized([6, 10]).pack(largest - 2).summary()
+    == "nearest {largest - 3} for 0 and {largest - 1} for 0"
   expect Shelf.of([Line { size: 1, price: 1 }]).pack(largest).shipment().cost == largest
   expect Shelf.of([Line { size: 1, price: each(2, largest) }]).pack(largest) fails :cost_too_large
 }
@@ -274,8 +288,8 @@ test "a line with limited stock doesn't get a vast order refused" {
     == "5 x 1000 + 1999990 x 500 for 1099999500"
   expect five_large_packs(price: 1200).pack(1_000_000_000).summary()
     == "2000000 x 500 for 1100000000"
-  expect five_large_packs().pack(1_000_000_001).quotes()
-    == "1000000000 for 1099999500 and 1000000250 for 1099999800"
+  expect five_large_packs().pack(1_000_000_001).summary()
+    == "nearest 1000000000 for 1099999500 and 1000000250 for 1099999800"
 
   expect few_large_packs().pack(3_333_281).summary() == "100 x 53 + 107352 x 31 + 3 x 23 for 0"
   expect few_large_packs().pack(1_000_000_000_000_000_000).summary()
@@ -308,7 +322,7 @@ test "any mix of stock needs just the model's work" (sample: SmallShelf, near: u
 test "no limit refuses an order of 0, or of more than the shelf holds" {
   max_work = each(0, -1)
   expect boxes().pack(0, 0, max_work).shipment().picks.is_empty()
-  expect boxes([5, 2, 2]).pack(89, 0, max_work).summary() == "nearest 88"
+  expect boxes([5, 2, 2]).pack(89, 0, max_work).summary() == "nearest 88 for 5100"
   expect boxes([5, 2, 2]).pack(88, 0, max_work) fails :too_much_work(_)
 }
 
@@ -325,42 +339,25 @@ test "work that doesn't fit in an Int is over every limit" {
   expect sized([1, largest]).pack(largest, max_work: largest) fails :too_much_work(largest)
 }
 
-// The nearest totals and their costs, in the ticket's words.
-fn Answer.quotes(self) -> Text {
-  :nothing_qualifies(nearest) = self else panic("it was packed")
-  below = quoted(nearest.below, nearest.below_cost, nearest.is_below_too_dear())
-  if nearest.above is some(above) {
-    return "{below} and {quoted(above, nearest.above_cost, nearest.is_above_too_dear())}"
-  }
-
-  expect nearest.above_cost is none and not nearest.is_above_too_dear()
-  below
-}
-
-fn quoted(total: Int, cost: Int?, is_too_dear: Bool) -> Text {
-  expect is_too_dear == (cost is none)
-  if cost is some(figure) { "{total} for {figure}" } else { "{total} too dear" }
-}
-
 test "each nearest total is quoted at the cost of its best packing" {
-  expect boxes().pack(43).quotes() == "42 for 2600 and 44 for 2500"
-  expect boxes().pack(5).quotes() == "0 for 0 and 6 for 400"
+  expect boxes().pack(43).summary() == "nearest 42 for 2600 and 44 for 2500"
+  expect boxes().pack(5).summary() == "nearest 0 for 0 and 6 for 400"
   expect boxes().pack(43, 1).summary() == "1 x 20 + 2 x 9 + 1 x 6 for 2500"
 }
 
 test "each quote may use the whole stock, and no more" {
   shelf = boxes([5, 2, 2])
-  expect shelf.pack(60).quotes() == "59 for 3550 and 61 for 3350"
-  expect shelf.pack(100).quotes() == "88 for 5100"
-  expect shelf.pack(58).shipment().left.pack(20).quotes() == "18 for 1200 and 24 for 1600"
+  expect shelf.pack(60).summary() == "nearest 59 for 3550 and 61 for 3350"
+  expect shelf.pack(100).summary() == "nearest 88 for 5100"
+  expect shelf.pack(58).shipment().left.pack(20).summary() == "nearest 18 for 1200 and 24 for 1600"
 
   one_size = Shelf.of([Line { size: 10, price: 7 }, Line { size: 10, price: 5, stock: 2 }])
-  expect one_size.pack(25).quotes() == "20 for 10 and 30 for 17"
+  expect one_size.pack(25).summary() == "nearest 20 for 10 and 30 for 17"
 }
 
 test "a larger total that's cheaper doesn't lower a quote" {
   shelf = Shelf.of([Line { size: 6, price: 400 }, Line { size: 20, price: 300 }])
-  expect shelf.pack(7, 2).quotes() == "6 for 400 and 12 for 800"
+  expect shelf.pack(7, 2).summary() == "nearest 6 for 400 and 12 for 800"
 }
 
 test "a vast order is quoted in full" {
@@ -370,13 +367,13 @@ test "a vast order is quoted in full" {
     Line { size: 1000, price: 1000 },
   ])
   vast = 1_000_000_000_000_000
-  expect shelf.pack(vast + 251).quotes()
-    == "{vast + 250} for {vast + 300} and {vast + 500} for {vast + 550}"
+  expect shelf.pack(vast + 251).summary()
+    == "nearest {vast + 250} for {vast + 300} and {vast + 500} for {vast + 550}"
 }
 
 test "free packs, or none, are quoted at 0" {
-  expect sized([6, 9]).pack(10).quotes() == "9 for 0 and 12 for 0"
-  expect sized([]).pack(1).quotes() == "0 for 0"
+  expect sized([6, 9]).pack(10).summary() == "nearest 9 for 0 and 12 for 0"
+  expect sized([]).pack(1).summary() == "nearest 0 for 0"
 }
 
 test "the whole stock is quoted whatever the limit, without its unusable lines" {
@@ -386,12 +383,12 @@ test "the whole stock is quoted whatever the limit, without its unusable lines" 
     Line { size: 5, price: 7, stock: 0 },
     Line { size: 2, price: 3, stock: 1_000_000_000_000 },
   ])
-  expect shelf.pack(largest, max_work: 0).quotes() == "2000000000000 for 3000000000000"
+  expect shelf.pack(largest, max_work: 0).summary() == "nearest 2000000000000 for 3000000000000"
 }
 
 test "a quote needs no more work than its order" {
   shelf = boxes([5, 2, 2])
-  expect shelf.pack(60, max_work: 240).quotes() == "59 for 3550 and 61 for 3350"
+  expect shelf.pack(60, max_work: 240).summary() == "nearest 59 for 3550 and 61 for 3350"
   expect shelf.pack(61, max_work: 240) fails :too_much_work(240)
 }
 
@@ -405,45 +402,39 @@ test "a quote is written as a cost is" {
 
 test "a total whose cost doesn't fit in an Int is too dear, and the other quote stands" {
   shelf = Shelf.of([Line { size: 2, price: largest, stock: each(none, 9) }])
-  expect shelf.pack(3).quotes() == "2 for {largest} and 4 too dear"
-  expect shelf.pack(5).quotes() == "4 too dear and 6 too dear"
+  expect shelf.pack(3).summary() == "nearest 2 for {largest} and 4 too dear"
+  expect shelf.pack(5).summary() == "nearest 4 too dear and 6 too dear"
   expect shelf.pack(4) fails :cost_too_large
 
   cheaper_above = Shelf.of(shelf.lines + [Line { size: 6, price: 7 }])
-  expect cheaper_above.pack(5).quotes() == "4 too dear and 6 for 7"
+  expect cheaper_above.pack(5).summary() == "nearest 4 too dear and 6 for 7"
 }
 
 test "the whole stock can be too dear, with no total above" {
-  expect Shelf.of([Line { size: 2, price: largest, stock: 2 }]).pack(5).quotes() == "4 too dear"
-  expect Shelf.of([Line { size: 2, price: largest, stock: 1 }]).pack(5).quotes()
-    == "2 for {largest}"
+  expect Shelf.of([Line { size: 2, price: largest, stock: 2 }]).pack(5).summary()
+    == "nearest 4 too dear"
+  expect Shelf.of([Line { size: 2, price: largest, stock: 1 }]).pack(5).summary()
+    == "nearest 2 for {largest}"
 
   dearest = Shelf.of([Line { size: 1, price: largest, stock: largest - 1 }])
-  expect dearest.pack(largest).quotes() == "{largest - 1} too dear"
+  expect dearest.pack(largest).summary() == "nearest {largest - 1} too dear"
 }
 
 test "a vast order's quote can reach the largest Int" {
   packs = largest / 7
-  expect Shelf.of([Line { size: 2, price: 7 }]).pack(2 * packs + 1).quotes()
-    == "{2 * packs} for {largest} and {2 * packs + 2} too dear"
+  expect Shelf.of([Line { size: 2, price: 7 }]).pack(2 * packs + 1).summary()
+    == "nearest {2 * packs} for {largest} and {2 * packs + 2} too dear"
 }
 
 test "a total beyond the largest Int isn't quoted" {
-  expect Shelf.of([Line { size: 2, price: largest }]).pack(largest).quotes()
-    == "{largest - 1} too dear"
-  expect Shelf.of([Line { size: 2, price: 1 }]).pack(largest).quotes()
-    == "{largest - 1} for {largest / 2}"
+  expect Shelf.of([Line { size: 2, price: largest }]).pack(largest).summary()
+    == "nearest {largest - 1} too dear"
+  expect Shelf.of([Line { size: 2, price: 1 }]).pack(largest).summary()
+    == "nearest {largest - 1} for {largest / 2}"
 
   size = 1 << 62
-  expect Shelf.of([Line { size, price: 5, stock: 2 }]).pack(size + 1).quotes() == "{size} for 5"
-}
-
-test "a quote is what's paid for that total" (sample: SmallShelf, under: SmallOrder, far: Few) {
-  shelf = Shelf.of(sample.lines())
-  if shelf.pack(under + 100 * far) is :nothing_qualifies(nearest) {
-    expect shelf.pack(nearest.below).shipment().cost == nearest.below_cost
-    expect nearest.above.map(total => shelf.pack(total).shipment().cost) == nearest.above_cost
-  }
+  expect Shelf.of([Line { size, price: 5, stock: 2 }]).pack(size + 1).summary()
+    == "nearest {size} for 5"
 }
 
 // What's paid for exactly this total, or none if it's too dear to pack.
@@ -452,19 +443,26 @@ fn paid_for(shelf: Shelf, total: Int) -> Int? {
   answer.shipment().cost
 }
 
-test "at any price, a quote is written just as what's paid is" (
+test "at any price, a quote is what's paid for that total, and is written the same way" (
   sample: SmallShelf,
   under: SmallOrder,
   far: Few,
 ) {
-  order = under + 100 * far
   for scale in [1, largest / 200, largest / 20, largest / 5] {
+    can_be_too_dear = scale > 1
     shelf = Shelf.of(sample.lines().map(line => Line { ..line, price: line.price * scale }))
-    answer = shelf.pack(order) catch :cost_too_large { continue }
-    :nothing_qualifies(nearest) = answer else continue
-    expect json.encode(nearest.below_cost) == json.encode(paid_for(shelf, nearest.below))
-    if nearest.above is some(above) {
-      expect json.encode(nearest.above_cost) == json.encode(paid_for(shelf, above))
+    answer = shelf.pack(under + 100 * far) catch :cost_too_large {
+      expect can_be_too_dear
+      continue
     }
+
+    :nothing_qualifies(nearest) = answer else continue
+    below_paid = paid_for(shelf, nearest.below)
+    above_paid = if nearest.above is some(above) { paid_for(shelf, above) } else { none }
+    for (quote, paid) in [(nearest.below_cost, below_paid), (nearest.above_cost, above_paid)] {
+      expect quote == paid and json.encode(quote) == json.encode(paid)
+    }
+
+    expect can_be_too_dear or not (nearest.is_below_too_dear() or nearest.is_above_too_dear())
   }
 }

@@ -6,17 +6,18 @@ fn check(name: Str, shelf: Shelf, order: Int, cost: Int) {
   allowance = Int.max_value()
   :packed(shipment) = shelf.pack(order, allowance) else panic("{name}: nothing qualified")
   if shipment.total != order or shipment.cost != cost { panic("{name}: the packing is wrong") }
-
-  _ = shelf.pack(order, allowance, default_limit - 1) catch :too_much_work(_) { return }
-  panic("{name}: the order isn't at the limit")
+  check_at_limit(name, shelf, order, allowance)
 }
 
 // The sizes are even and the order is odd, so the nearest totals are just beside it.
 fn check_quotes(name: Str, shelf: Shelf, order: Int, below_cost: Int, above_cost: Int) {
   nearest = Nearest { below: order - 1, below_cost, above: order + 1, above_cost }
   if shelf.pack(order) != :nothing_qualifies(nearest) { panic("{name}: the quotes are wrong") }
+  check_at_limit(name, shelf, order, allowance: 0)
+}
 
-  _ = shelf.pack(order, 0, default_limit - 1) catch :too_much_work(_) { return }
+fn check_at_limit(name: Str, shelf: Shelf, order: Int, allowance: Int) {
+  _ = shelf.pack(order, allowance, default_limit - 1) catch :too_much_work(_) { return }
   panic("{name}: the order isn't at the limit")
 }
 
