@@ -18,7 +18,7 @@ test "setting packs aside doesn't change what a search finds" (sample: SmallShel
   }
 }
 
-test "nor does it for any three small sizes that are equally good value, or nearly so" {
+test "setting packs aside changes nothing for three small sizes of equal or nearly equal value" {
   for a in 1..=8 {
     for b in 1..=8 {
       for c in 1..=8 {
@@ -34,7 +34,7 @@ test "nor does it for any three small sizes that are equally good value, or near
   }
 }
 
-test "nor if one of three is limited, whether it's worse value, as good or better" {
+test "setting packs aside changes nothing beside a limited line of worse, equal or better value" {
   for a in 1..=5 {
     for b in a..=5 {
       for c in 1..=6 {

@@ -1,9 +1,109 @@
 import json
 import ./shelf_model { Few, SmallOrder, SmallShelf }
 
+// ## Helpers
+
 const largest = Int.max_value()
 
 fn sized(sizes: [Int]) -> Shelf { Shelf.of(sizes.map(size => Line { size })) }
+
+fn boxes(stocks: [Int?] = [none, none, none]) -> Shelf {
+  Shelf.of([
+    Line { size: 6, price: 400, stock: stocks[0] },
+    Line { size: 9, price: 550, stock: stocks[1] },
+    Line { size: 20, price: 1000, stock: stocks[2] },
+  ])
+}
+
+fn five_large_packs(price: Int = 1000) -> Shelf {
+  Shelf.of([
+    Line { size: 250, price: 300 },
+    Line { size: 500, price: 550 },
+    Line { size: 1000, price, stock: 5 },
+  ])
+}
+
+fn hundred_large_packs(small_stock: Int? = none) -> Shelf {
+  Shelf.of([
+    Line { size: 23, stock: small_stock },
+    Line { size: 31, stock: small_stock },
+    Line { size: 53, stock: 100 },
+  ])
+}
+
+// Words an answer as "2 x 20 + 2 x 9 for 3100", or as "nearest 4 too dear and 6 for 7".
+fn Answer.summary(self) -> Text {
+  match self {
+    :packed(shipment) => {
+      packs = shipment.picks.map(pick => "{pick.count} x {pick.size}").join(" + ")
+      "{packs} for {shipment.cost}"
+    }
+    :nothing_qualifies(nearest) => {
+      below = quoted(nearest.below, nearest.below_cost, nearest.is_below_too_dear())
+      if nearest.above is some(above) {
+        "nearest {below} and {quoted(above, nearest.above_cost, nearest.is_above_too_dear())}"
+      } else {
+        expect nearest.above_cost is none and not nearest.is_above_too_dear()
+        "nearest {below}"
+      }
+    }
+  }
+}
+
+fn quoted(total: Int, cost: Int?, is_too_dear: Bool) -> Text {
+  expect is_too_dear == (cost is none)
+  if cost is some(figure) { "{total} for {figure}" } else { "{total} too dear" }
+}
+
+fn Answer.shipment(self) -> Shipment {
+  :packed(shipment) = self else panic("nothing qualifies")
+  shipment
+}
+
+// What's paid for exactly this total, or none if it's too dear to pack.
+fn paid_for(shelf: Shelf, total: Int) -> Int? {
+  answer = shelf.pack(total) catch :cost_too_large { return none }
+  answer.shipment().cost
+}
+
+// Checks a whole answer against the model's, and returns the shelf that's left.
+fn packed_as_model(shelf: Shelf, order: Int, allowance: Int) -> Shelf {
+  match shelf_model.answer(shelf.lines, order, allowance) {
+    :nearest(nearest) => {
+      expect shelf.pack(order, allowance) == :nothing_qualifies(nearest)
+      shelf
+    }
+    :best(counts) => {
+      var lines = copy shelf.lines, picks = List<Pick>(), total = 0, cost: i128 = 0
+      for place in shelf_model.listing(shelf.lines).filter(place => counts[place] > 0) {
+        edit line = lines[place]
+        count = counts[place]
+        picks.push(Pick { place, size: line.size, count })
+        total += count * line.size
+        cost += i128(count) * line.price
+        line.stock = line.stock.map(stock => stock - count)
+      }
+
+      if cost > largest {
+        expect shelf.pack(order, allowance) fails :cost_too_large
+        return shelf
+      }
+
+      left = Shelf.of(lines)
+      expect shelf.pack(order, allowance)
+        == :packed(Shipment { picks, total, cost: Int(cost), left })
+      left
+    }
+  }
+}
+
+// Expects a limit of just this work to change nothing, and one less to be refused.
+fn expect_work(shelf: Shelf, order: Int, work: Int) {
+  expect shelf.pack(order, max_work: work) == shelf.pack(order, max_work: totals.no_limit)
+  expect shelf.pack(order, max_work: work - 1) fails :too_much_work(limit) and limit == work - 1
+}
+
+// ## Making a shelf, and its set
 
 test "a shelf gives back its lines in order, with repeats and unusable ones" {
   lines = [
@@ -47,55 +147,7 @@ test "a shelf's set has the limit and refusals of any set" {
   expect sized([3, Int.max_value()]).totals() fails :too_large
 }
 
-test "a shelf's refusal says which number is at fault" {
-  expect "{ShelfProblem.negative_size(-3)}" == "a pack can't have a size of -3"
-  expect "{ShelfProblem.negative_price(-5)}" == "a pack can't have a price of -5"
-  expect "{ShelfProblem.negative_stock(-1)}" == "a line can't have a stock of -1"
-}
-
-// Words an answer as "2 x 20 + 2 x 9 for 3100", or as "nearest 4 too dear and 6 for 7".
-fn Answer.summary(self) -> Text {
-  match self {
-    :packed(shipment) => {
-      packs = shipment.picks.map(pick => "{pick.count} x {pick.size}").join(" + ")
-      "{packs} for {shipment.cost}"
-    }
-    :nothing_qualifies(nearest) => {
-      below = quoted(nearest.below, nearest.below_cost, nearest.is_below_too_dear())
-      if nearest.above is some(above) {
-        "nearest {below} and {quoted(above, nearest.above_cost, nearest.is_above_too_dear())}"
-      } else {
-        expect nearest.above_cost is none and not nearest.is_above_too_dear()
-        "nearest {below}"
-      }
-    }
-  }
-}
-
-fn quoted(total: Int, cost: Int?, is_too_dear: Bool) -> Text {
-  expect is_too_dear == (cost is none)
-  if cost is some(figure) { "{total} for {figure}" } else { "{total} too dear" }
-}
-
-fn Answer.shipment(self) -> Shipment {
-  :packed(shipment) = self else panic("nothing qualifies")
-  shipment
-}
-
-fn boxes(stocks: [Int?] = [none, none, none]) -> Shelf {
-  Shelf.of([
-    Line { size: 6, price: 400, stock: stocks[0] },
-    Line { size: 9, price: 550, stock: stocks[1] },
-    Line { size: 20, price: 1000, stock: stocks[2] },
-  ])
-}
-
-test "free packs ship the least that they can, in the fewest packs" {
-  shelf = sized([250, 500, 1000, 2000, 5000])
-  expect shelf.pack(251, largest).summary() == "1 x 500 for 0"
-  expect shelf.pack(12_001, each(249, largest)).summary() == "2 x 5000 + 1 x 2000 + 1 x 250 for 0"
-  expect shelf.pack(12_001, 248).summary() == "nearest 12000 for 0 and 12250 for 0"
-}
+// ## The best packing
 
 test "a lower cost beats a smaller total" {
   shelf = Shelf.of([250, 500, 1000, 2000, 5000].map(size => Line { size, price: 1 }))
@@ -105,16 +157,46 @@ test "a lower cost beats a smaller total" {
   expect boxes().pack(43).summary() == "nearest 42 for 2600 and 44 for 2500"
 }
 
+test "free packs ship the least that they can, in the fewest packs" {
+  shelf = sized([250, 500, 1000, 2000, 5000])
+  expect shelf.pack(251, largest).summary() == "1 x 500 for 0"
+  expect shelf.pack(12_001, each(249, largest)).summary() == "2 x 5000 + 1 x 2000 + 1 x 250 for 0"
+  expect shelf.pack(12_001, 248).summary() == "nearest 12000 for 0 and 12250 for 0"
+}
+
+test "ties go to the fewest packs, and then to the largest" {
+  expect sized([1, 3, 4]).pack(6).summary() == "2 x 3 for 0"
+  expect sized([3, 4, 5]).pack(8).summary() == "1 x 5 + 1 x 3 for 0"
+}
+
+test "among lines of one size, the earlier is used and listed first" {
+  cheap = Line { size: 10, price: 5, stock: 2 }
+  shelf = Shelf.of([Line { size: 10, price: 7 }, cheap, cheap, Line { size: 0 }])
+  three = shelf.pack(30).shipment()
+  expect three.picks.map(pick => (pick.place, pick.count)) == [(1, 2), (2, 1)] and three.cost == 15
+  five = shelf.pack(50).shipment()
+  expect five.picks.map(pick => (pick.place, pick.count)) == [(0, 1), (1, 2), (2, 2)]
+  expect five.cost == 27
+}
+
 test "an order of 0 gets no packs" {
   expect boxes().pack(0, each(0, largest))
     == :packed(Shipment { picks: [], total: 0, cost: 0, left: boxes() })
 }
+
+// ## Stock
 
 test "the stock limits what can be filled" {
   shelf = boxes([5, 2, 2])
   expect shelf.pack(60).summary() == "nearest 59 for 3550 and 61 for 3350"
   expect shelf.totals().has(60)
   expect shelf.pack(60, 1).summary() == "2 x 20 + 1 x 9 + 2 x 6 for 3350"
+}
+
+test "a shelf with no usable lines only fills 0" {
+  shelf = Shelf.of([Line { size: 0 }, Line { size: 1, stock: 0 }][..each(0, 1, 2)])
+  expect shelf.pack(1, each(0, largest)).summary() == "nearest 0 for 0"
+  expect shelf.pack(0).shipment().left == shelf
 }
 
 test "a day's orders are packed in turn" {
@@ -127,25 +209,51 @@ test "a day's orders are packed in turn" {
   expect left.pack(1_000_000_000_000_000_000).summary() == "nearest 30 for 2000"
 }
 
-test "ties go to the fewest packs, and then to the largest" {
-  expect sized([1, 3, 4]).pack(6).summary() == "2 x 3 for 0"
-  expect sized([3, 4, 5]).pack(8).summary() == "1 x 5 + 1 x 3 for 0"
+test "orders in turn get the model's answers" (
+  sample: SmallShelf,
+  orders: List<(SmallOrder, Few?)>,
+) {
+  var shelf = Shelf.of(sample.lines())
+  for (order, allowance) in orders.first_items(8) {
+    shelf = packed_as_model(shelf, order, allowance else largest)
+  }
 }
 
-test "a shelf with no usable lines only fills 0" {
-  shelf = Shelf.of([Line { size: 0 }, Line { size: 1, stock: 0 }][..each(0, 1, 2)])
-  expect shelf.pack(1, each(0, largest)).summary() == "nearest 0 for 0"
-  expect shelf.pack(0).shipment().left == shelf
+// ## Vast orders, sizes and prices
+
+test "vast orders are packed from unlimited lines" {
+  shelf = sized([23, 31, 53])
+  expect shelf.pack(500_000).summary() == "9429 x 53 + 7 x 31 + 2 x 23 for 0"
+  expect shelf.pack(1_000_000_000_000_000_000).summary()
+    == "18867924528301883 x 53 + 5 x 31 + 2 x 23 for 0"
 }
 
-test "among lines of one size, the earlier is used and listed first" {
-  cheap = Line { size: 10, price: 5, stock: 2 }
-  shelf = Shelf.of([Line { size: 10, price: 7 }, cheap, cheap, Line { size: 0 }])
-  three = shelf.pack(30).shipment()
-  expect three.picks.map(pick => (pick.place, pick.count)) == [(1, 2), (2, 1)] and three.cost == 15
-  five = shelf.pack(50).shipment()
-  expect five.picks.map(pick => (pick.place, pick.count)) == [(0, 1), (1, 2), (2, 2)]
-  expect five.cost == 27
+test "a line with limited stock doesn't get a vast order refused" {
+  expect five_large_packs().pack(1_000_000_000).summary()
+    == "5 x 1000 + 1999990 x 500 for 1099999500"
+  expect five_large_packs(price: 1200).pack(1_000_000_000).summary()
+    == "2000000 x 500 for 1100000000"
+  expect five_large_packs().pack(1_000_000_001).summary()
+    == "nearest 1000000000 for 1099999500 and 1000000250 for 1099999800"
+
+  expect hundred_large_packs().pack(3_333_281).summary() == "100 x 53 + 107352 x 31 + 3 x 23 for 0"
+  expect hundred_large_packs().pack(1_000_000_000_000_000_000).summary()
+    == "99 x 53 + 32258064516128863 x 31 for 0"
+}
+
+test "vast sizes and prices get the model's answers" (sample: SmallShelf, under: SmallOrder) {
+  unit = largest / 16
+  lines = sample.lines()
+    .map(line => Line { ..line, size: line.size * unit, price: line.price * (largest / 5) })
+  _ = packed_as_model(Shelf.of(lines), largest - under * (unit / 2), each(0, unit, largest))
+}
+
+test "an order and its cost can reach the largest Int" {
+  expect sized([2]).pack(largest, largest).summary() == "nearest {largest - 1} for 0"
+  expect sized([6, 10]).pack(largest - 2).summary()
+    == "nearest {largest - 3} for 0 and {largest - 1} for 0"
+  expect Shelf.of([Line { size: 1, price: 1 }]).pack(largest).shipment().cost == largest
+  expect Shelf.of([Line { size: 1, price: each(2, largest) }]).pack(largest) fails :cost_too_large
 }
 
 test "only the best packing's cost has to fit" {
@@ -166,178 +274,7 @@ test "totals beyond the largest Int never count" {
   expect sized([largest]).pack(1).summary() == "nearest 0 for 0 and {largest} for 0"
 }
 
-test "a negative order is refused, or else a negative allowance" {
-  expect boxes().pack(-1, -2) fails :negative_order(-1)
-  expect boxes([1, 1, 1]).pack(each(0, 6, 100), -2) fails :negative_allowance(-2)
-}
-
-test "an order's refusal says why" {
-  expect "{ShelfProblem.negative_order(-1)}" == "an order can't be for -1"
-  expect "{ShelfProblem.negative_allowance(-2)}" == "an order can't have an allowance of -2"
-  expect "{ShelfProblem.too_much_work(9)}" == "the order needs more work than max_work (9)"
-  expect "{ShelfProblem.cost_too_large}" == "the best packing's cost doesn't fit in an Int"
-}
-
-// Checks a whole answer against the model's, and returns the shelf that's left.
-fn packed_as_model(shelf: Shelf, order: Int, allowance: Int) -> Shelf {
-  match shelf_model.answer(shelf.lines, order, allowance) {
-    :nearest(nearest) => {
-      expect shelf.pack(order, allowance) == :nothing_qualifies(nearest)
-      shelf
-    }
-    :best(counts) => {
-      var lines = copy shelf.lines, picks = List<Pick>(), total = 0, cost: i128 = 0
-      for place in shelf_model.listing(shelf.lines).filter(place => counts[place] > 0) {
-        edit line = lines[place]
-        count = counts[place]
-        picks.push(Pick { place, size: line.size, count })
-        total += count * line.size
-        cost += i128(count) * line.price
-        line.stock = line.stock.map(stock => stock - count)
-      }
-
-      if cost > largest {
-        expect shelf.pack(order, allowance) fails :cost_too_large
-        return shelf
-      }
-
-      left = Shelf.of(lines)
-      expect shelf.pack(order, allowance)
-        == :packed(Shipment { picks, total, cost: Int(cost), left })
-      left
-    }
-  }
-}
-
-test "orders in turn get the model's answers" (
-  sample: SmallShelf,
-  orders: List<(SmallOrder, Few?)>,
-) {
-  var shelf = Shelf.of(sample.lines())
-  for (order, allowance) in orders.first_items(8) {
-    shelf = packed_as_model(shelf, order, allowance else largest)
-  }
-}
-
-test "vast sizes and prices get the model's answers" (sample: SmallShelf, under: SmallOrder) {
-  unit = largest / 16
-  lines = sample.lines()
-    .map(line => Line { ..line, size: line.size * unit, price: line.price * (largest / 5) })
-  _ = packed_as_model(Shelf.of(lines), largest - under * (unit / 2), each(0, unit, largest))
-}
-
-test "vast orders are packed from unlimited lines" {
-  shelf = sized([23, 31, 53])
-  expect shelf.pack(500_000).summary() == "9429 x 53 + 7 x 31 + 2 x 23 for 0"
-  expect shelf.pack(1_000_000_000_000_000_000).summary()
-    == "18867924528301883 x 53 + 5 x 31 + 2 x 23 for 0"
-}
-
-test "an order and its cost can reach the largest Int" {
-  expect sized([2]).pack(largest, largest).summary() == "nearest {largest - 1} for 0"
-  expect sized([6, 10]).pack(largest - 2).summary()
-    == "nearest {largest - 3} for 0 and {largest - 1} for 0"
-  expect Shelf.of([Line { size: 1, price: 1 }]).pack(largest).shipment().cost == largest
-  expect Shelf.of([Line { size: 1, price: each(2, largest) }]).pack(largest) fails :cost_too_large
-}
-
-fn expect_work(shelf: Shelf, order: Int, work: Int) {
-  expect shelf.pack(order, max_work: work) == shelf.pack(order, max_work: totals.no_limit)
-  expect shelf.pack(order, max_work: work - 1) fails :too_much_work(limit) and limit == work - 1
-}
-
-fn few_large_packs(small_stock: Int? = none) -> Shelf {
-  Shelf.of([
-    Line { size: 23, stock: small_stock },
-    Line { size: 31, stock: small_stock },
-    Line { size: 53, stock: 100 },
-  ])
-}
-
-test "with unlimited lines, the span stops at the square of the largest size" {
-  expect_work(sized([23, 31, 53]), 1_000_000_000_000_000_000, 8427)
-  expect_work(sized([23, 31, 53]), 100, 3 * 153)
-  expect_work(sized([2]), largest, 1)
-}
-
-test "work counts usable lines alone, in their units, with the order rounded up" {
-  unusable = [Line { size: 0, stock: 3 }, Line { size: 1001, stock: 0 }]
-  limited = Line { size: 30, stock: 1 }
-  expect_work(Shelf.of([Line { size: 20, stock: 9 }, limited] + unusable), 101, 2 * 14)
-  expect_work(Shelf.of([Line { size: 20 }, limited] + unusable), 101, 2 * 12)
-  expect_work(Shelf.of([Line { size: 20 }, Line { size: 30 }] + unusable), 101, 2 * 9)
-}
-
-test "the default limit allows ten million units of work" {
-  shelf = few_large_packs(small_stock: 200_000)
-  expect shelf.pack(500_000).summary() == "98 x 53 + 15960 x 31 + 2 x 23 for 0"
-  expect shelf.pack(3_333_280).summary() == "100 x 53 + 107349 x 31 + 7 x 23 for 0"
-  expect shelf.pack(3_333_281) fails :too_much_work(10_000_000)
-}
-
-fn five_large_packs(price: Int = 1000) -> Shelf {
-  Shelf.of([
-    Line { size: 250, price: 300 },
-    Line { size: 500, price: 550 },
-    Line { size: 1000, price, stock: 5 },
-  ])
-}
-
-test "a line with limited stock doesn't get a vast order refused" {
-  expect five_large_packs().pack(1_000_000_000).summary()
-    == "5 x 1000 + 1999990 x 500 for 1099999500"
-  expect five_large_packs(price: 1200).pack(1_000_000_000).summary()
-    == "2000000 x 500 for 1100000000"
-  expect five_large_packs().pack(1_000_000_001).summary()
-    == "nearest 1000000000 for 1099999500 and 1000000250 for 1099999800"
-
-  expect few_large_packs().pack(3_333_281).summary() == "100 x 53 + 107352 x 31 + 3 x 23 for 0"
-  expect few_large_packs().pack(1_000_000_000_000_000_000).summary()
-    == "99 x 53 + 32258064516128863 x 31 for 0"
-}
-
-test "with mixed stock, the span stops at that square plus what the limited lines hold" {
-  expect_work(five_large_packs(), 1_000_000_000, 108)
-  expect_work(few_large_packs(), 1_000_000_000_000_000_000, 24_327)
-  expect_work(few_large_packs(), 6000, 3 * 6053)
-
-  vast_stock = Line { size: largest, stock: largest }
-  expect Shelf.of([Line { size: 1 }, vast_stock, vast_stock, vast_stock])
-    .pack(5) fails :too_much_work(_)
-  expect_work(Shelf.of([Line { size: 1 }, Line { size: 2, stock: largest }]), 5, 2 * 7)
-}
-
-test "any mix of stock needs just the model's work" (sample: SmallShelf, near: u8, far: Int) {
-  lines = sample.lines()
-  held = lines.sum(line => (line.stock else 0) * line.size)
-  never_runs_out = lines.any(line => line.size > 0 and line.stock is none)
-  for order in [Int(near), far, largest] {
-    if order > 0 and (never_runs_out or order <= held) {
-      shelf = Shelf.of(lines.map(line => Line { ..line, price: 0 }))
-      expect_work(shelf, order, shelf_model.work(lines, order))
-    }
-  }
-}
-
-test "no limit refuses an order of 0, or of more than the shelf holds" {
-  max_work = each(0, -1)
-  expect boxes().pack(0, 0, max_work).shipment().picks.is_empty()
-  expect boxes([5, 2, 2]).pack(89, 0, max_work).summary() == "nearest 88 for 5100"
-  expect boxes([5, 2, 2]).pack(88, 0, max_work) fails :too_much_work(_)
-}
-
-test "the limit comes after a negative number, and before the cost" {
-  expect boxes().pack(-1, max_work: -5) fails :negative_order(-1)
-  expect boxes().pack(6, -2, max_work: 0) fails :negative_allowance(-2)
-  expect Shelf.of([Line { size: 1, price: largest }]).pack(2, max_work: 0) fails :too_much_work(0)
-}
-
-test "work that doesn't fit in an Int is over every limit" {
-  expect few_large_packs(largest).pack(largest, max_work: largest) fails :too_much_work(largest)
-  mixed = Shelf.of([Line { size: 2 }, Line { size: 3, stock: each(largest / 4, largest) }])
-  expect mixed.pack(largest, max_work: largest) fails :too_much_work(largest)
-  expect sized([1, largest]).pack(largest, max_work: largest) fails :too_much_work(largest)
-}
+// ## Quotes for the nearest totals
 
 test "each nearest total is quoted at the cost of its best packing" {
   expect boxes().pack(43).summary() == "nearest 42 for 2600 and 44 for 2500"
@@ -360,6 +297,11 @@ test "a larger total that's cheaper doesn't lower a quote" {
   expect shelf.pack(7, 2).summary() == "nearest 6 for 400 and 12 for 800"
 }
 
+test "free packs, or none, are quoted at 0" {
+  expect sized([6, 9]).pack(10).summary() == "nearest 9 for 0 and 12 for 0"
+  expect sized([]).pack(1).summary() == "nearest 0 for 0"
+}
+
 test "a vast order is quoted in full" {
   shelf = Shelf.of([
     Line { size: 250, price: 300 },
@@ -371,27 +313,6 @@ test "a vast order is quoted in full" {
     == "nearest {vast + 250} for {vast + 300} and {vast + 500} for {vast + 550}"
 }
 
-test "free packs, or none, are quoted at 0" {
-  expect sized([6, 9]).pack(10).summary() == "nearest 9 for 0 and 12 for 0"
-  expect sized([]).pack(1).summary() == "nearest 0 for 0"
-}
-
-test "the whole stock is quoted whatever the limit, without its unusable lines" {
-  shelf = Shelf.of([
-    Line { size: 0, price: 7, stock: each(3, largest) },
-    Line { size: 0, price: 7 },
-    Line { size: 5, price: 7, stock: 0 },
-    Line { size: 2, price: 3, stock: 1_000_000_000_000 },
-  ])
-  expect shelf.pack(largest, max_work: 0).summary() == "nearest 2000000000000 for 3000000000000"
-}
-
-test "a quote needs no more work than its order" {
-  shelf = boxes([5, 2, 2])
-  expect shelf.pack(60, max_work: 240).summary() == "nearest 59 for 3550 and 61 for 3350"
-  expect shelf.pack(61, max_work: 240) fails :too_much_work(240)
-}
-
 test "a quote is written as a cost is" {
   shelf = Shelf.of([Line { size: 6, price: 4000 }])
   :nothing_qualifies(nearest) = shelf.pack(7) else panic("7 can't be filled")
@@ -399,6 +320,32 @@ test "a quote is written as a cost is" {
   expect json.encode(nearest.below_cost) == "4000" and json.encode(nearest.above_cost) == "8000"
   expect nearest.below == 6 and nearest.above == 12 and nearest.below_cost?.with_commas() == "4,000"
 }
+
+test "at any price, a quote is what's paid for that total, and is written the same way" (
+  sample: SmallShelf,
+  under: SmallOrder,
+  far: Few,
+) {
+  for scale in [1, largest / 200, largest / 20, largest / 5] {
+    can_be_too_dear = scale > 1
+    shelf = Shelf.of(sample.lines().map(line => Line { ..line, price: line.price * scale }))
+    answer = shelf.pack(under + 100 * far) catch :cost_too_large {
+      expect can_be_too_dear
+      continue
+    }
+
+    :nothing_qualifies(nearest) = answer else continue
+    below_paid = paid_for(shelf, nearest.below)
+    above_paid = if nearest.above is some(above) { paid_for(shelf, above) } else { none }
+    for (quote, paid) in [(nearest.below_cost, below_paid), (nearest.above_cost, above_paid)] {
+      expect quote == paid and json.encode(quote) == json.encode(paid)
+    }
+
+    expect can_be_too_dear or not (nearest.is_below_too_dear() or nearest.is_above_too_dear())
+  }
+}
+
+// ## Quotes at the end of an Int
 
 test "a total whose cost doesn't fit in an Int is too dear, and the other quote stands" {
   shelf = Shelf.of([Line { size: 2, price: largest, stock: each(none, 9) }])
@@ -437,32 +384,104 @@ test "a total beyond the largest Int isn't quoted" {
     == "nearest {size} for 5"
 }
 
-// What's paid for exactly this total, or none if it's too dear to pack.
-fn paid_for(shelf: Shelf, total: Int) -> Int? {
-  answer = shelf.pack(total) catch :cost_too_large { return none }
-  answer.shipment().cost
+// ## The limit on an order, `max_work`
+
+test "work counts usable lines alone, in their units, with the order rounded up" {
+  unusable = [Line { size: 0, stock: 3 }, Line { size: 1001, stock: 0 }]
+  limited = Line { size: 30, stock: 1 }
+  expect_work(Shelf.of([Line { size: 20, stock: 9 }, limited] + unusable), 101, 2 * 14)
+  expect_work(Shelf.of([Line { size: 20 }, limited] + unusable), 101, 2 * 12)
+  expect_work(Shelf.of([Line { size: 20 }, Line { size: 30 }] + unusable), 101, 2 * 9)
 }
 
-test "at any price, a quote is what's paid for that total, and is written the same way" (
-  sample: SmallShelf,
-  under: SmallOrder,
-  far: Few,
-) {
-  for scale in [1, largest / 200, largest / 20, largest / 5] {
-    can_be_too_dear = scale > 1
-    shelf = Shelf.of(sample.lines().map(line => Line { ..line, price: line.price * scale }))
-    answer = shelf.pack(under + 100 * far) catch :cost_too_large {
-      expect can_be_too_dear
-      continue
-    }
+test "with unlimited lines, the span stops at the square of the largest size" {
+  expect_work(sized([23, 31, 53]), 1_000_000_000_000_000_000, 8427)
+  expect_work(sized([23, 31, 53]), 100, 3 * 153)
+  expect_work(sized([2]), largest, 1)
+}
 
-    :nothing_qualifies(nearest) = answer else continue
-    below_paid = paid_for(shelf, nearest.below)
-    above_paid = if nearest.above is some(above) { paid_for(shelf, above) } else { none }
-    for (quote, paid) in [(nearest.below_cost, below_paid), (nearest.above_cost, above_paid)] {
-      expect quote == paid and json.encode(quote) == json.encode(paid)
-    }
+test "with mixed stock, the span stops at that square plus what the limited lines hold" {
+  expect_work(five_large_packs(), 1_000_000_000, 108)
+  expect_work(hundred_large_packs(), 1_000_000_000_000_000_000, 24_327)
+  expect_work(hundred_large_packs(), 6000, 3 * 6053)
 
-    expect can_be_too_dear or not (nearest.is_below_too_dear() or nearest.is_above_too_dear())
+  vast_stock = Line { size: largest, stock: largest }
+  expect Shelf.of([Line { size: 1 }, vast_stock, vast_stock, vast_stock])
+    .pack(5) fails :too_much_work(_)
+  expect_work(Shelf.of([Line { size: 1 }, Line { size: 2, stock: largest }]), 5, 2 * 7)
+}
+
+test "any mix of stock needs just the model's work" (sample: SmallShelf, near: u8, far: Int) {
+  lines = sample.lines()
+  held = lines.sum(line => (line.stock else 0) * line.size)
+  never_runs_out = lines.any(line => line.size > 0 and line.stock is none)
+  for order in [Int(near), far, largest] {
+    if order > 0 and (never_runs_out or order <= held) {
+      shelf = Shelf.of(lines.map(line => Line { ..line, price: 0 }))
+      expect_work(shelf, order, shelf_model.work(lines, order))
+    }
   }
+}
+
+test "the default limit allows ten million units of work" {
+  shelf = hundred_large_packs(small_stock: 200_000)
+  expect shelf.pack(500_000).summary() == "98 x 53 + 15960 x 31 + 2 x 23 for 0"
+  expect shelf.pack(3_333_280).summary() == "100 x 53 + 107349 x 31 + 7 x 23 for 0"
+  expect shelf.pack(3_333_281) fails :too_much_work(10_000_000)
+}
+
+test "work that doesn't fit in an Int is over every limit" {
+  expect hundred_large_packs(largest).pack(largest, max_work: largest) fails :too_much_work(largest)
+  mixed = Shelf.of([Line { size: 2 }, Line { size: 3, stock: each(largest / 4, largest) }])
+  expect mixed.pack(largest, max_work: largest) fails :too_much_work(largest)
+  expect sized([1, largest]).pack(largest, max_work: largest) fails :too_much_work(largest)
+}
+
+test "no limit refuses an order of 0, or of more than the shelf holds" {
+  max_work = each(0, -1)
+  expect boxes().pack(0, 0, max_work).shipment().picks.is_empty()
+  expect boxes([5, 2, 2]).pack(89, 0, max_work).summary() == "nearest 88 for 5100"
+  expect boxes([5, 2, 2]).pack(88, 0, max_work) fails :too_much_work(_)
+}
+
+test "the whole stock is quoted whatever the limit, without its unusable lines" {
+  shelf = Shelf.of([
+    Line { size: 0, price: 7, stock: each(3, largest) },
+    Line { size: 0, price: 7 },
+    Line { size: 5, price: 7, stock: 0 },
+    Line { size: 2, price: 3, stock: 1_000_000_000_000 },
+  ])
+  expect shelf.pack(largest, max_work: 0).summary() == "nearest 2000000000000 for 3000000000000"
+}
+
+test "a quote needs no more work than its order" {
+  shelf = boxes([5, 2, 2])
+  expect shelf.pack(60, max_work: 240).summary() == "nearest 59 for 3550 and 61 for 3350"
+  expect shelf.pack(61, max_work: 240) fails :too_much_work(240)
+}
+
+// ## Which refusal comes first, and what each says
+
+test "a negative order is refused, or else a negative allowance" {
+  expect boxes().pack(-1, -2) fails :negative_order(-1)
+  expect boxes([1, 1, 1]).pack(each(0, 6, 100), -2) fails :negative_allowance(-2)
+}
+
+test "the limit comes after a negative number, and before the cost" {
+  expect boxes().pack(-1, max_work: -5) fails :negative_order(-1)
+  expect boxes().pack(6, -2, max_work: 0) fails :negative_allowance(-2)
+  expect Shelf.of([Line { size: 1, price: largest }]).pack(2, max_work: 0) fails :too_much_work(0)
+}
+
+test "a shelf's refusal says which number is at fault" {
+  expect "{ShelfProblem.negative_size(-3)}" == "a pack can't have a size of -3"
+  expect "{ShelfProblem.negative_price(-5)}" == "a pack can't have a price of -5"
+  expect "{ShelfProblem.negative_stock(-1)}" == "a line can't have a stock of -1"
+}
+
+test "an order's refusal says why" {
+  expect "{ShelfProblem.negative_order(-1)}" == "an order can't be for -1"
+  expect "{ShelfProblem.negative_allowance(-2)}" == "an order can't have an allowance of -2"
+  expect "{ShelfProblem.too_much_work(9)}" == "the order needs more work than max_work (9)"
+  expect "{ShelfProblem.cost_too_large}" == "the best packing's cost doesn't fit in an Int"
 }
