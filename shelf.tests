@@ -209,6 +209,28 @@ test "a day's orders are packed in turn" {
   expect left.pack(1_000_000_000_000_000_000).summary() == "nearest 30 for 2000"
 }
 
+test "an order can be just below, at or just above what the limited lines hold" {
+  shelf = boxes([none, 2, 2])
+  expect shelf.pack(57).summary() == "1 x 9 + 8 x 6 for 3750"
+  expect shelf.pack(58).summary() == "2 x 20 + 2 x 9 for 3100"
+  expect shelf.pack(59).summary() == "1 x 20 + 1 x 9 + 5 x 6 for 3550"
+}
+
+test "an unlimited line takes over as the limited ones run out" {
+  shelf = Shelf.of([
+    Line { size: 6, price: 400 },
+    Line { size: 12, price: 720, stock: 40 },
+    Line { size: 24, price: 1300, stock: 10 },
+    Line { size: 144, price: 7000, stock: 3 },
+  ])
+  expect shelf.pack(1000).summary() == "nearest 996 for 53440 and 1002 for 53840"
+
+  first = shelf.pack(1000, 2)
+  expect first.summary() == "3 x 144 + 10 x 24 + 27 x 12 + 1 x 6 for 53840"
+  second = first.shipment().left.pack(500, 10)
+  expect second.summary() == "13 x 12 + 58 x 6 for 32560" and second.shipment().total == 504
+}
+
 test "orders in turn get the model's answers" (
   sample: SmallShelf,
   orders: List<(SmallOrder, Few?)>,
@@ -239,6 +261,19 @@ test "a line with limited stock doesn't get a vast order refused" {
   expect hundred_large_packs().pack(3_333_281).summary() == "100 x 53 + 107352 x 31 + 3 x 23 for 0"
   expect hundred_large_packs().pack(1_000_000_000_000_000_000).summary()
     == "99 x 53 + 32258064516128863 x 31 for 0"
+}
+
+test "a vast order takes from the earlier of two tied lines, whichever is limited" {
+  (limited, unlimited) = (Line { size: 10, price: 5, stock: 3 }, Line { size: 10, price: 5 })
+  packs = 100_000_000_000_000_000
+
+  both = Shelf.of([limited, unlimited]).pack(10 * packs).shipment()
+  expect both.picks.map(pick => (pick.place, pick.count)) == [(0, 3), (1, packs - 3)]
+  expect both.cost == 5 * packs
+
+  one = Shelf.of([unlimited, limited]).pack(10 * packs).shipment()
+  expect one.picks == [Pick { place: 0, size: 10, count: packs }]
+  expect one.cost == 5 * packs and one.left.lines == [unlimited, limited]
 }
 
 test "vast sizes and prices get the model's answers" (sample: SmallShelf, under: SmallOrder) {
@@ -357,6 +392,15 @@ test "a total whose cost doesn't fit in an Int is too dear, and the other quote 
   expect cheaper_above.pack(5).summary() == "nearest 4 too dear and 6 for 7"
 }
 
+test "with mixed stock, either nearest total can be too dear, or both" {
+  shelf = Shelf.of([Line { size: 2, price: largest }, Line { size: 4, price: 1, stock: 3 }])
+  vast = 1_000_000_000_000_000_000
+  expect shelf.pack(11).summary() == "nearest 10 too dear and 12 for 3"
+  expect shelf.pack(13).summary() == "nearest 12 for 3 and 14 too dear"
+  expect shelf.pack(vast + 1).summary() == "nearest {vast} too dear and {vast + 2} too dear"
+  expect shelf.pack(largest).summary() == "nearest {largest - 1} too dear"
+}
+
 test "the whole stock can be too dear, with no total above" {
   expect Shelf.of([Line { size: 2, price: largest, stock: 2 }]).pack(5).summary()
     == "nearest 4 too dear"
@@ -409,6 +453,16 @@ test "with mixed stock, the span stops at that square plus what the limited line
   expect Shelf.of([Line { size: 1 }, vast_stock, vast_stock, vast_stock])
     .pack(5) fails :too_much_work(_)
   expect_work(Shelf.of([Line { size: 1 }, Line { size: 2, stock: largest }]), 5, 2 * 7)
+}
+
+test "a line that a vast order empties no longer counts toward the work" {
+  expect five_large_packs().pack(1_000_000_001, 248) is :nothing_qualifies(_)
+  first = five_large_packs().pack(1_000_000_001, 249)
+  expect first.summary() == "5 x 1000 + 1999990 x 500 + 1 x 250 for 1099999800"
+
+  left = first.shipment().left
+  expect left.pack(1_000_000_000).summary() == "2000000 x 500 for 1100000000"
+  expect_work(left, 1_000_000_000, 8)
 }
 
 test "any mix of stock needs just the model's work" (sample: SmallShelf, near: u8, far: Int) {

@@ -295,6 +295,13 @@ test "a scaled set has the multiples of the model's totals" (
   expect scaled == Totals.of(sample.sizes().map(size => size * scale))
 }
 
+test "a set that's scaled by 0 has no packs" {
+  set = boxes().scaled(0)
+  expect set.essential_sizes.is_empty() and set.gaps() == :no_packs
+  expect set.at_most(7) == 0 and set.at_least(7) is none
+  expect set.gaps_between(1, 3) == [1, 2, 3]
+}
+
 test "a scale that's negative or too large is refused" {
   expect boxes().scaled(-1) fails :negative_scale(-1)
 
@@ -320,6 +327,18 @@ test "an intersection has the totals that both models fill" (a: Sample, b: Sampl
   expect common == Totals.of(common.essential_sizes)
 }
 
+test "an intersection can be added to, and then scaled" {
+  sum = boxes().intersection(Totals.of([10, 15])).plus(Totals.of([12]))
+  expect sum.essential_sizes == [12, 15, 20]
+  expect sum.gaps() == :finite(FiniteGaps { largest: 73, count: 37 })
+
+  set = sum.scaled(3)
+  expect set.essential_sizes == [36, 45, 60] and set.gaps() == :endless(3)
+  expect set.at_most(219) == 216 and set.at_least(219) == 222
+  expect set.packing(222)
+    == [Packs { size: 60, count: 1 }, Packs { size: 45, count: 2 }, Packs { size: 36, count: 2 }]
+}
+
 // ## The limit on a list of gaps, `max_gaps`
 
 test "endless gaps are refused when no limit is given" {
@@ -336,6 +355,12 @@ test "the limit counts the gaps in a range, and not its width" {
   all = model.gaps(model.fillable([6, 9, 20]))
   expect all.size == 22
   expect_gaps(boxes(), Int.min_value(), largest, all)
+}
+
+test "the limit counts the gaps of a scaled set, or of an intersection" {
+  set = Totals.of([3, 5])
+  expect_gaps(set.scaled(2), 1, 16, [1, 2, 3, 4, 5, 7, 8, 9, 11, 13, 14, 15])
+  expect_gaps(set.intersection(Totals.of([2, 7])), 1, largest, [1, 2, 3, 4, 5, 7])
 }
 
 test "no limit refuses a range with no gaps" {
