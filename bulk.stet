@@ -8,12 +8,13 @@
 part proofs/bulk
 
 import ./line { Line }
+import ./nearest { Nearest, Quote }
 import ./packings {
   Rival, adding_keeps_rank, adding_packs, are_neighbors, are_valid, better_is_transitive, cost_of,
   count_is_within_total, is_best, is_better, is_in_stock, is_lowest_cost, is_true_quote, makes,
-  qualifies, stock_fills, total_of, with_more,
+  qualifies, stock_fills, sums_are_not_negative, total_of, with_more,
 }
-import ./search { Found, Nearest }
+import ./search { Found }
 import ./trades { can_trade, is_best_value, most_untraded, traded_up }
 import ./units { Units }
 import ./work { limited_stock, never_runs_out }
@@ -36,17 +37,7 @@ pub fn find(lines: [Line], units: Units, held: Int, order: Int, most: Int) -> Fo
   size = lines[place].size
   sure_count = max((order - held).ceil_div(size) - units.largest, 0)
   set_aside = sure_count * size
-  prove 0 <= set_aside < order
-  prove is_sure(lines, units, place, sure_count, order) by {
-    prove size <= units.factor * units.largest
-  }
-
-  prove (order - set_aside).ceil_div(units.factor) <= order.ceil_div(units.factor)
-  prove order - held - set_aside
-    <= size * units.largest
-    <= units.largest * units.largest * units.factor
-  prove order - set_aside <= most_searched(units, held) * units.factor
-  prove (order - set_aside).ceil_div(units.factor) <= most_searched(units, held)
+  proof setting_aside(lines, units, place, held, order, sure_count)
   match search.find(lines, units, order - set_aside, most - set_aside) {
     :best(rest) => {
       proof best_carries_over(lines, units, place, sure_count, order, most, rest)
@@ -56,33 +47,26 @@ pub fn find(lines: [Line], units: Units, held: Int, order: Int, most: Int) -> Fo
       :best(counts)
     }
     :nearest(rest) => {
-      price = lines[place].price
-      above = rest.above?.checked_add(set_aside)
-      nearest = Nearest {
-        below: rest.below + set_aside,
-        below_cost: with_packs(rest.below_cost, sure_count, price),
-        above,
-        above_cost: if above is none {
-          none
-        } else {
-          with_packs(rest.above_cost, sure_count, price)
-        },
-      }
-
-      proof neighbors_carry_over(lines, units, place, sure_count, order, rest, nearest)
-      proof quote_carries_over(lines, units, place, sure_count, order, rest.below, rest.below_cost)
-      proof if rest.above is some(total) {
-        quote_carries_over(lines, units, place, sure_count, order, total, rest.above_cost)
-      }
-
-      :nearest(nearest)
+      proof nearest_carries_over(lines, units, place, sure_count, order, most, rest)
+      :nearest(nearest_with_packs(rest, lines[place], sure_count))
     }
   }
 }
 
-// Adds some packs to a quote. It's none if that's too dear, as it is if the quote already was.
-fn with_packs(quote: Int?, count: Int, price: Int) -> Int? {
-  Int.of(i128(count) * price + try quote)
+// Adds the packs that were set aside to each of the nearest totals.
+fn nearest_with_packs(rest: Nearest, line: Line, count: Int) -> Nearest {
+  proved require 0 <= rest.below + count * line.size <= Int.max_value()
+
+  below = quote_with_packs(rest.below, rest.below_cost, line, count)
+  Nearest.of(below, rest.above.map(total => quote_with_packs(total, rest.above_cost, line, count)))
+}
+
+// A total that was too dear stays so.
+fn quote_with_packs(total: Int, cost: Int?, line: Line, count: Int) -> Quote {
+  Quote {
+    total: i128(count) * line.size + total,
+    cost: if cost is some(figure) { Int.of(i128(count) * line.price + figure) } else { none },
+  }
 }
 
 // Returns the place of the first unlimited line that no other such line is better value than.

@@ -3,6 +3,7 @@
 part proofs/search
 
 import ./line { Line }
+import ./nearest { Nearest, Quote }
 import ./packings {
   Rival, are_neighbors, are_valid, cost_of, is_best, is_better, is_in_stock, is_lowest_cost,
   is_true_quote, makes, qualifies, sums_are_not_negative, total_is_in_units, total_of, trimmed,
@@ -11,32 +12,8 @@ import ./plan { Plan, is_best_of_total }
 import ./scores { Score }
 import ./units { Units }
 
-// The nearest totals on each side of an order that the stock can fill. There may be no Int above.
-// Each cost is that of the best packing of exactly that total. A total whose cost doesn't fit in an
-// Int is still the nearest, but it's too dear to pack, and its cost is none.
-pub data Nearest { below: Int, below_cost: Int?, above: Int?, above_cost: Int? }
-
-pub fn Nearest.is_below_too_dear(self) -> Bool { @below_cost is none }
-
-// It's false if there's no total above.
-pub fn Nearest.is_above_too_dear(self) -> Bool { @above is not none and @above_cost is none }
-
 // The best packing has a count for each line of the shelf.
 pub type Found = best(List<Int>) | nearest(Nearest)
-
-// They're the true nearest totals, and every total that would qualify is between them.
-pub spec fn Nearest.is_right(self, lines: [Line], order: Int, most: Int) -> Bool {
-  @below < order and (@above else (most + 1)) > most and are_neighbors(lines, @below, @above)
-}
-
-// Each total has its lowest cost if that fits, and there's only a cost above if there's a total
-// above.
-pub spec fn Nearest.has_true_costs(self, lines: [Line]) -> Bool {
-  is_true_quote(lines, @below, @below_cost) and match @above {
-    some(above) => is_true_quote(lines, above, @above_cost)
-    none => @above_cost is none
-  }
-}
 
 pub spec fn Found.is_right(self, lines: [Line], order: Int, most: Int) -> Bool {
   match self {
@@ -69,17 +46,14 @@ pub fn find(lines: [Line], units: Units, order: Int, most: Int) -> Found {
 
   // The same goes for the total above.
   proof if next is some(total) { score_is_true_quote(plan, lines, units.factor, total) }
-  above = next?.checked_mul(units.factor)
-  :nearest(Nearest {
-    below: below * units.factor,
-    below_cost: Int.of(plan.scores[below].cost),
-    above,
-    above_cost: if above is some(total) {
-      Int.of(plan.scores[total / units.factor].cost)
-    } else {
-      none
-    },
-  })
+  :nearest(Nearest.of(quote(plan, units, below), next.map(total => quote(plan, units, total))))
+}
+
+// Quotes one of a plan's totals, which is in units.
+fn quote(plan: Plan, units: Units, total: Int) -> Quote {
+  proved require 0 <= total < plan.scores.size
+
+  Quote { total: i128(total) * units.factor, cost: Int.of(plan.scores[total].cost) }
 }
 
 spec fn is_cheapest(scores: [Score], first: Int, last: Int, best: Int) -> Bool {

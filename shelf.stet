@@ -5,13 +5,14 @@ part proofs/shelf
 import ./bulk
 import ./fillable { can_fill }
 import ./line { Line }
+import ./nearest { Nearest, Quote }
 import ./needs { fits, is_over_limit, shared_factor }
 import ./packings {
   Rival, adding_packs, are_neighbors, are_valid, comes_before, cost_of, is_best, is_in_stock,
   is_lowest_cost, is_valid, makes, no_packs_are_best, packing_fills, total_of, with_more,
 }
 import ./plan { Plan }
-import ./search { Nearest }
+import ./search
 import ./totals { Problem, Totals, default_limit }
 import ./units { Units }
 import ./work {
@@ -207,12 +208,7 @@ pub fn Shelf.pack(self, order: Int, allowance: Int = 0, max_work: Int = default_
   if limited is some((below, cost)) and not @lines.any(line => line.is_unlimited()) {
     proof whole_stock_is_nearest(@lines, order)
     proof whole_stock_has_one_cost(@lines, order)
-    return :nothing_qualifies(Nearest {
-      below,
-      below_cost: Int.of(cost),
-      above: none,
-      above_cost: none,
-    })
+    return :nothing_qualifies(Nearest.of(Quote { total: below, cost: Int.of(cost) }, above: none))
   }
 
   // If the limited lines fall short of the order, unlimited ones have to fill the rest.

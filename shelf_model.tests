@@ -2,7 +2,8 @@
 
 import ./line { Line }
 import ./model { SmallFactor }
-import ./search { Found, Nearest }
+import ./nearest { Nearest }
+import ./search { Found }
 
 pub type Few = Int where 0 <= it <= 5
 pub type SmallOrder = Int where 0 <= it <= 30

@@ -19,11 +19,11 @@ import ./fillable {
   scaling, shares_factor, size_is_fillable, sums_are_fillable,
 }
 import ./line
+import ./nearest
 import ./needs {
   both_have_packs, fits, intersection_fits, intersection_is_over_limit, is_over_limit,
   same_totals_same_needs, smallest_in_both,
 }
-import ./search
 import ./shelf
 import ./table {
   Table, essential_sizes_are_stored, factor_is_greatest, missing_are_gaps, most_packs, scaled_fits,
@@ -47,7 +47,7 @@ pub type Line = line.Line
 pub type Answer = shelf.Answer
 pub type Shipment = shelf.Shipment
 pub type Pick = shelf.Pick
-pub type Nearest = search.Nearest
+pub type Nearest = nearest.Nearest
 pub type ShelfProblem = shelf.ShelfProblem
 
 pub type Totals {

@@ -10,6 +10,24 @@ spec fn is_sure(lines: [Line], units: Units, best: Int, count: Int, order: Int) 
     and (count == 0 or order > count * lines[best].size + most_untraded(lines, units, best))
 }
 
+// This count is sure, and leaves no more of the order than `most_searched`.
+proof fn setting_aside(lines: [Line], units: Units, best: Int, held: Int, order: Int, count: Int) {
+  require can_trade(lines, units, best), held == limited_stock(lines), held % units.factor == 0
+  require 0 <= held < order <= Int.max_value()
+
+  size = lines[best].size
+  rest = order - count * size
+
+  require count == max((order - held).ceil_div(size) - units.largest, 0)
+
+  claim 0 < rest <= order and is_sure(lines, units, best, count, order)
+  claim rest.ceil_div(units.factor) <= min(order.ceil_div(units.factor), most_searched(units, held))
+
+  prove size <= units.factor * units.largest
+  prove rest - held <= size * units.largest <= units.largest * units.largest * units.factor
+  prove rest <= most_searched(units, held) * units.factor
+}
+
 // Trades a packing up, and returns what's left when the sure packs are set aside.
 spec fn rest_of(
   lines: [Line],
@@ -155,5 +173,38 @@ proof fn quote_carries_over(
   } by {
     better = traded_up(lines, units, best, rival.counts, count)
     adding_packs(lines, better, best, -count)
+  }
+}
+
+proof fn nearest_carries_over(
+  lines: [Line],
+  units: Units,
+  best: Int,
+  count: Int,
+  order: Int,
+  most: Int,
+  rest: Nearest,
+) {
+  require is_sure(lines, units, best, count, order), order <= most <= Int.max_value()
+
+  set_aside = count * lines[best].size
+
+  require rest.is_right(lines, order - set_aside, most - set_aside), rest.has_true_costs(lines)
+
+  claim rest.below >= 0
+  claim nearest_with_packs(rest, lines[best], count).is_right(lines, order, most)
+  claim nearest_with_packs(rest, lines[best], count).has_true_costs(lines)
+
+  prove every rival: Rival {
+    if makes(lines, rival.counts, rest.below) { rest.below >= 0 }
+  } by {
+    sums_are_not_negative(lines, rival.counts)
+  }
+
+  whole = nearest_with_packs(rest, lines[best], count)
+  neighbors_carry_over(lines, units, best, count, order, rest, whole)
+  quote_carries_over(lines, units, best, count, order, rest.below, rest.below_cost)
+  if rest.above is some(total) {
+    quote_carries_over(lines, units, best, count, order, total, rest.above_cost)
   }
 }
