@@ -24,6 +24,15 @@ pub spec fn most_searched(units: Units, held: Int) -> Int {
   units.largest * units.largest + held / units.factor
 }
 
+// The span that counts toward an order's work. However vast the order, it stops at the most that's
+// left for the search.
+pub fn span(units: Units, held: Int, order: Int) -> i128 {
+  claim result == min(search.span(units, order), most_searched(units, held))
+  claim never allocates
+
+  min(search.span(units, order), i128(units.largest) * units.largest + held / units.factor)
+}
+
 // Finds the best packing whose total is from a positive order to `most`. `held` is what the limited
 // lines hold.
 pub fn find(lines: [Line], units: Units, held: Int, order: Int, most: Int) -> Found {

@@ -22,6 +22,13 @@ pub spec fn Found.is_right(self, lines: [Line], order: Int, most: Int) -> Bool {
   }
 }
 
+// How many totals `find` covers, in units. That may be more than an Int can count.
+pub fn span(units: Units, order: Int) -> i128 {
+  claim never allocates
+
+  i128(order.ceil_div(units.factor)) + units.largest
+}
+
 // Finds the best packing whose total is from a positive order to `most`.
 pub fn find(lines: [Line], units: Units, order: Int, most: Int) -> Found {
   proved require are_valid(lines), units.are_for(lines), 0 < order <= most

@@ -12,7 +12,7 @@ import ./packings {
   is_lowest_cost, is_valid, makes, no_packs_are_best, packing_fills, total_of, with_more,
 }
 import ./plan { Plan }
-import ./search
+import ./search { Found }
 import ./totals { Problem, Totals, default_limit }
 import ./units { Units }
 import ./work {
@@ -204,23 +204,28 @@ pub fn Shelf.pack(self, order: Int, allowance: Int = 0, max_work: Int = default_
     return :packed(@ship(counts))
   }
 
-  limited = limited_stock_below(@lines, order)
-  if limited is some((below, cost)) and not @lines.any(line => line.is_unlimited()) {
-    proof whole_stock_is_nearest(@lines, order)
-    proof whole_stock_has_one_cost(@lines, order)
-    return :nothing_qualifies(Nearest.of(Quote { total: below, cost: Int.of(cost) }, above: none))
-  }
-
-  // If the limited lines fall short of the order, unlimited ones have to fill the rest.
-  held = limited.map(((total, _)) => total)
-  units = Units.of(@lines)
-  if work_for(@lines, units, held, order) > max_work { fail :too_much_work(max_work) }
-
-  proof limited_stock_is_in_units(@lines, units)
   most = order.saturating_add(allowance)
-  found = match held {
-    some(total) => bulk.find(@lines, units, total, order, most)
-    none => search.find(@lines, units, order, most)
+  found: Found = match order_kind(@lines, order) {
+    :within_limited_stock => {
+      units = Units.of(@lines)
+      span = search.span(units, order)
+      prove work_for(@lines, span) == work_of(@lines, order)
+      if work_for(@lines, span) > max_work { fail :too_much_work(max_work) }
+      search.find(@lines, units, order, most)
+    }
+    :needs_unlimited(held) => {
+      units = Units.of(@lines)
+      span = bulk.span(units, held, order)
+      prove work_for(@lines, span) == work_of(@lines, order)
+      if work_for(@lines, span) > max_work { fail :too_much_work(max_work) }
+      proof bulk_search_fits(@lines, units, held, order)
+      bulk.find(@lines, units, held, order, most)
+    }
+    :beyond_stock(whole_stock) => {
+      proof whole_stock_is_nearest(@lines, order)
+      proof whole_stock_has_one_cost(@lines, order)
+      :nearest(Nearest.of(below: whole_stock, above: none))
+    }
   }
 
   match found {
@@ -232,14 +237,30 @@ pub fn Shelf.pack(self, order: Int, allowance: Int = 0, max_work: Int = default_
   }
 }
 
-// Returns how much the limited lines hold, and its cost, if that's less than a positive order.
-fn limited_stock_below(lines: [Line], order: Int) -> (Int, i128)? {
+// How a positive order compares with the stock. That decides both its work and how it's answered.
+type OrderKind =
+  // The limited lines hold at least the order, so no packs are sure to come from an unlimited one.
+  | within_limited_stock
+  // The limited lines hold only this much, which may be 0. Unlimited ones have to fill the rest.
+  | needs_unlimited(Int)
+  // No line is unlimited, and the whole stock falls short. This is its total and its cost.
+  | beyond_stock(Quote)
+
+fn order_kind(lines: [Line], order: Int) -> OrderKind {
   proved require are_valid(lines), order > 0
-  claim (result is not none) == (limited_stock(lines) < order)
-  claim if result is some((held, cost)) {
-    held == limited_stock(lines) and cost == limited_stock_cost(lines)
-  } else {
-    any line in lines { line.is_usable() }
+  claim if result is :within_limited_stock {
+    limited_stock(lines) >= order and any line in lines { line.is_usable() }
+  }
+
+  claim if result is :needs_unlimited(held) {
+    0 <= held < order and held == limited_stock(lines) and never_runs_out(lines)
+  }
+
+  claim if result is :beyond_stock(Quote { total, cost }) {
+    holds_less_than(lines, order) and 0 <= total == limited_stock(lines) and match cost {
+      some(figure) => figure == limited_stock_cost(lines)
+      none => limited_stock_cost(lines) > Int.max_value()
+    }
   }
 
   claim never allocates
@@ -252,49 +273,22 @@ fn limited_stock_below(lines: [Line], order: Int) -> (Int, i128)? {
     if not line.is_usable() { continue }
     stock = i128(line.stock else continue)
     with_line = held + stock * line.size
-    if with_line >= order { return none }
+    if with_line >= order { return :within_limited_stock }
     prove stock <= stock * line.size and 0 <= stock * line.price <= stock * Int.max_value()
     held = Int(with_line)
     cost += stock * line.price
   }
 
-  (held, cost)
+  if lines.any(line => line.is_unlimited()) { return :needs_unlimited(held) }
+  :beyond_stock(Quote { total: held, cost: Int.of(cost) })
 }
 
-// The span of totals that an order's search covers, times the lines that it tries on each. `held`
-// is what the limited lines hold, if that's less than the order. Otherwise it can't cap the span.
-fn work_for(lines: [Line], units: Units, held: Int?, order: Int) -> i128 {
-  proved require are_valid(lines), units.are_for(lines), any line in lines { line.is_usable() }
-  proved require order > 0, units.factor == shared_factor(usable_sizes(lines))
-  proved require units.largest == (usable_sizes(lines).max() else 0) / units.factor
-  proved require match held {
-    some(total) => 0 <= total == limited_stock(lines) and never_runs_out(lines)
-    none => limited_stock(lines) >= order
-  }
-
-  claim result == work_of(lines, order)
-
-  // If the work fits in an Int, so does the end of the search.
-  claim if result <= Int.max_value() {
-    order.ceil_div(units.factor) + units.largest <= Int.max_value()
-      or (held is some(total)
-        and bulk.most_searched(units, total) + units.largest <= Int.max_value())
-  }
-
+// An order's work is the span of totals that its search covers, times the lines tried on each.
+fn work_for(lines: [Line], span: i128) -> i128 {
+  proved require 0 <= span <= 2 * Int.max_value()
+  claim result == usable_sizes(lines).size * span
   claim never allocates
 
-  largest = i128(units.largest)
-  var span = largest + order.ceil_div(units.factor)
-  if held is some(total) { span = min(span, largest * largest + total / units.factor) }
-
-  proof limited_stock_is_in_units(lines, units)
-  proof mixed_stock_takes_two_lines(lines)
-
-  // If the square of the largest size fits in an Int, there's room for one more of that size.
-  prove units.largest <= 3_037_000_499 or units.largest * units.largest > Int.max_value()
-  prove units.largest * units.largest >= units.largest
-
-  // The span is below 2^64, so this can't overflow.
   span * lines.count(line => line.is_usable())
 }
 

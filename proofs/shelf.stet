@@ -50,3 +50,26 @@ proof fn mixed_stock_takes_two_lines(lines: [Line]) {
 
   if lines.size > 0 { mixed_stock_takes_two_lines(lines[..lines.size - 1]) }
 }
+
+// The largest number whose square fits in an Int.
+const largest_root: Int = Int.max_value().isqrt()
+
+// If an order's work fits in an Int, so does the end of the search that `bulk.find` makes, though
+// that can be one largest size beyond its span.
+proof fn bulk_search_fits(lines: [Line], units: Units, held: Int, order: Int) {
+  require are_valid(lines), units.are_for(lines), never_runs_out(lines)
+  require 0 <= held < order <= Int.max_value(), held == limited_stock(lines)
+  require usable_sizes(lines).size * bulk.span(units, held, order) <= Int.max_value()
+  claim held % units.factor == 0
+  claim min(order.ceil_div(units.factor), bulk.most_searched(units, held)) + units.largest
+    <= Int.max_value()
+
+  limited_stock_is_in_units(lines, units)
+
+  // With any limited stock, the work is at least twice the span.
+  mixed_stock_takes_two_lines(lines)
+
+  // With none, the span stops at a square. Even the largest that fits has room for its root again.
+  prove units.largest <= largest_root or units.largest * units.largest > Int.max_value()
+  prove units.largest * units.largest >= units.largest
+}
