@@ -1,11 +1,9 @@
 // Why sizes can be refused without making their table: their packs have too few mixes, or can't get
-// far enough round the remainders. Nothing here is compiled.
-
-import ./fillable { can_fill, first_part, shares_factor, some_pack }
-import ./needs { are_sizes, first_fits, first_with_remainder, fits, shared_factor, smallest_pack }
+// far enough round the remainders.
+part of vast_sizes
 
 // The number of ways to choose a count of each size, if the packs of each size fit in an Int.
-pub spec fn mix_count(sizes: [Int]) -> Int {
+spec fn mix_count(sizes: [Int]) -> Int {
   require every size in sizes { size > 0 }
   claim result >= 1
 
@@ -91,7 +89,7 @@ pub spec fn is_pooled(own: [Int], added: [Int], coarse: Int) -> Bool {
 }
 
 // Each remainder takes a different mix, so a set that fits has at least as many mixes.
-pub proof fn enough_mixes(own: [Int], added: [Int], coarse: Int) {
+proof fn enough_mixes(own: [Int], added: [Int], coarse: Int) {
   require is_pooled(own, added, coarse)
   claim coarse / shared_factor(own + added) <= mix_count(added)
 
@@ -109,7 +107,7 @@ pub proof fn enough_mixes(own: [Int], added: [Int], coarse: Int) {
 }
 
 // The sizes fill some Int that's one stride short of a multiple of the modulus.
-pub spec fn undoes_stride(sizes: [Int], modulus: Int, stride: Int) -> Bool {
+spec fn undoes_stride(sizes: [Int], modulus: Int, stride: Int) -> Bool {
   require modulus > 0
 
   any total: Int {
@@ -117,7 +115,7 @@ pub spec fn undoes_stride(sizes: [Int], modulus: Int, stride: Int) -> Bool {
   }
 }
 
-pub proof fn each_stride_is_undone(own: [Int], added: [Int], coarse: Int, stride: Int) {
+proof fn each_stride_is_undone(own: [Int], added: [Int], coarse: Int, stride: Int) {
   require is_pooled(own, added, coarse), stride > 0, stride % coarse != 0
   require stride % shared_factor(own + added) == 0, coarse % shared_factor(own + added) == 0
   claim undoes_stride(added, coarse, stride)
@@ -152,7 +150,7 @@ proof fn totals_are_short(sizes: [Int], modulus: Int, multiplier: Int, distance:
   }
 }
 
-pub proof fn short_packs_fall_short(sizes: [Int], modulus: Int, stride: Int, multiplier: Int) {
+proof fn short_packs_fall_short(sizes: [Int], modulus: Int, stride: Int, multiplier: Int) {
   require modulus > 0, stride > 0, multiplier >= 0
 
   target = modulus - stride % modulus
