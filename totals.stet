@@ -26,8 +26,8 @@ import ./needs {
 }
 import ./shelf
 import ./table {
-  Table, essential_sizes_are_stored, factor_is_greatest, missing_are_gaps, most_packs, scaled_fits,
-  sizes_are_in_units,
+  Table, essential_sizes_are_stored, factor_is_greatest, all_gaps_are_counted, most_packs,
+  scaled_fits, sizes_are_in_units,
 }
 
 // The default for `max_remainders`. A set takes eight bytes for each remainder of its smallest
@@ -396,8 +396,8 @@ pub fn Totals.gaps(self) -> Gaps {
   if largest < 0 {
     :no_gaps
   } else {
-    proof missing_are_gaps(@table, @essential_sizes)
-    :finite(FiniteGaps { largest, count: @table.missing_count() })
+    proof all_gaps_are_counted(@table, @essential_sizes)
+    :finite(FiniteGaps { largest, count: @table.count_all_gaps() })
   }
 }
 
@@ -433,7 +433,7 @@ pub fn Totals.gaps_between(self, low: Int, high: Int, max_gaps: Int = default_li
 
   // Its work goes by the gaps listed and the remainders, or by the range if that's narrower.
   spec remainders = min(@remainder_count(), max(high - max(low, 1) + 1, 0))
-  claim Table.count_from.calls.size <= remainders
+  claim Table.count_fillable_from.calls.size <= remainders
   claim if succeeds { Table.has.calls.size <= remainders + 3 * result.size }
 
   // The limit refuses before a list is made.
@@ -448,7 +448,7 @@ pub fn Totals.gaps_between(self, low: Int, high: Int, max_gaps: Int = default_li
   // A range that's no wider than the limit needs no count.
   allowed = max(max_gaps, 0)
   if last - first >= allowed
-      and @table.count_gaps(first, last, proof_only(@essential_sizes)) > allowed {
+      and @table.count_gaps_between(first, last, proof_only(@essential_sizes)) > allowed {
     fail :too_many_gaps(max_gaps)
   }
 

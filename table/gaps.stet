@@ -15,8 +15,9 @@ pub fn Table.last_missing(self) -> Int {
   @highest - @smallest_size()
 }
 
-// Counts the positive multiples of the factor that are missing.
-pub fn Table.missing_count(self) -> Int {
+// Counts all the gaps, if they end. With a shared factor, it only counts those that are its
+// multiples.
+pub fn Table.count_all_gaps(self) -> Int {
   claim result == range_list(0, @least.size).sum(remainder => @least[remainder] / @least.size)
 
   var count = 0
@@ -31,10 +32,10 @@ pub fn Table.missing_count(self) -> Int {
 
 // Counts the gaps in a range that includes both ends. It takes a step for each remainder that the
 // range has, however wide that is.
-pub fn Table.count_gaps(self, first: Int, last: Int, sizes: ProofOnly<List<Int>>) -> Int {
+pub fn Table.count_gaps_between(self, first: Int, last: Int, sizes: ProofOnly<List<Int>>) -> Int {
   proved require @is_for(sizes), 0 < first <= last
   claim result == gap_count(sizes, first, last)
-  claim Table.count_from.calls.size <= min(@remainder_count(), last - first + 1)
+  claim Table.count_fillable_from.calls.size <= min(@remainder_count(), last - first + 1)
   claim never allocates
 
   proof totals_by_remainder(self, sizes, first, last)
@@ -47,14 +48,14 @@ pub fn Table.count_gaps(self, first: Int, last: Int, sizes: ProofOnly<List<Int>>
     invariant count
       == gap_count(sizes, first, last) + reached_in(self, low + step, low + @least.size, high)
 
-    count -= @count_from(low + step, high)
+    count -= @count_fillable_from(low + step, high)
   }
 
   count
 }
 
-// Counts the table's totals from `low` to `high` units that have the same remainder as `low`.
-fn Table.count_from(self, low: Int, high: Int) -> Int {
+// Counts the fillable totals from `low` to `high` units that have the same remainder as `low`.
+fn Table.count_fillable_from(self, low: Int, high: Int) -> Int {
   proved require 0 < low <= high
 
   start = max(low, Int(@least[low % @least.size]))

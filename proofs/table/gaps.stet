@@ -30,9 +30,9 @@ proof fn gaps_by_remainder(table: Table, sizes: [Int], last: Int) {
   }
 }
 
-pub proof fn missing_are_gaps(table: Table, sizes: [Int]) {
+pub proof fn all_gaps_are_counted(table: Table, sizes: [Int]) {
   require table.is_for(sizes), table.factor == 1, table.last_missing() >= 0
-  claim table.missing_count() == gap_count(sizes, 1, table.last_missing())
+  claim table.count_all_gaps() == gap_count(sizes, 1, table.last_missing())
 
   least = table.least
   last = table.last_missing()
@@ -40,11 +40,11 @@ pub proof fn missing_are_gaps(table: Table, sizes: [Int]) {
   prove every r in 0..least.size { missing_at(least, r, last) == least[r] / least.size }
 }
 
-// Extends `count_from` to empty ranges, which may start beyond the largest Int.
+// Extends `count_fillable_from` to empty ranges, which may start beyond the largest Int.
 spec fn reached_from(table: Table, low: Int, high: Int) -> Int {
   claim result >= 0
 
-  if 0 < low <= high <= Int.max_value() { table.count_from(low, high) } else { 0 }
+  if 0 < low <= high <= Int.max_value() { table.count_fillable_from(low, high) } else { 0 }
 }
 
 // Adds up those counts, for each start from `low` to just below `end`.
