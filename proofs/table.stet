@@ -20,7 +20,7 @@ spec fn is_reached(least: [Entry], total: Int) -> Bool {
 
 // Each of a table's sizes is a whole number of its units, and is no less than its smallest.
 pub proof fn sizes_are_in_units(table: Table, sizes: [Int]) {
-  require table.is_for(sizes), every size in sizes { 0 < size <= Int.max_value() }
+  require table.is_made_of(sizes)
   claim every size in sizes {
     table.factor > 0 and size % table.factor == 0 and size >= table.smallest_size()
   }
@@ -76,7 +76,7 @@ spec fn just_above_another(table: Table) -> Int {
 
 // Whatever divides every size divides the factor, since two of the totals are just that far apart.
 pub proof fn factor_is_greatest(table: Table, sizes: [Int]) {
-  require table.is_for(sizes), every size in sizes { 0 < size <= Int.max_value() }
+  require table.is_made_of(sizes)
   claim (table.factor == 0) == sizes.is_empty()
   claim every shared: Int {
     if shared > 0 and every size in sizes { size % shared == 0 } { table.factor % shared == 0 }
@@ -93,8 +93,7 @@ pub proof fn factor_is_greatest(table: Table, sizes: [Int]) {
 
 // Any larger total has room for a smallest pack.
 pub proof fn essential_sizes_are_stored(table: Table, sizes: [Int]) {
-  require table.is_for(sizes),
-    every size in sizes { size <= Int.max_value() and is_essential(sizes, size) }
+  require table.is_made_of(sizes), every size in sizes { is_essential(sizes, size) }
   claim every size in sizes { size <= table.largest_stored() }
 
   prove every size in sizes { size <= table.largest_stored() } by {
@@ -140,7 +139,7 @@ pub proof fn has_one_form(a: Table, b: Table) {
 
 // A table's unit and smallest size are the ones that needs.stet defines.
 pub proof fn table_needs(table: Table, sizes: [Int]) {
-  require table.is_for(sizes), every size in sizes { 0 < size <= Int.max_value() }
+  require table.is_made_of(sizes)
   claim table.factor == shared_factor(sizes) and table.smallest_size() == smallest_pack(sizes)
 
   factor_is_greatest(table, sizes)
@@ -176,7 +175,7 @@ proof fn fills_past_last_missing(table: Table, sizes: [Int], total: Int) {
 
 // Of the totals that are the first of their remainders, the table's highest is the highest.
 proof fn highest_is_last_first(table: Table, sizes: [Int], total: Int) {
-  require table.is_for(sizes), every size in sizes { 0 < size <= Int.max_value() }
+  require table.is_made_of(sizes)
   claim if is_first_of_remainder(sizes, total) { total <= table.highest }
   claim table.factor == 0 or is_first_of_remainder(sizes, table.highest)
 
@@ -193,7 +192,7 @@ proof fn highest_is_last_first(table: Table, sizes: [Int], total: Int) {
 }
 
 pub proof fn scaled_fits(table: Table, large: [Int], small: [Int], scale: Int) {
-  require table.is_for(small), every size in small { 0 < size <= Int.max_value() }
+  require table.is_made_of(small)
   require is_scaled(large, small, scale)
   claim fits(large) == (table.largest_stored() * scale <= Int.max_value())
 

@@ -25,9 +25,7 @@ pub fn Table.with_sizes(
   max_remainders: Int,
   own_sizes: ProofOnly<List<Int>>,
 ) -> Table fails Problem {
-  proved require @factor > 0,
-    @is_for(own_sizes),
-    every size in own_sizes { 0 < size <= Int.max_value() }
+  proved require @factor > 0, @is_made_of(own_sizes)
   proved require every size in sizes { size >= @smallest_size() }
   claim if succeeds { result.is_for(own_sizes + sizes) }
   claim if succeeds { result.remainder_count() <= max_remainders }

@@ -131,7 +131,7 @@ proof fn finer_is_exact(
   factor: Int,
   scale: Int,
 ) {
-  require table.is_for(sizes), every size in sizes { 0 < size <= Int.max_value() }
+  require table.is_made_of(sizes)
   require is_finer(finer, table.least, scale), factor > 0, table.factor == scale * factor
   require units == sizes.map(size => size / factor)
   claim is_well_formed(finer) and is_exact(finer, units)
@@ -173,7 +173,7 @@ proof fn smallest_comes_first(least: [Entry], sizes: [Int]) {
 }
 
 proof fn pooled_needs(table: Table, own: [Int], sizes: [Int], factor: Int) {
-  require table.factor > 0, table.is_for(own), every size in own { 0 < size <= Int.max_value() }
+  require table.factor > 0, table.is_made_of(own)
   require every size in sizes { size >= table.smallest_size() }
   require factor > 0, every size in [table.factor] + sizes { size % factor == 0 }
   require every divisor: Int {
@@ -195,7 +195,7 @@ proof fn pooled_needs(table: Table, own: [Int], sizes: [Int], factor: Int) {
 }
 
 proof fn stored_sets_fit(table: Table, sizes: [Int]) {
-  require table.is_for(sizes), every size in sizes { 0 < size <= Int.max_value() }
+  require table.is_made_of(sizes)
   claim fits(sizes)
 
   scaled_fits(table, sizes, sizes, 1)
