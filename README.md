@@ -183,7 +183,7 @@ These hold for every set, and every total that fits in an Int. fillable.stet def
 - A sum, an intersection or a scaled set has just the totals that it should, and `==` and `has_all` go by the totals alone.
 
 ### When a set is refused
-needs.stet defines, from the sizes alone, how many remainders a set needs and whether it fits in an Int.
+set_needs.stet defines, from the sizes alone, how many remainders a set needs and whether it fits in an Int.
 - A set is made exactly when no size or scale is negative, it's within `max_remainders`, and it fits. That covers `of`, `redundant_sizes`, `plus`, `intersection` and `scaled`, which has no limit. Whatever the limit, you can make the set with no packs, add it or intersect with it.
 - A refusal names the first of those reasons that applies, with the size, scale or limit at fault. The exception is an intersection that's over the limit and whose smallest size doesn't fit, which may give either reason.
 - So `of` accepts any sizes that aren't negative, if the smallest positive one is within the limit, and its product with the largest fits in an Int.
@@ -192,7 +192,7 @@ needs.stet defines, from the sizes alone, how many remainders a set needs and wh
 - `of`, `redundant_sizes`, `plus` and `intersection` refuse a set that's over the limit before they allocate its table. By then, an intersection has tried at most `max_remainders` totals.
 
 ### Shelves and orders
-These hold for every shelf, order, allowance and limit. packings.stet defines which packings qualify and which is better, and work.stet defines an order's work. The proofs take the standard library's sort on trust.
+These hold for every shelf, order, allowance and limit. packings.stet defines which packings qualify and which is better, and order_needs.stet defines an order's work. The proofs take the standard library's sort on trust.
 - A shelf is refused exactly when a line has a negative number, naming the first. Otherwise it has the lines that it was given. Its set has just the totals of its usable sizes, and is refused for the same reasons as any set.
 - A packing from a shelf has the total and cost that it states, is never short or beyond the allowance, and never exceeds the stock. It lists each line that it uses once, largest size first, with its true size and a positive count.
 - What's packed and what's left add up to what was there. Every line keeps its place, size and price, and unlimited stock stays unlimited.

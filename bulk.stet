@@ -9,15 +9,15 @@ part proofs/bulk
 
 import ./line { Line }
 import ./nearest { Nearest, Quote }
-import ./packings {
+import ./search { Found }
+import ./units { Units }
+import ./proofs/terms/order_needs { limited_stock, never_runs_out }
+import ./proofs/terms/packings {
   Rival, adding_keeps_rank, adding_packs, are_neighbors, are_valid, better_is_transitive, cost_of,
   count_is_within_total, is_best, is_better, is_in_stock, is_lowest_cost, is_true_quote, makes,
   qualifies, stock_fills, sums_are_not_negative, total_of, with_more,
 }
-import ./search { Found }
-import ./trades { can_trade, is_best_value, most_untraded, traded_up }
-import ./units { Units }
-import ./work { limited_stock, never_runs_out }
+import ./proofs/trades { can_trade, is_best_value, most_untraded, traded_up }
 
 // The most of an order that's left for the search, in units.
 pub spec fn most_searched(units: Units, held: Int) -> Int {

@@ -1,7 +1,7 @@
 // What an order is offered when nothing qualifies.
 
 import ./line { Line }
-import ./packings { are_neighbors, is_true_quote }
+import ./proofs/terms/packings { are_neighbors, is_true_quote }
 
 // The nearest totals on each side of an order that the stock can fill. There may be no Int above.
 // Each cost is that of the best packing of exactly that total. A total whose cost doesn't fit in an

@@ -3,12 +3,12 @@
 part proofs/plan
 
 import ./line { Line }
-import ./packings {
-  Rival, adding_keeps_rank, adding_packs, are_valid, comes_before, cost_of, is_better, makes,
-  no_packs_make_zero, sums_are_not_negative, wins_tie, with_more,
-}
 import ./scores {
   Score, Supply, add_line, are_in_range, beats, blank_scores, is_chosen, offer, unfilled,
+}
+import ./proofs/terms/packings {
+  Rival, adding_keeps_rank, adding_packs, are_valid, comes_before, cost_of, is_better, makes,
+  no_packs_make_zero, sums_are_not_negative, wins_tie, with_more,
 }
 
 // How many packs each total takes from one line, if the rest come from the lines added before it.

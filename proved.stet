@@ -1,10 +1,12 @@
 // Laws about several calls. This file is only here for its proofs, and users can't import it.
 
-import ./essential { lists_every_essential }
-import ./fillable { size_is_fillable }
-import ./needs { fits_if_product_does, is_over_limit }
-import ./packings { Rival, adding_packs, cost_of, makes, no_packs_make_zero, qualifies, with_more }
 import ./totals { Answer, Shelf, Totals, default_limit, no_limit }
+import ./proofs/terms/essential { lists_every_essential }
+import ./proofs/terms/fillable { size_is_fillable }
+import ./proofs/terms/packings {
+  Rival, adding_packs, cost_of, makes, no_packs_make_zero, qualifies, with_more,
+}
+import ./proofs/terms/set_needs { fits_if_product_does, is_over_limit }
 
 // However two sets were made, they report the same essential sizes if they have the same totals.
 pub proof fn same_totals_same_essential_sizes(a: Totals, b: Totals) {
@@ -33,8 +35,8 @@ pub proof fn shared_factor_is_named(sizes: [Int], shared: Int, limit: Int) {
 }
 
 // Ordinary sizes are never refused: it's enough that one of them is within the limit, and that its
-// product with the largest fits in an Int. This uses none of the terms in needs.stet, so it would
-// catch a slip that made those too strict.
+// product with the largest fits in an Int. This uses none of the terms in set_needs.stet, so it
+// would catch a slip that made those too strict.
 pub proof fn ordinary_sizes_are_accepted(sizes: [Int], small: Int, largest: Int, limit: Int) {
   require every size in sizes { 0 <= size <= largest }
   require sizes.has(small), 0 < small <= limit, small * largest <= Int.max_value()

@@ -4,13 +4,13 @@ part proofs/search
 
 import ./line { Line }
 import ./nearest { Nearest, Quote }
-import ./packings {
-  Rival, are_neighbors, are_valid, cost_of, is_best, is_better, is_in_stock, is_lowest_cost,
-  is_true_quote, makes, qualifies, sums_are_not_negative, total_is_in_units, total_of, trimmed,
-}
 import ./plan { Plan, is_best_of_total }
 import ./scores { Score }
 import ./units { Units }
+import ./proofs/terms/packings {
+  Rival, are_neighbors, are_valid, cost_of, is_best, is_better, is_in_stock, is_lowest_cost,
+  is_true_quote, makes, qualifies, sums_are_not_negative, total_is_in_units, total_of, trimmed,
+}
 
 // The best packing has a count for each line of the shelf.
 pub type Found = best(List<Int>) | nearest(Nearest)

@@ -3,22 +3,22 @@
 part proofs/shelf
 
 import ./bulk
-import ./fillable { can_fill }
 import ./line { Line }
 import ./nearest { Nearest, Quote }
-import ./needs { fits, is_over_limit, shared_factor }
-import ./packings {
-  Rival, adding_packs, are_neighbors, are_valid, comes_before, cost_of, is_best, is_in_stock,
-  is_lowest_cost, is_valid, makes, no_packs_are_best, packing_fills, total_of, with_more,
-}
 import ./plan { Plan }
 import ./search { Found }
 import ./totals { Problem, Totals, default_limit }
 import ./units { Units }
-import ./work {
+import ./proofs/terms/fillable { can_fill }
+import ./proofs/terms/order_needs {
   holds_less_than, is_too_much_work, limited_stock, limited_stock_cost, never_runs_out,
   usable_sizes, work_of,
 }
+import ./proofs/terms/packings {
+  Rival, adding_packs, are_neighbors, are_valid, comes_before, cost_of, is_best, is_in_stock,
+  is_lowest_cost, is_valid, makes, no_packs_are_best, packing_fills, total_of, with_more,
+}
+import ./proofs/terms/set_needs { fits, is_over_limit, shared_factor }
 
 // Why a shelf couldn't be made, or an order was refused.
 pub type ShelfProblem =

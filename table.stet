@@ -4,19 +4,19 @@
 part table/build, table/gaps, table/intersection
 part proofs/table, proofs/table/build, proofs/table/gaps, proofs/table/intersection
 
-import ./essential { is_ascending, is_essential, splits }
-import ./fillable {
+import ./vast_sizes { plainly_cannot_fit }
+import ./proofs/terms/essential { is_ascending, is_essential, splits }
+import ./proofs/terms/fillable {
   can_fill, gap_count, lcm_divides, some_pack, is_scaled, multiples_are_fillable, one_more_size,
   scaling, shares_factor, size_is_fillable, sums_are_fillable,
 }
-import ./needs {
+import ./proofs/terms/set_needs {
   Unbounded, both_fill, both_have_packs, each_factor_divides, factor_of_both,
   factor_of_both_divides, gcd_is_std_gcd, int_in_both, intersection_fits,
   intersection_is_over_limit, smallest_in_both, first_fits, first_with_remainder, fits,
   is_first_of_remainder, is_over_limit, scaled_first, scaled_smallest, shared_factor,
   shared_factor_divides, shared_factor_is_greatest, smallest_pack,
 }
-import ./vast_sizes { plainly_cannot_fit }
 
 pub type Problem =
   | negative_size(Int)

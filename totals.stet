@@ -10,24 +10,24 @@ must not panic
 
 part proofs/totals
 
-import ./essential {
+import ./line
+import ./nearest
+import ./shelf
+import ./table {
+  Table, all_gaps_are_counted, essential_sizes_are_stored, factor_is_greatest, most_packs,
+  scaled_fits, sizes_are_in_units,
+}
+import ./proofs/terms/essential {
   essential_pack, fill_alike, is_ascending, is_essential, keeping_essential, lists_every_essential,
   redundant_among, scaled_is_essential, splits,
 }
-import ./fillable {
+import ./proofs/terms/fillable {
   can_fill, covers, gap_count, is_scaled, is_sum, pooling, multiples_are_fillable, some_pack,
   scaling, shares_factor, size_is_fillable, sums_are_fillable,
 }
-import ./line
-import ./nearest
-import ./needs {
+import ./proofs/terms/set_needs {
   both_have_packs, fits, intersection_fits, intersection_is_over_limit, is_over_limit,
   same_totals_same_needs, smallest_in_both,
-}
-import ./shelf
-import ./table {
-  Table, essential_sizes_are_stored, factor_is_greatest, all_gaps_are_counted, most_packs,
-  scaled_fits, sizes_are_in_units,
 }
 
 // The default for `max_remainders`. A set takes eight bytes for each remainder of its smallest

@@ -3,9 +3,9 @@
 part proofs/units
 
 import ./line { Line }
-import ./needs { gcd_is_std_gcd, shared_factor, shared_factor_divides }
-import ./packings { are_valid }
-import ./work { usable_sizes }
+import ./proofs/terms/order_needs { usable_sizes }
+import ./proofs/terms/packings { are_valid }
+import ./proofs/terms/set_needs { gcd_is_std_gcd, shared_factor, shared_factor_divides }
 
 pub data Units {
   // The greatest factor that the usable sizes share.

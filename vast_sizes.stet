@@ -3,8 +3,10 @@
 
 part proofs/vast_sizes
 
-import ./fillable { can_fill, first_part, shares_factor, some_pack }
-import ./needs { are_sizes, first_fits, first_with_remainder, fits, shared_factor, smallest_pack }
+import ./proofs/terms/fillable { can_fill, first_part, shares_factor, some_pack }
+import ./proofs/terms/set_needs {
+  are_sizes, first_fits, first_with_remainder, fits, shared_factor, smallest_pack,
+}
 
 // Whether a set is sure not to fit once some larger sizes are added. Its own sizes are multiples of
 // `coarse`, so it's up to the larger ones to reach each remainder of that.

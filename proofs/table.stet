@@ -137,7 +137,7 @@ pub proof fn has_one_form(a: Table, b: Table) {
   more_totals_are_lower(b, a)
 }
 
-// A table's unit and smallest size are the ones that needs.stet defines.
+// A table's unit and smallest size are the ones that set_needs.stet defines.
 pub proof fn table_needs(table: Table, sizes: [Int]) {
   require table.is_made_of(sizes)
   claim table.factor == shared_factor(sizes) and table.smallest_size() == smallest_pack(sizes)

@@ -202,7 +202,7 @@ proof fn stored_sets_fit(table: Table, sizes: [Int]) {
 }
 
 proof fn entries_fit(least: [Entry], sizes: [Int], units: [Int]) {
-  require needs.are_sizes(sizes), fits(sizes), is_scaled(sizes, units, shared_factor(sizes))
+  require set_needs.are_sizes(sizes), fits(sizes), is_scaled(sizes, units, shared_factor(sizes))
   require is_exact(least, units), smallest_pack(sizes) == least.size * shared_factor(sizes)
   claim all_fit(least, shared_factor(sizes))
 

@@ -1,5 +1,5 @@
-// The facts about the terms in needs.stet that the proofs use.
-part of needs
+// The facts about the terms in set_needs.stet that the proofs use.
+part of set_needs
 
 pub spec fn are_sizes(sizes: [Int]) -> Bool {
   every size in sizes { 0 <= size <= Int.max_value() }

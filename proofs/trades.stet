@@ -1,13 +1,13 @@
 // Why a large packing can trade most of its packs for those of the unlimited line that's the best
 // value, and only get better. Nothing here is compiled.
 
-import ./line { Line }
-import ./packings {
+import ../line { Line }
+import ../units { Units }
+import ./terms/order_needs { limited_stock }
+import ./terms/packings {
   Rival, adding_packs, are_valid, comes_before, cost_of, is_better, is_in_stock, makes, some_place,
   sums_are_not_negative, total_is_in_units, total_of, wins_tie, with_more,
 }
-import ./units { Units }
-import ./work { limited_stock }
 
 // The line is unlimited, and every other that is costs more for its size, or costs the same and
 // loses ties.

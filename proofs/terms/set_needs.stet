@@ -1,7 +1,7 @@
 // What a set needs if it's to be made, in terms of its sizes and not of how it's stored. The claims
 // about refusals use these terms. Nothing here is compiled.
 
-part proofs/needs
+part set_needs_facts
 
 import ./essential { fill_alike, is_ascending }
 import ./fillable {

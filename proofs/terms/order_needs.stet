@@ -1,8 +1,8 @@
-// What an order's work is, in terms of the shelf's lines and not of how it's packed. The claims
-// about refusals use these terms. Nothing here is compiled.
+// What an order needs if it's to be packed: enough stock, and work that's within the limit. Both
+// are in terms of the shelf's lines, and not of how it's packed. Nothing here is compiled.
 
-import ./line { Line }
-import ./needs { shared_factor }
+import ../../line { Line }
+import ./set_needs { shared_factor }
 
 pub spec fn usable_sizes(lines: [Line]) -> [Int] {
   lines.filter(line => line.is_usable()).map(line => line.size)

@@ -1,9 +1,9 @@
 // What it means for a packing from a shelf to be in stock, to qualify and to be the best. A packing
 // is a count for each of the shelf's lines. Nothing here is compiled.
 
-part proofs/packings
+part packings_facts
 
-import ./line { Line }
+import ../../line { Line }
 
 pub spec fn is_valid(line: Line) -> Bool {
   line.size >= 0 and line.price >= 0 and (line.stock else 0) >= 0
