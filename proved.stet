@@ -7,7 +7,5 @@ part proofs/laws/limits, proofs/laws/orders, proofs/laws/sets
 import ./totals { Answer, Shelf, Totals, default_limit, no_limit }
 import ./proofs/terms/essential { lists_every_essential }
 import ./proofs/terms/fillable { size_is_fillable }
-import ./proofs/terms/packings {
-  Rival, adding_packs, cost_of, makes, no_packs_make_zero, qualifies, with_more,
-}
+import ./proofs/terms/packings { Rival, cost_of, from_one_line, makes, qualifies }
 import ./proofs/terms/set_needs { fits_if_product_does, is_over_limit }

@@ -102,10 +102,7 @@ pub proof fn one_line_is_never_cheaper(
     count * line.price > Int.max_value()
   }
 
-  empty = shelf.lines.map(_ => 0)
-  no_packs_make_zero(shelf.lines, empty)
-  adding_packs(shelf.lines, empty, place, count)
-  rival = packings.Rival { counts: with_more(empty, place, count) }
+  rival = from_one_line(shelf.lines, place, count)
   prove qualifies(shelf.lines, rival.counts, order, min(order + allowance, Int.max_value()))
 }
 
@@ -135,10 +132,7 @@ pub proof fn one_line_never_undercuts_a_quote(
     if is_called_too_dear(answer, count * line.size) { count * line.price > Int.max_value() }
   }
 
-  empty = shelf.lines.map(_ => 0)
-  no_packs_make_zero(shelf.lines, empty)
-  adding_packs(shelf.lines, empty, place, count)
-  rival = Rival { counts: with_more(empty, place, count) }
+  rival = from_one_line(shelf.lines, place, count)
   prove makes(shelf.lines, rival.counts, count * line.size)
   prove every other: Rival {
     if makes(shelf.lines, other.counts, count * line.size) {

@@ -40,6 +40,19 @@ pub proof fn no_packs_make_zero(lines: [Line], counts: [Int]) {
   claim total_of(lines, counts) == 0 and cost_of(lines, counts) == 0 and counts.sum() == 0
 }
 
+// The packing that takes this count from one line, and nothing from the others.
+pub spec fn from_one_line(lines: [Line], place: Int, count: Int) -> Rival {
+  require 0 <= place < lines.size, lines[place].size > 0
+  require 0 <= count <= (lines[place].stock else count)
+  claim makes(lines, result.counts, count * lines[place].size)
+  claim cost_of(lines, result.counts) == count * lines[place].price
+
+  empty = lines.map(_ => 0)
+  proof no_packs_make_zero(lines, empty)
+  proof adding_packs(lines, empty, place, count)
+  Rival { counts: with_more(empty, place, count) }
+}
+
 pub proof fn packing_fills(lines: [Line], rival: Rival, total: Int) {
   require makes(lines, rival.counts, total)
   claim stock_fills(lines, total)
