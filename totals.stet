@@ -30,12 +30,12 @@ import ./proofs/terms/set_needs {
   same_totals_same_needs, smallest_in_both,
 }
 
-// The default for `max_remainders`. A set takes eight bytes for each remainder of its smallest
-// size, so this allows a table of 80 MB. It's also the default for `max_gaps`, and for an order's
-// `max_work`.
+// The default for each limit: a set's `max_remainders`, a list's `max_gaps` and an order's
+// `max_work`. It allows a table or a list of 80 MB, and an order that takes seconds at most.
 pub const default_limit: Int = 10_000_000
 
-// Pass this as `max_remainders` to allow any set. One that doesn't fit in memory stops the program.
+// Pass this as `max_remainders`, `max_gaps` or `max_work` to allow as much as an Int can count. A
+// call may then take very long, and one that runs out of memory stops the program.
 pub const no_limit: Int = Int.max_value()
 
 // Why a set couldn't be made.
