@@ -42,7 +42,7 @@ pub proof fn no_packs_make_zero(lines: [Line], counts: [Int]) {
 
 // The packing that takes this count from one line, and nothing from the others.
 pub spec fn from_one_line(lines: [Line], place: Int, count: Int) -> Rival {
-  require 0 <= place < lines.size, lines[place].size > 0
+  require are_valid(lines), 0 <= place < lines.size, lines[place].size > 0
   require 0 <= count <= (lines[place].stock else count)
   claim makes(lines, result.counts, count * lines[place].size)
   claim cost_of(lines, result.counts) == count * lines[place].price
