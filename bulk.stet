@@ -50,6 +50,8 @@ pub fn find(lines: [Line], units: Units, held: Int, order: Int, most: Int) -> Fo
   match search.find(lines, units, order - set_aside, most - set_aside) {
     :best(rest) => {
       proof best_carries_over(lines, units, place, sure_count, order, most, rest)
+
+      // A count is never more than its total, so adding the packs back can't overflow.
       proof count_is_within_total(lines, with_more(rest, place, sure_count), place)
       var counts = rest
       counts[place] += sure_count

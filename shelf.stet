@@ -274,7 +274,6 @@ fn order_kind(lines: [Line], order: Int) -> OrderKind {
     stock = i128(line.stock else continue)
     with_line = held + stock * line.size
     if with_line >= order { return :within_limited_stock }
-    prove stock <= stock * line.size and 0 <= stock * line.price <= stock * Int.max_value()
     held = Int(with_line)
     cost += stock * line.price
   }

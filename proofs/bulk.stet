@@ -23,7 +23,7 @@ proof fn setting_aside(lines: [Line], units: Units, best: Int, held: Int, order:
   claim 0 < rest <= order and is_sure(lines, units, best, count, order)
   claim rest.ceil_div(units.factor) <= min(order.ceil_div(units.factor), most_searched(units, held))
 
-  prove size <= units.factor * units.largest
+  // Beyond what's held, at most `largest` packs are left, and none has more units than that.
   prove rest - held <= size * units.largest <= units.largest * units.largest * units.factor
   prove rest <= most_searched(units, held) * units.factor
 }

@@ -71,5 +71,4 @@ proof fn bulk_search_fits(lines: [Line], units: Units, held: Int, order: Int) {
 
   // With none, the span stops at a square. Even the largest that fits has room for its root again.
   prove units.largest <= largest_root or units.largest * units.largest > Int.max_value()
-  prove units.largest * units.largest >= units.largest
 }

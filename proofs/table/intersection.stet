@@ -82,7 +82,7 @@ proof fn intersection_needs(a: Table, b: Table, of_a: [Int], of_b: [Int]) {
   is_closed(a, of_a)
   is_closed(b, of_b)  // The same goes for both.
   table_needs(a, of_a)
-  table_needs(b, of_b)
+  table_needs(b, of_b)  // Likewise.
   if both_have_packs(of_a, of_b) {
     gcd_is_std_gcd(a.factor, b.factor)
     factor_of_both_divides(of_a, of_b, smallest_in_both(of_a, of_b))
