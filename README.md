@@ -1,7 +1,66 @@
 # totals
-With boxes of 6, 9 and 20, some orders can be filled exactly and others never can. This Stet package treats all the fillable totals as one value, which you can query, add, intersect, scale and compare. (Mathematicians call it a numerical monoid, and its largest gap the Frobenius number.) It also finds the best packing for an order from a shelf, with prices and stock.
+This Stet package works out which orders can be filled from packs of fixed sizes, and how. With boxes of 6, 9 and 20, an order of 44 can be filled exactly, but one of 43 never can. You import the package into your own program, and ask either a set or a shelf.
 
-Add it to a project with `stet add DIR local/totals`, where DIR is this folder.
+- **Use a set, `Totals`, when only the sizes matter.** It holds every total that they can fill, given as many packs as you like. It tells you whether a total can be filled, which totals never can (its gaps), and which sizes you could drop. Sets can be added, intersected, scaled and compared.
+- **Use a `Shelf` when you want the best packing for an order,** or when prices or stock matter. It finds the cheapest packing that's in stock, and breaks ties by the smallest total and then the fewest packs. If the order can't be filled, it quotes the nearest totals that can.
+
+The answers, and the reasons for a refusal, are proved right for every input, so long as memory lasts and the standard library works as it says. The wording of messages is only tested, as is whether the largest inputs fit in memory. [What's proved](#whats-proved) and [What's only tested](#whats-only-tested) have the details. Very large sets, lists of gaps and orders are refused unless you ask for them, as [Limits](#limits) explains.
+
+## Getting started
+To see a bakery answer its customers from a set, run the demo from this folder:
+
+```sh
+stet run demo/main.stet
+```
+
+To write a program of your own, start in this folder, make a project beside it, and add the package:
+
+```sh
+package="$PWD"
+stet new ../bakery tool empty
+cd ../bakery
+stet add "$package" local/totals
+```
+
+Replace that project's src/main.stet with this:
+
+```stet
+import local/totals { Line, Shelf, Totals }
+
+fn main() {
+  boxes = Totals.of([6, 9, 20])
+  Console.print("The boxes leave {boxes.gaps()}.")
+
+  shelf = Shelf.of([
+    Line { size: 6, price: 400 },
+    Line { size: 9, price: 550, stock: 2 },
+    Line { size: 20, price: 1000, stock: 2 },
+  ])
+  for order in [43, 44] {
+    match shelf.pack(order) {
+      :packed(shipment) => {
+        packs = shipment.picks.map(pick => "{pick.count} x {pick.size}").join(" + ")
+        Console.print("An order of {order} gets {packs}, for {shipment.cost}.")
+      }
+      :nothing_qualifies(nearest) =>
+        Console.print("An order of {order} can't be filled, but {nearest.below} can.")
+    }
+  }
+}
+```
+
+Then run `stet run`, which prints:
+
+```text
+The boxes leave 22 gaps, ending at 43.
+An order of 43 can't be filled, but 42 can.
+An order of 44 gets 1 x 20 + 2 x 9 + 1 x 6, for 2500.
+```
+
+The other examples on this page are tests. To run one, save it in that project as src/example.tests, and run `stet test`.
+
+## Sets
+A set treats all the fillable totals as one value. (Mathematicians call it a numerical monoid, and its largest gap the Frobenius number.) A size is essential unless smaller packs add up to it.
 
 ```stet
 import local/totals { FiniteGaps, Packs, Totals }
@@ -23,9 +82,6 @@ test "boxes of 6, 9 and 20" {
 }
 ```
 
-demo/main.stet is a whole program that uses the package.
-
-## Calls
 A set is stored as the smallest total for each remainder of its smallest size. Below, m is the number of remainders, which is the smallest size divided by any factor that the sizes share, and k is the number of essential sizes.
 
 | Call | What it gives | Time |
@@ -105,11 +161,14 @@ Refusals are a `ShelfProblem`. `Shelf.of` fails with `:negative_size`, `:negativ
 - `:cost_too_large`, if the best packing's cost doesn't fit in an Int.
 
 ## Limits
+Three limits keep a call from taking all your memory: `max_remainders` for a set, `max_gaps` for a list of gaps, and `max_work` for an order. Each is 10,000,000 unless you pass another number, or `totals.no_limit`.
+
+### Making a set
 A call that makes a set can fail with a `Problem`: a negative size or scale, `:too_many_remainders` if the set needs more than `max_remainders`, or `:too_large` if an essential size or the smallest total for some remainder doesn't fit in an Int.
 
 `of`, `redundant_sizes`, `plus` and `intersection` take `max_remainders`, which defaults to `totals.default_limit`, or 10,000,000. Exactly that many are allowed, and a set that needs more is refused before anything is built. An intersection first tries up to that many totals, to find its smallest. The limit belongs to the call, and a set doesn't remember it. `scaled` has none, and nor does any query but `gaps_between`.
 
-### Memory
+### A set's memory
 A set takes 8 bytes for each remainder and for each essential size. At the default limit, that's 80 MB if it has few essential sizes, and 160 MB if it has one for every remainder. Making it takes more for a while. With few essential sizes, `of` and `plus` take 90 MB, and `intersection` takes 330 MB. With ten million, `plus` takes 570 MB. Those figures leave out the sets that you pass in, and the copies that `of` and `redundant_sizes` make of your list of sizes.
 
 To make a larger set, pass a higher limit, or `totals.no_limit`, to each call that needs it:
@@ -128,7 +187,7 @@ test "a larger set has to be asked for" {
 
 With a raised limit, an intersection may also search for a very long time before it answers, because it tries up to that many totals to find its smallest. That of [10_000_000, 10_000_001] and [9_999_998, 9_999_999] is refused in 0.1 s by default, and in 9 s at a limit of 10^9. With `no_limit`, it would search for days.
 
-### Time
+### A set's time
 Five sizes of about a million take about 10 ms. Three of a hundred million need a limit of at least the smallest of them, and take 3 s and 900 MB.
 
 Sets with very many essential sizes are slow, even within the default limit. An intersection can be far larger than its parts: that of [1000, 1001] and [1002, 1003] has 335,000 remainders and 167,833 essential sizes, and takes 7 s to make. With sizes twice as large, it takes minutes. Both are within the default, but that of [10_000, 10_001] and [10_002, 10_003] needs a limit of 33,350,000. A sum builds on the set with the smallest size, so adding a larger size to the first of those intersections takes 2 s, but adding one just below its smallest takes minutes.
@@ -170,7 +229,7 @@ If you raise `max_work`, you take on the risk of running out of memory, as you d
 Every call ends, and none overflows or panics. That and all the rules below assume that memory doesn't run out.
 
 ### A set's answers
-These hold for every set, and every total that fits in an Int. fillable.stet defines what it means for sizes to fill a total.
+These hold for every set, and every total that fits in an Int. proofs/terms/fillable.stet defines what it means for sizes to fill a total.
 - A total is called fillable exactly when some packs add up to it.
 - Every fillable total gets a packing that adds up to exactly that total, and no other total gets one.
 - A packing uses only essential sizes, and lists each that it uses once, largest first, with a positive count. It takes as many of the largest as it can, then of the next, and so on.
@@ -183,7 +242,7 @@ These hold for every set, and every total that fits in an Int. fillable.stet def
 - A sum, an intersection or a scaled set has just the totals that it should, and `==` and `has_all` go by the totals alone.
 
 ### When a set is refused
-set_needs.stet defines, from the sizes alone, how many remainders a set needs and whether it fits in an Int.
+proofs/terms/set_needs.stet defines, from the sizes alone, how many remainders a set needs and whether it fits in an Int.
 - A set is made exactly when no size or scale is negative, it's within `max_remainders`, and it fits. That covers `of`, `redundant_sizes`, `plus`, `intersection` and `scaled`, which has no limit. Whatever the limit, you can make the set with no packs, add it or intersect with it.
 - A refusal names the first of those reasons that applies, with the size, scale or limit at fault. The exception is an intersection that's over the limit and whose smallest size doesn't fit, which may give either reason.
 - So `of` accepts any sizes that aren't negative, if the smallest positive one is within the limit, and its product with the largest fits in an Int.
@@ -192,7 +251,7 @@ set_needs.stet defines, from the sizes alone, how many remainders a set needs an
 - `of`, `redundant_sizes`, `plus` and `intersection` refuse a set that's over the limit before they allocate its table. By then, an intersection has tried at most `max_remainders` totals.
 
 ### Shelves and orders
-These hold for every shelf, order, allowance and limit. packings.stet defines which packings qualify and which is better, and order_needs.stet defines an order's work. The proofs take the standard library's sort on trust.
+These hold for every shelf, order, allowance and limit. proofs/terms/packings.stet defines which packings qualify and which is better, and proofs/terms/order_needs.stet defines an order's work. The proofs take the standard library's sort on trust.
 - A shelf is refused exactly when a line has a negative number, naming the first. Otherwise it has the lines that it was given. Its set has just the totals of its usable sizes, and is refused for the same reasons as any set.
 - A packing from a shelf has the total and cost that it states, is never short or beyond the allowance, and never exceeds the stock. It lists each line that it uses once, largest size first, with its true size and a positive count.
 - What's packed and what's left add up to what was there. Every line keeps its place, size and price, and unlimited stock stays unlimited.
@@ -213,3 +272,19 @@ These hold for every shelf, order, allowance and limit. packings.stet defines wh
 - That with `no_limit`, vast sizes which don't fit are refused before memory is taken for them, if there are two with any sums of them, if they rise in equal steps, or if they're close together. Others may not be.
 
 The tests also compare the package with slow models in model.tests and shelf_model.tests, and with known formulas for large sets. The times in the table of calls aren't proved, and the times and memory under Limits were measured by hand.
+
+## Working on the package
+To check a change, run `stet prove --thorough`, and then `stet test --thorough --scripts`. Together they take about two minutes.
+
+| Files | What they hold |
+|-|-|
+| totals.stet | This is what users import. It has a set's calls, and names the shelf's types. |
+| table.stet, table/ | These store a set. The folder builds one, finds its gaps and intersects two. |
+| vast_sizes.stet | This refuses sizes that plainly don't fit, before a table is built. |
+| shelf.stet, line.stet, nearest.stet | These have a shelf's calls, its lines and its quotes. |
+| search.stet, plan.stet, scores.stet, units.stet | These search for the best packing. |
+| bulk.stet | This sets most of a vast order aside, so that only the rest is searched. |
+| proofs/terms/ | These define the terms that the claims use, so read them first to judge what's proved. |
+| proofs/laws/ | These are the claims about several calls, which proved.stet gathers. |
+| The rest of proofs/ | Each file has the lemmas for the code of the same name, and trades.stet has more for bulk.stet. The prover saves its long searches in found/. |
+| *.tests, test/ | Each module's tests are beside it. The scripts in test/ run the largest inputs. |
